@@ -1,0 +1,83 @@
+// A road that's divided into zones, each of which has a speed. A route has two such divisions: one
+// for its average speeds, and one for its speed limits.
+import ./units { Km, Speed }
+
+// A zone runs until the next one begins, so there can be no gap or overlap.
+pub data Zone { from: Km, speed: Speed }
+
+pub type Zones { pub readonly all: List<Zone> }
+  claim @all.size > 0 and @all[0].from == 0
+  claim every later in 0..@all.size {
+    every earlier in 0..later { @all[earlier].from < @all[later].from }
+  }
+
+pub type ZoneEdit =
+  | begin(zone: Zone)
+  | set_speed(index: Size, speed: Speed)
+  | move_start(index: Size, to: Km)
+  | remove(index: Size)
+
+pub fn Zones.new(speed: Speed) -> Zones { Zones { all: [Zone { from: 0, speed }] } }
+
+// The zone that a car is in as it leaves this point.
+pub fn Zones.index_at(self, at: Km) -> Size {
+  claim result < @all.size and @all[result].from <= at
+  claim every later in result + 1..@all.size { at < @all[later].from }
+
+  @all.find_last_where(zone => zone.from <= at) else panic("the first zone begins at 0")
+}
+
+pub fn Zones.speed_at(self, at: Km) -> Speed { @all[@index_at(at)].speed }
+
+pub fn Zones.end_of(self, index: Size, finish: Km) -> Km {
+  if index + 1 < @all.size { @all[index + 1].from } else { finish }
+}
+
+// The zones that a car has driven in by the time it reaches this point.
+pub fn Zones.entered_before(self, at: Km) -> List<Zone> { @all.filter(zone => zone.from < at) }
+
+// Where the edited zone begins, either before or after the edit, whichever is nearer the start.
+pub spec fn Zones.start_of_edit(self, change: ZoneEdit) -> Km {
+  match change {
+    :begin(zone) => zone.from
+    :set_speed(index, _) | :remove(index) if index < @all.size => @all[index].from
+    :move_start(index, to) if index < @all.size => min(@all[index].from, to)
+    else => 0
+  }
+}
+
+// Returns false if the edit would leave a zone with no length, or the road with no zone.
+pub fn Zones.apply(edit self, change: ZoneEdit) -> ignorable Bool {
+  claim result or identical(self, old self)
+  claim every at: Km {
+    if at <= (old self).start_of_edit(change) {
+      @entered_before(at) == (old self).entered_before(at)
+    }
+  }
+
+  match change {
+    :begin(zone) => {
+      index = @index_at(zone.from)
+      if @all[index].from == zone.from { return false }
+      @all.insert(index + 1, zone)
+    }
+    :set_speed(index, speed) => {
+      if index >= @all.size { return false }
+      @all[index].speed = speed
+    }
+    :move_start(index, to) => {
+      if not 0 < index < @all.size or to <= @all[index - 1].from { return false }
+      if index + 1 < @all.size and to >= @all[index + 1].from { return false }
+      @all[index].from = to
+    }
+    :remove(index) => {
+      if index >= @all.size or @all.size == 1 { return false }
+
+      // The zone before takes over the road. If there's none, the zone after does.
+      _ = @all.remove(index)
+      if index == 0 { @all[0].from = 0 }
+    }
+  }
+
+  true
+}
