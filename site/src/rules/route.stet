@@ -1,0 +1,18 @@
+// What the organizer lays out along the road.
+import ./units { Km, Seconds }
+import ./zones { Zones }
+
+pub data Checkpoint { at: Km, name: Text = "" }
+
+// A place where a car stands still: one of the route's pauses, or one of a crew's delays.
+pub data Stop { at: Km, seconds: Seconds, name: Text = "" }
+
+// Pauses and checkpoints stay in the order in which they were added, so that each keeps its index
+// as it's dragged past the others.
+pub data Route {
+  length: Km,
+  averages: Zones,
+  limits: Zones,
+  pauses: List<Stop> = [],
+  checkpoints: List<Checkpoint> = [],
+}
