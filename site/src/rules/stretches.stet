@@ -1,0 +1,61 @@
+// The road cut into stretches, along each of which neither the average nor the limit changes.
+import ./route { Route }
+import ./units { Km, Speed }
+import ./zones { Zones }
+
+pub data Stretch { from: Km, to: Km, average: Speed, limit: Speed } where from < to
+
+// Whether a speed is legal all the way: it's within the limit of every zone that the range touches.
+pub spec fn is_legal(limits: Zones, from: Km, to: Km, speed: Speed) -> Bool {
+  every index, zone in limits.all {
+    if zone.from < to and from < limits.end_of(index, to) { speed <= zone.speed }
+  }
+}
+
+// Also ends a stretch at each of the `cuts`, which may be in any order.
+pub fn stretches_of(route: Route, cuts: [Km] = []) -> List<Stretch> {
+  claim every stretch in result {
+    is_legal(route.limits, stretch.from, stretch.to, stretch.limit)
+  }
+
+  // The stretches cover the road from start to finish.
+  claim every index, stretch in result {
+    stretch.from == if index == 0 { 0 } else { result[index - 1].to }
+  }
+
+  claim (result.last()?.to else 0) == route.length
+
+  var found = List<Stretch>()
+  var from: Km = 0
+  while from < route.length {
+    next_zone =
+      min(zone_end(route.averages, from, route.length), zone_end(route.limits, from, route.length))
+    next_cut = cuts.filter(cut => cut > from).min() else route.length
+    to = min(min(next_zone, next_cut), route.length)
+    found.push(Stretch {
+      from,
+      to,
+      average: route.averages.speed_at(from),
+      limit: route.limits.speed_at(from),
+    })
+
+    from = to
+  }
+
+  found
+}
+
+fn zone_end(zones: Zones, at: Km, finish: Km) -> Km { zones.end_of(zones.index_at(at), finish) }
+
+// This is for drawings and estimates. Checkpoint times never come from floats.
+pub fn Stretch.seconds_at(self, speed: Speed) -> F64 { F64(@to - @from) * 3600.0 / F64(speed) }
+
+// Nobody can keep time here without speeding.
+pub fn Stretch.is_too_fast(self) -> Bool { @average > @limit }
+
+pub fn Stretch.fastest(self, top_speed: Speed) -> Speed { min(@limit, top_speed) }
+
+// The most that a car can gain on the ideal time here. It's negative if the car has to lose time.
+pub fn Stretch.spare_seconds(self, top_speed: Speed) -> F64 {
+  @seconds_at(@average) - @seconds_at(@fastest(top_speed))
+}
