@@ -48,5 +48,15 @@ pub fn ExactTime.rounded(self) -> Int {
   division.quotient.to_int() else panic("no rally lasts that long")
 }
 
+// This is for drawing and for the replay.
+pub fn ExactTime.to_float(self) -> F64 {
+  @numerator.divide_to_float(@denominator) else panic("no rally lasts that long")
+}
+
+pub fn later_of(a: ExactTime, b: ExactTime) -> ExactTime {
+  if a.numerator.mul(b.denominator).compare(b.numerator.mul(a.denominator)) > 0 { a } else { b }
+}
+
+expect later_of(ExactTime(0).plus(3, 4), ExactTime(0).plus(7, 10)).to_float() == 0.75
 expect ExactTime(7).plus(1, 3).plus(1, 6).rounded() == 8
 expect ExactTime(7).plus(499_999_999_999_999, 1_000_000_000_000_000).rounded() == 7

@@ -7,6 +7,10 @@ pub data Checkpoint { at: Km, name: Text = "" }
 // A place where a car stands still: one of the route's pauses, or one of a crew's delays.
 pub data Stop { at: Km, seconds: Seconds, name: Text = "" }
 
+pub fn seconds_stopped_at(stops: [Stop], at: Km) -> Int {
+  stops.sum(stop => if stop.at == at { stop.seconds } else { 0 })
+}
+
 // Pauses and checkpoints stay in the order in which they were added, so that each keeps its index
 // as it's dragged past the others.
 pub data Route {

@@ -1,0 +1,79 @@
+// How the trial crew drives a route.
+//
+// They change speed and pause at the right places, since those are landmarks. But they judge their
+// pace by their odometer, so its error builds up without their knowing. They do know what a delay
+// or a speed limit has cost them, and that's the time that they can try to win back.
+import ./exact_time { ExactTime, later_of }
+import ./route { Route, Stop, seconds_stopped_at }
+import ./stretches { Stretch, is_legal, stretches_of }
+import ./timing { seconds_per_step }
+import ./units { Km, Speed }
+
+pub type Percent = Decimal(1)
+pub type OdometerError = Percent where -10 <= it <= 10, "Enter an error from -10% to 10%."
+
+pub data Crew {
+  // At 2%, the odometer shows 1.02 km for each real one.
+  odometer_error: OdometerError = 0,
+  top_speed: Speed = 80,
+  follows_advice: Bool = true,
+  delays: List<Stop> = [],
+}
+
+// What the odometer counts in a real kilometer.
+pub fn Crew.meters_shown_per_km(self) -> Int { 1000 + @odometer_error.units }
+
+pub fn Crew.odometer_reading(self, km: F64) -> F64 { km * F64(@meters_shown_per_km()) / 1000.0 }
+
+// One stretch as the crew drove it. Its times are in seconds since their own start.
+pub data Leg {
+  stretch: Stretch,
+  departs: F64,
+  arrives: ExactTime,
+
+  // How late they believe they are as they set off.
+  behind: F64,
+}
+
+pub fn drive(route: Route, crew: Crew) -> List<Leg> {
+  claim every leg in result {
+    is_legal(route.limits, leg.stretch.from, leg.stretch.to, leg.stretch.limit)
+  }
+
+  var legs = List<Leg>(), now = ExactTime(0), due = ExactTime(0)
+  for stretch in stretches_of(route, cuts: landmarks(route, crew)) {
+    paused = seconds_stopped_at(route.pauses, stretch.from)
+    now = now.plus(paused + seconds_stopped_at(crew.delays, stretch.from))
+    due = due.plus(paused)
+    departs = now.to_float()
+    behind = departs - due.to_float()
+
+    due = crew.after_keeping_pace(due, stretch)
+    wanted = if crew.follows_advice { due } else { crew.after_keeping_pace(now, stretch) }
+    now = later_of(wanted, crew.after_hurrying(now, stretch))
+    legs.push(Leg { stretch, departs, arrives: now, behind })
+  }
+
+  legs
+}
+
+fn landmarks(route: Route, crew: Crew) -> List<Km> {
+  (route.pauses + crew.delays).map(stop => stop.at) + route.checkpoints.map(point => point.at)
+}
+
+// They take as long as the distance on their odometer would take at the set average.
+fn Crew.after_keeping_pace(self, start: ExactTime, stretch: Stretch) -> ExactTime {
+  steps = (stretch.to - stretch.from).units
+  start.plus(steps * seconds_per_step * @meters_shown_per_km(), stretch.average.units * 1000)
+}
+
+fn Crew.after_hurrying(self, start: ExactTime, stretch: Stretch) -> ExactTime {
+  steps = (stretch.to - stretch.from).units
+  start.plus(steps * seconds_per_step, stretch.fastest(@top_speed).units)
+}
+
+// The time that a marshal writes down at a checkpoint or the finish.
+pub fn clocked_at(legs: [Leg], at: Km) -> Int {
+  leg = legs.first_where(leg => leg.stretch.to == at) else panic("a leg ends at each checkpoint")
+  leg.arrives.rounded()
+}
