@@ -49,7 +49,7 @@ pub fn drive(route: Route, crew: Crew) -> List<Leg> {
     behind = departs - due.to_float()
 
     due = crew.after_keeping_pace(due, stretch)
-    wanted = if crew.follows_advice { due } else { crew.after_keeping_pace(now, stretch) }
+    wanted = if crew.follows_advice { copy due } else { crew.after_keeping_pace(now, stretch) }
     now = later_of(wanted, crew.after_hurrying(now, stretch))
     legs.push(Leg { stretch, departs, arrives: now, behind })
   }
@@ -70,6 +70,12 @@ fn Crew.after_keeping_pace(self, start: ExactTime, stretch: Stretch) -> ExactTim
 fn Crew.after_hurrying(self, start: ExactTime, stretch: Stretch) -> ExactTime {
   steps = (stretch.to - stretch.from).units
   start.plus(steps * seconds_per_step, stretch.fastest(@top_speed).units)
+}
+
+// How much sooner they'd cover a stretch by hurrying than by keeping their pace.
+pub fn Crew.spare_seconds(self, stretch: Stretch) -> F64 {
+  start = ExactTime(0)
+  @after_keeping_pace(start, stretch).to_float() - @after_hurrying(start, stretch).to_float()
 }
 
 // The time that a marshal writes down at a checkpoint or the finish.

@@ -1,0 +1,64 @@
+// Where a late crew should hurry, and how fast, to be back on time as soon as they legally can.
+import ./crew { Crew, Leg, drive }
+import ./route { Route }
+import ./stretches { is_legal }
+import ./units { Km, Speed }
+
+pub data Advice {
+  from: Km,
+  to: Km,
+  speed: Speed,
+  limit: Speed,
+  seconds_regained: F64,
+  seconds_left: F64,
+}
+
+pub fn advise(route: Route, crew: Crew) -> List<Advice> {
+  claim every advice in result { is_legal(route.limits, advice.from, advice.to, advice.speed) }
+  claim every advice in result { advice.speed <= crew.top_speed }
+
+  // Wherever the police stand, a crew that follows the advice isn't speeding.
+  claim every advice in result {
+    every at: Km {
+      if advice.from <= at < advice.to { advice.speed <= route.limits.speed_at(at) }
+    }
+  }
+
+  var found = List<Advice>()
+  for leg in drive(route, Crew { ..crew, follows_advice: true }) {
+    next = advice_for(leg, crew) else continue
+    if found.last() is some(last) and last.joined(next) is some(both) {
+      found[found.size - 1] = both
+    } else {
+      found.push(next)
+    }
+  }
+
+  found
+}
+
+// Returns none if the crew is on time, or if there's no room to go faster.
+pub fn advice_for(leg: Leg, crew: Crew) -> Advice? {
+  stretch = leg.stretch
+  speed = stretch.fastest(crew.top_speed)
+  spare = crew.spare_seconds(stretch)
+  if spare <= 0.0 or leg.behind <= 0.0 { return none }
+
+  seconds_regained = min(spare, leg.behind)
+  steps = (stretch.to - stretch.from).units
+  steps_needed = (F64(steps) * seconds_regained / spare).round().to_int_clamped(1, steps)
+  Advice {
+    from: stretch.from,
+    to: stretch.from + Km.units(steps_needed),
+    speed,
+    limit: stretch.limit,
+    seconds_regained,
+    seconds_left: leg.behind - seconds_regained,
+  }
+}
+
+// A crew needn't be told twice to hold the same speed.
+fn Advice.joined(self, next: Advice) -> Advice? {
+  if (@to, @speed, @limit) != (next.from, next.speed, next.limit) { return none }
+  Advice { ..next, from: @from, seconds_regained: @seconds_regained + next.seconds_regained }
+}
