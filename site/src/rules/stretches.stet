@@ -7,7 +7,7 @@ pub data Stretch { from: Km, to: Km, average: Speed, limit: Speed } where from <
 
 // Whether a speed is legal all the way: it's within the limit of every zone that the range touches.
 pub spec fn is_legal(limits: Zones, from: Km, to: Km, speed: Speed) -> Bool {
-  every index, zone in limits.all {
+  every index, zone in limits.list {
     if zone.from < to and from < limits.end_of(index, to) { speed <= zone.speed }
   }
 }

@@ -9,6 +9,10 @@ pub const seconds_per_step = 360
 
 // The time that it takes to reach a point, with nothing rounded: the pauses on the way, and each
 // zone's length divided by its speed.
+pub spec fn unrounded_time(route: Route, at: Km) -> Fraction {
+  running_total(seconds_paused_before(route, at), route.averages.entered_before(at), at)
+}
+
 pub spec fn running_total(paused: Int, zones: [Zone], to: Km) -> Fraction {
   last = zones.last() else return Fraction { numerator: paused, denominator: 1 }
   meters = (to.units - last.from.units) * 10
@@ -25,10 +29,7 @@ pub fn seconds_paused_before(route: Route, at: Km) -> Int {
 
 // The seconds from a car's start until it's due at this point.
 pub fn ideal_seconds(route: Route, at: Km) -> Int {
-  claim rounds_to(
-    running_total(seconds_paused_before(route, at), route.averages.entered_before(at), at),
-    result,
-  )
+  claim rounds_to(unrounded_time(route, at), result)
 
   zones = route.averages.entered_before(at)
   var total = ExactTime(seconds_paused_before(route, at))

@@ -5,10 +5,10 @@ import ./units { Km, Speed }
 // A zone runs until the next one begins, so there can be no gap or overlap.
 pub data Zone { from: Km, speed: Speed }
 
-pub type Zones { pub readonly all: List<Zone> }
-  claim @all.size > 0 and @all[0].from == 0
-  claim every later in 0..@all.size {
-    every earlier in 0..later { @all[earlier].from < @all[later].from }
+pub type Zones { pub readonly list: List<Zone> }
+  claim @list.size > 0 and @list[0].from == 0
+  claim every later in 0..@list.size {
+    every earlier in 0..later { @list[earlier].from < @list[later].from }
   }
 
 pub type ZoneEdit =
@@ -17,31 +17,31 @@ pub type ZoneEdit =
   | move_start(index: Size, to: Km)
   | remove(index: Size)
 
-pub fn Zones.new(speed: Speed) -> Zones { Zones { all: [Zone { from: 0, speed }] } }
+pub fn Zones.new(speed: Speed) -> Zones { Zones { list: [Zone { from: 0, speed }] } }
 
 // The zone that a car is in as it leaves this point.
 pub fn Zones.index_at(self, at: Km) -> Size {
-  claim result < @all.size and @all[result].from <= at
-  claim every later in result + 1..@all.size { at < @all[later].from }
+  claim result < @list.size and @list[result].from <= at
+  claim every later in result + 1..@list.size { at < @list[later].from }
 
-  @all.find_last_where(zone => zone.from <= at) else panic("the first zone begins at 0")
+  @list.find_last_where(zone => zone.from <= at) else panic("the first zone begins at 0")
 }
 
-pub fn Zones.speed_at(self, at: Km) -> Speed { @all[@index_at(at)].speed }
+pub fn Zones.speed_at(self, at: Km) -> Speed { @list[@index_at(at)].speed }
 
 pub fn Zones.end_of(self, index: Size, finish: Km) -> Km {
-  if index + 1 < @all.size { @all[index + 1].from } else { finish }
+  if index + 1 < @list.size { @list[index + 1].from } else { finish }
 }
 
 // The zones that a car has driven in by the time it reaches this point.
-pub fn Zones.entered_before(self, at: Km) -> List<Zone> { @all.filter(zone => zone.from < at) }
+pub fn Zones.entered_before(self, at: Km) -> List<Zone> { @list.filter(zone => zone.from < at) }
 
 // Where the edited zone begins, either before or after the edit, whichever is nearer the start.
 pub spec fn Zones.start_of_edit(self, change: ZoneEdit) -> Km {
   match change {
     :begin(zone) => zone.from
-    :set_speed(index, _) | :remove(index) if index < @all.size => @all[index].from
-    :move_start(index, to) if index < @all.size => min(@all[index].from, to)
+    :set_speed(index, _) | :remove(index) if index < @list.size => @list[index].from
+    :move_start(index, to) if index < @list.size => min(@list[index].from, to)
     else => 0
   }
 }
@@ -58,24 +58,24 @@ pub fn Zones.apply(edit self, change: ZoneEdit) -> ignorable Bool {
   match change {
     :begin(zone) => {
       index = @index_at(zone.from)
-      if @all[index].from == zone.from { return false }
-      @all.insert(index + 1, zone)
+      if @list[index].from == zone.from { return false }
+      @list.insert(index + 1, zone)
     }
     :set_speed(index, speed) => {
-      if index >= @all.size { return false }
-      @all[index].speed = speed
+      if index >= @list.size { return false }
+      @list[index].speed = speed
     }
     :move_start(index, to) => {
-      if not 0 < index < @all.size or to <= @all[index - 1].from { return false }
-      if index + 1 < @all.size and to >= @all[index + 1].from { return false }
-      @all[index].from = to
+      if not 0 < index < @list.size or to <= @list[index - 1].from { return false }
+      if index + 1 < @list.size and to >= @list[index + 1].from { return false }
+      @list[index].from = to
     }
     :remove(index) => {
-      if index >= @all.size or @all.size == 1 { return false }
+      if index >= @list.size or @list.size == 1 { return false }
 
       // The zone before takes over the road. If there's none, the zone after does.
-      _ = @all.remove(index)
-      if index == 0 { @all[0].from = 0 }
+      _ = @list.remove(index)
+      if index == 0 { @list[0].from = 0 }
     }
   }
 

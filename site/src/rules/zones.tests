@@ -8,7 +8,7 @@ fn three_zones() -> Zones {
 fn after(change: ZoneEdit) -> Text {
   var zones = three_zones()
   if not zones.apply(change) { return "refused" }
-  zones.all.map(zone => "{zone.speed} from {zone.from}").join(", ")
+  zones.list.map(zone => "{zone.speed} from {zone.from}").join(", ")
 }
 
 test "a boundary belongs to the zone that begins there" {

@@ -1,0 +1,164 @@
+// The changes that an organizer can make along the track. One that's refused changes nothing.
+part of rally
+
+const usual_stop: Seconds = 30
+
+pub table Lane | title: Str      | noun: Str {
+  checkpoints  | "Checkpoints"   | "checkpoint"
+  averages     | "Average speed" | "speed zone"
+  limits       | "Speed limit"   | "speed limit"
+  pauses       | "Pauses"        | "pause"
+  delays       | "Crew delays"   | "delay"
+}
+
+pub data Item { lane: Lane, index: Size }
+
+pub type Refusal = out_of_range(low: Km, high: Km) | taken(lane: Lane) | only_zone
+
+pub fn Rally.zones(self, lane: Lane) -> read Zones {
+  if lane == :limits { @route.limits } else { @route.averages }
+}
+
+pub fn Rally.stops(self, lane: Lane) -> [Stop] {
+  if lane == :delays { @crew.delays } else { @route.pauses }
+}
+
+// Where each of a lane's items is. A zone is where it begins.
+pub fn Rally.places(self, lane: Lane) -> List<Km> {
+  match lane {
+    :checkpoints => @route.checkpoints.map(point => point.at)
+    :averages | :limits => @zones(lane).list.map(zone => zone.from)
+    :pauses | :delays => @stops(lane).map(stop => stop.at)
+  }
+}
+
+pub fn Rally.has(self, item: Item) -> Bool { item.index < @places(item.lane).size }
+
+pub fn Rally.place_of(self, item: Item) -> Km { @places(item.lane)[item.index] }
+
+// The nearest and the farthest places that an item can be moved to.
+pub fn Rally.range_of(self, item: Item) -> (Km, Km) {
+  last_place = @route.length - shortest_step
+  match item.lane {
+    :checkpoints => (shortest_step, last_place)
+    :pauses | :delays => (0, last_place)
+    :averages | :limits if item.index == 0 => (0, 0)
+    :averages | :limits => {
+      zones = @zones(item.lane)
+      end = zones.end_of(item.index, @route.length)
+      (zones.list[item.index - 1].from + shortest_step, end - shortest_step)
+    }
+  }
+}
+
+// What an edit to a zone that begins at `start` promises: each checkpoint up to there stays where
+// it is and keeps its time. If the zone is a speed limit's, every checkpoint does.
+pub spec fn keeps_earlier_times(before: Route, after: Route, lane: Lane, start: Km) -> Bool {
+  if lane is :averages | :limits {
+    after.checkpoints == before.checkpoints and every point in before.checkpoints {
+      if lane == :limits or point.at <= start {
+        unrounded_time(after, point.at) == unrounded_time(before, point.at)
+      }
+    }
+  }
+}
+
+fn edit_zones(edit route: Route, lane: Lane, change: ZoneEdit) -> ignorable Bool {
+  claim keeps_earlier_times(old route, route, lane, (old route).averages.start_of_edit(change))
+
+  if lane == :limits { route.limits.apply(change) } else { route.averages.apply(change) }
+}
+
+// A new zone has the speed of the one that it's cut from.
+pub fn Rally.add(edit self, lane: Lane, at: Km) -> Item {
+  claim if fails { identical(self, old self) }
+  claim keeps_earlier_times(old @route, @route, lane, at)
+
+  first_place = if lane is :pauses | :delays { 0 } else { shortest_step }
+  if @places(lane).has(at) { fail Refusal.taken(lane) }
+  check_range(at, first_place, @route.length - shortest_step)
+
+  match lane {
+    :checkpoints => @route.checkpoints.push(Checkpoint { at })
+    :averages | :limits =>
+      edit_zones(edit @route, lane, :begin(Zone { from: at, speed: @zones(lane).speed_at(at) }))
+    :pauses => @route.pauses.push(Stop { at, seconds: usual_stop })
+    :delays => @crew.delays.push(Stop { at, seconds: usual_stop })
+  }
+
+  Item { lane, index: @places(lane).find(at) else panic("it was just added") }
+}
+
+pub fn Rally.move(edit self, item: Item, to: Km) {
+  require @has(item)
+  claim if fails { identical(self, old self) }
+  claim keeps_earlier_times(old @route, @route, item.lane, min(to, old @place_of(item)))
+
+  (low, high) = @range_of(item)
+  check_range(to, low, high)
+  if @places(item.lane).find(to) is some(index) and index != item.index {
+    fail Refusal.taken(item.lane)
+  }
+
+  match item.lane {
+    :checkpoints => @route.checkpoints[item.index].at = to
+    :averages | :limits => edit_zones(edit @route, item.lane, :move_start(item.index, to))
+    :pauses => @route.pauses[item.index].at = to
+    :delays => @crew.delays[item.index].at = to
+  }
+}
+
+pub fn Rally.remove(edit self, item: Item) {
+  require @has(item)
+  claim if fails { identical(self, old self) }
+  claim keeps_earlier_times(old @route, @route, item.lane, old @place_of(item))
+
+  match item.lane {
+    :checkpoints => _ = @route.checkpoints.remove(item.index)
+    :averages | :limits => if not edit_zones(edit @route, item.lane, :remove(item.index)) {
+      fail Refusal.only_zone
+    }
+    :pauses => _ = @route.pauses.remove(item.index)
+    :delays => _ = @crew.delays.remove(item.index)
+  }
+}
+
+pub fn Rally.set_speed(edit self, zone: Item, speed: Speed) {
+  require @has(zone)
+  claim keeps_earlier_times(old @route, @route, zone.lane, old @place_of(zone))
+
+  edit_zones(edit @route, zone.lane, :set_speed(zone.index, speed))
+}
+
+pub fn Rally.set_seconds(edit self, stop: Item, seconds: Seconds) {
+  if stop.lane == :delays {
+    @crew.delays[stop.index].seconds = seconds
+  } else {
+    @route.pauses[stop.index].seconds = seconds
+  }
+}
+
+pub fn Rally.rename(edit self, item: Item, name: Str) {
+  match item.lane {
+    :checkpoints => @route.checkpoints[item.index].name = name
+    :averages | :limits => panic("a zone has no name")
+    :pauses => @route.pauses[item.index].name = name
+    :delays => @crew.delays[item.index].name = name
+  }
+}
+
+// The finish can't be brought back past anything, so that shortening a route never loses work.
+pub fn Rally.move_finish(edit self, to: Km) {
+  claim if fails { identical(self, old self) }
+
+  check_range(to, @last_place() + shortest_step, longest_route)
+  @route.length = to
+}
+
+fn Rally.last_place(self) -> Km {
+  Lane.all.flat_map(lane => @places(lane)).max() else panic("there's always a zone")
+}
+
+fn check_range(at: Km, low: Km, high: Km) {
+  if not low <= at <= high { fail Refusal.out_of_range(low, high) }
+}

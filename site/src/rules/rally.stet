@@ -1,0 +1,41 @@
+// The whole document: a route, who starts when, and the trial crew.
+import ./crew { Crew, OdometerError }
+import ./route { Checkpoint, Route, Stop }
+import ./starts { StartList }
+import ./timing { unrounded_time }
+import ./units { Km, Seconds, Speed, longest_route, shortest_step }
+import ./zones { Zone, ZoneEdit, Zones }
+
+part editing
+
+pub type Rally {
+  pub name: Text,
+  pub starts: StartList = StartList {},
+  pub readonly route: Route,
+  pub readonly crew: Crew = Crew {},
+}
+  claim is_on_the_road(@route, @crew), "has something at or beyond its finish"
+
+fn is_on_the_road(route: Route, crew: Crew) -> Bool {
+  route.averages.list.all(zone => zone.from < route.length)
+    and route.limits.list.all(zone => zone.from < route.length)
+    and route.checkpoints.all(point => 0 < point.at < route.length)
+    and route.pauses.all(pause => pause.at < route.length)
+    and crew.delays.all(delay => delay.at < route.length)
+}
+
+pub fn Rally.new(name: Str, route: Route, crew: Crew = Crew {}) -> Rally {
+  require is_on_the_road(route, crew)
+
+  Rally { name, route, crew }
+}
+
+pub fn Rally.blank() -> Rally {
+  Rally("New rally", Route { length: 10, averages: Zones(45), limits: Zones(80) })
+}
+
+pub fn Rally.set_odometer_error(edit self, error: OdometerError) { @crew.odometer_error = error }
+
+pub fn Rally.set_top_speed(edit self, speed: Speed) { @crew.top_speed = speed }
+
+pub fn Rally.set_follows_advice(edit self, follows: Bool) { @crew.follows_advice = follows }

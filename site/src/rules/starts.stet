@@ -1,0 +1,21 @@
+// Who sets off when.
+import time { TimeOfDay }
+import ./units { Seconds }
+
+pub type CarNumber = Int where 1 <= it <= 150, "Enter a number from 1 to 150."
+
+pub data StartList {
+  first_start: TimeOfDay = TimeOfDay { hour: 9, minute: 0, second: 0, ms: 0 },
+  interval: Seconds = 60,
+  cars: CarNumber = 6,
+
+  // The trial crew starts beside this car, and is scored against it.
+  trial_car: CarNumber = 3,
+} where trial_car <= cars
+
+// The seconds from the first car's start to this one's.
+pub fn StartList.start_of(self, car: Int) -> Int { (car - 1) * @interval }
+
+pub fn StartList.set_cars(edit self, cars: CarNumber) {
+  self = StartList { ..self, cars, trial_car: min(@trial_car, cars) }
+}
