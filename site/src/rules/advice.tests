@@ -1,5 +1,6 @@
-import ./fixtures { stops_of, zones_of }
+import ./fixtures { stops_of }
 import ./route { Checkpoint }
+import ./zones { zones_of }
 
 // Each kilometer takes 100 seconds. The village from 2 to 3 km leaves no room to go faster.
 fn village_road() -> Route {

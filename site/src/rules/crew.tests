@@ -1,7 +1,8 @@
-import ./fixtures { route_of, stops_of, zones_of }
+import ./fixtures { route_of, stops_of }
 import ./route { Checkpoint }
 import ./timing { ideal_seconds }
 import ./units { Seconds }
+import ./zones { zones_of }
 
 // Each kilometer takes 100 seconds, and ends at a checkpoint.
 fn steady_road() -> Route {

@@ -1,4 +1,4 @@
-import ./fixtures { zones_of }
+import ./zones { zones_of }
 
 fn village_road() -> Route {
   Route { length: 6, averages: zones_of(36, [(3, 60)]), limits: zones_of(90, [(2, 50), (4, 80)]) }

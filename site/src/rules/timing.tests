@@ -1,5 +1,6 @@
-import ./fixtures { route_of, zones_of }
+import ./fixtures { route_of }
 import ./units { Seconds, Speed }
+import ./zones { zones_of }
 
 test "each zone is driven at its own speed" {
   route = route_of(10, zones_of(36, [(2, 60), (5, 45)]))

@@ -19,6 +19,13 @@ pub type ZoneEdit =
 
 pub fn Zones.new(speed: Speed) -> Zones { Zones { list: [Zone { from: 0, speed }] } }
 
+// Takes the first zone's speed, and then where each other zone begins and its speed.
+pub fn zones_of(first: Speed, others: [(Km, Speed)] = []) -> Zones {
+  var made = Zones(first)
+  for (from, speed) in others { made.apply(:begin(Zone { from, speed })) }
+  made
+}
+
 // The zone that a car is in as it leaves this point.
 pub fn Zones.index_at(self, at: Km) -> Size {
   claim result < @list.size and @list[result].from <= at

@@ -1,0 +1,55 @@
+/* A faster zone is a deeper green. */
+.zone {
+  position: absolute;
+  inset-block: 0.3rem;
+  display: flex;
+  align-items: center;
+  justify-content: center;
+  flex-wrap: wrap;
+  overflow: hidden;
+  border-radius: 0.3rem;
+  box-shadow: inset 0 0 0 1px var(--card);
+  background: color-mix(in oklab, #0f3d2b clamp(0%, (var(--speed) - 30) * 4%, 100%), #477f5c);
+  color: var(--cream);
+}
+
+/* This fills the first line's height, so a label that doesn't fit wraps out of sight whole. */
+.zone::before { content: ""; height: 100%; }
+.zone b { font-size: 1rem; }
+.zone small { margin-left: 0.25rem; color: inherit; font-size: 0.7rem; }
+
+.zone.limit { inset-block: 0.2rem; background: var(--sand); }
+
+.zone.limit b {
+  display: grid;
+  flex: none;
+  place-content: center;
+  width: 1.7rem;
+  height: 1.7rem;
+  border: 3px solid #c3362b;
+  border-radius: 50%;
+  background: white;
+  color: #1d1a15;
+  font-size: 0.68rem;
+}
+
+.marker {
+  position: absolute;
+  top: 50%;
+  display: flex;
+  align-items: center;
+  translate: -50% -50%;
+  padding: 0.2rem 0.45rem;
+  border: 1px solid;
+  border-radius: 0.3rem;
+  background: var(--card);
+  font-size: 0.75rem;
+  line-height: 1.2;
+  white-space: nowrap;
+}
+
+.checkpoint, .finish { flex-direction: column; gap: 0; }
+.checkpoint { border-color: #9a7420; background: #f6d777; color: #2c2208; }
+.finish { left: 100%; background: var(--foreground); color: var(--card); }
+.stop { gap: 0.2rem; border-radius: 1rem; color: var(--pause); font-weight: 600; }
+.stop.delay { color: var(--crew); }

@@ -1,0 +1,58 @@
+// The zones and markers in the track's lanes.
+import icons { Icon }
+import ../rules/format
+import ../rules/rally { Item, Lane }
+import ../rules/route { Stop }
+import ../rules/units { Km }
+import ../rules/zones { Zone }
+import ../state/document
+import ./scale { percent }
+
+pub view LaneItems(lane: Lane) {
+  match lane {
+    :checkpoints => for index, point in document.rally.route.checkpoints key index {
+      <CheckpointMarker item={Item { lane, index }} at={point.at}/>
+    }
+    :averages | :limits => for index, zone in document.rally.zones(lane).list key index {
+      <ZoneBlock item={Item { lane, index }} zone={zone}/>
+    }
+    :pauses | :delays => for index, stop in document.rally.stops(lane) key index {
+      <StopMarker item={Item { lane, index }} stop={stop}/>
+    }
+  }
+  if lane == :checkpoints and document.controls.last() is some(finish) {
+    <div class="marker finish">
+      <b>{finish.label}</b><span>{format.duration(finish.ideal)}</span>
+    </div>
+  }
+}
+
+view ZoneBlock(item: Item, zone: Zone) {
+  live end = document.rally.zones(item.lane).end_of(item.index, document.length)
+
+  <div
+    class="zone"
+    class.limit={item.lane == :limits}
+    style.left="{percent(F64(zone.from))}%"
+    style.width="{percent(F64(@end - zone.from))}%"
+    style.--speed={F64(zone.speed)}
+  >
+    <b>{format.speed(zone.speed)}</b>
+    if item.lane == :averages { <small>"km/h"</small> }
+  </div>
+}
+
+view CheckpointMarker(item: Item, at: Km) {
+  control = document.controls.first_where(control => control.at == at) else return
+
+  <div class="marker checkpoint" style.left="{percent(F64(at))}%">
+    <b>{control.label}</b><span>{format.duration(control.ideal)}</span>
+  </div>
+}
+
+view StopMarker(item: Item, stop: Stop) {
+  <div class="marker stop" class.delay={item.lane == :delays} style.left="{percent(F64(stop.at))}%">
+    <Icon name={if item.lane == :delays { icons.wrench } else { icons.hourglass }}/>
+    "{stop.seconds} s"
+  </div>
+}

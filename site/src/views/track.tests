@@ -1,0 +1,26 @@
+import test_tabs { css, open_tab }
+
+with test_tabs
+
+test "the sample's checkpoints show their ideal times" {
+  // The first is 2.6 km at 45 and 0.75 km at 36, which is 208 + 75 seconds.
+  tab = open_tab("/")
+  expect tab.texts(css(".checkpoints .marker b")) == ["CP 1", "CP 2", "CP 3", "CP 4", "Finish"]
+  expect tab.texts(css(".checkpoints .marker span")) == ["4:43", "10:02", "13:51", "18:53", "22:38"]
+}
+
+test "the lanes show the zones, pauses and delays" {
+  tab = open_tab("/")
+  expect tab.texts(css(".averages .zone b")) == ["45", "36", "49.5", "40", "50", "42"]
+  expect tab.texts(css(".limits .zone b")) == ["80", "40", "60", "40", "70", "50"]
+  expect tab.texts(css(".pauses .marker")) == ["15 s", "30 s"]
+  expect tab.texts(css(".delays .marker")) == ["45 s", "35 s"]
+}
+
+test "a zone is drawn over its own part of the ruler" {
+  tab = open_tab("/")
+  ruler = tab.bounding_box(css("#ruler"))
+  zone = tab.bounding_boxes(css(".averages .zone"))[2]
+  expect ((zone.x - ruler.x) / ruler.width * 16.0).to_fixed(1) == "4.5"
+  expect (zone.width / ruler.width * 16.0).to_fixed(1) == "3.7"
+}
