@@ -1,0 +1,58 @@
+import ./crew { drive }
+import ./fixtures { route_of, stops_of }
+import ./units { Km, Seconds, Speed }
+import ./zones { zones_of }
+
+fn replay_of(route: Route, crew: Crew) -> Replay { Replay(route, crew, drive(route, crew)) }
+
+// A kilometer takes 100 seconds at the average, and 50 flat out.
+fn delayed_run(follows_advice: Bool = true) -> Replay {
+  crew = Crew { top_speed: 72, follows_advice, delays: stops_of([(1, 40)]) }
+  replay_of(route_of(4, zones_of(36), [(3, 20)]), crew)
+}
+
+fn describe(point: Waypoint) -> Text {
+  "{point.km.to_fixed(2)} {point.activity.name} at {point.speed.to_fixed(0)}, {point.seconds_late().to_fixed(0)} late"
+}
+
+test "the crew stops, hurries until it's on time, and carries on" {
+  replay = delayed_run()
+  expect [-5.0, 50.0, 130.0, 160.0, 200.0, 310.0, 999.0].map(
+    seconds => describe(replay.crew_after(seconds))
+  )
+    == [
+      "0.00 waiting at 0, 0 late",
+      "0.50 keeping_pace at 36, 0 late",
+      "1.00 delayed at 0, 30 late",
+      "1.40 catching_up at 72, 20 late",
+      "2.00 keeping_pace at 36, 0 late",
+      "3.00 paused at 0, 0 late",
+      "4.00 finished at 0, 0 late",
+    ]
+}
+
+test "a crew that ignores the advice stays late" {
+  expect describe(delayed_run(follows_advice: false).crew_at(1.4))
+    == "1.40 keeping_pace at 36, 40 late"
+}
+
+test "a low limit holds the crew back" {
+  route = Route { length: 2, averages: zones_of(36), limits: zones_of(30) }
+  expect describe(replay_of(route, Crew {}).crew_at(1.0)) == "1.00 held_back at 30, 20 late"
+}
+
+test "an ideal car pauses, but isn't delayed" {
+  replay = delayed_run()
+  expect [130.0, 310.0, 370.0].map(seconds => replay.ideal_km_after(seconds).to_fixed(2))
+    == ["1.30", "3.00", "3.50"]
+}
+
+test "scrubbing to a distance and to its time find the same place" (
+  averages: List<(Km, Speed)>,
+  pauses: List<(Km, Seconds)>,
+  crew: Crew,
+  at: Km,
+) {
+  replay = replay_of(route_of(300, zones_of(40, averages), pauses), crew)
+  expect (replay.crew_after(replay.crew_at(F64(at)).crew_time).km - F64(at)).abs() < 0.000001
+}
