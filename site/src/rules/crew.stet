@@ -3,6 +3,7 @@
 // They change speed and pause at the right places, since those are landmarks. But they judge their
 // pace by their odometer, so its error builds up without their knowing. They do know what a delay
 // or a speed limit has cost them, and that's the time that they can try to win back.
+import json { Json }
 import ./exact_time { ExactTime, later_of }
 import ./route { Route, Stop, seconds_stopped_at }
 import ./stretches { Stretch, is_legal, stretches_of }
@@ -12,7 +13,7 @@ import ./units { Km, Speed }
 pub type Percent = Decimal(1)
 pub type OdometerError = Percent where -10 <= it <= 10, "Enter an error from -10% to 10%."
 
-pub data Crew {
+pub data Crew is Json {
   // At 2%, the odometer shows 1.02 km for each real one.
   odometer_error: OdometerError = 0,
   top_speed: Speed = 80,

@@ -1,4 +1,5 @@
 // The whole document: a route, who starts when, and the trial crew.
+import json { Json }
 import ./crew { Crew, OdometerError }
 import ./route { Checkpoint, Route, Stop }
 import ./starts { StartList }
@@ -15,6 +16,8 @@ pub type Rally {
   pub readonly crew: Crew = Crew {},
 }
   claim is_on_the_road(@route, @crew), "has something at or beyond its finish"
+
+pub Rally is Json
 
 fn is_on_the_road(route: Route, crew: Crew) -> Bool {
   route.averages.list.all(zone => zone.from < route.length)

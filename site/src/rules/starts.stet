@@ -1,10 +1,11 @@
 // Who sets off when.
+import json { Json }
 import time { TimeOfDay }
 import ./units { Seconds }
 
 pub type CarNumber = Int where 1 <= it <= 150, "Enter a number from 1 to 150."
 
-pub data StartList {
+pub data StartList is Json {
   first_start: TimeOfDay = TimeOfDay { hour: 9, minute: 0, second: 0, ms: 0 },
   interval: Seconds = 60,
   cars: CarNumber = 6,

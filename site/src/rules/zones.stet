@@ -1,15 +1,18 @@
 // A road that's divided into zones, each of which has a speed. A route has two such divisions: one
 // for its average speeds, and one for its speed limits.
+import json { Json }
 import ./units { Km, Speed }
 
 // A zone runs until the next one begins, so there can be no gap or overlap.
-pub data Zone { from: Km, speed: Speed }
+pub data Zone is Json { from: Km, speed: Speed }
 
 pub type Zones { pub readonly list: List<Zone> }
   claim @list.size > 0 and @list[0].from == 0
   claim every later in 0..@list.size {
     every earlier in 0..later { @list[earlier].from < @list[later].from }
   }
+
+pub Zones is Json
 
 pub type ZoneEdit =
   | begin(zone: Zone)

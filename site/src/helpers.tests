@@ -1,0 +1,36 @@
+// A rally whose numbers are easy to work out by hand, for the page tests.
+import json
+import test_tabs { BrowserTab, css, open_tab }
+import ./rules/crew { Crew }
+import ./rules/rally { Rally }
+import ./rules/route { Checkpoint, Route, Stop }
+import ./rules/starts { StartList }
+import ./rules/zones { zones_of }
+
+// A kilometer takes 100 seconds up to 4 km and 60 after that, so with the pause the controls are
+// due at 200, 540 and 660 seconds. The crew starts at 09:01:00, and loses 70 seconds at 1 km. They
+// win back 40 by 2 km, none in the village, and the other 30 between 3 and 3.6 km.
+pub fn simple_rally() -> Rally {
+  route = Route {
+    length: 8,
+    averages: zones_of(36, [(4, 60)]),
+    limits: zones_of(60, [(2, 36), (3, 90)]),
+    pauses: [Stop { at: 5, seconds: 20, name: "Gate" }],
+    checkpoints: [Checkpoint { at: 6, name: "Bridge" }, Checkpoint { at: 2, name: "Mill" }],
+  }
+
+  crew = Crew { top_speed: 72, delays: [Stop { at: 1, seconds: 70, name: "Sheep" }] }
+
+  var rally = Rally("Spring Trial", route, crew: crew)
+  rally.starts = StartList { interval: 60, cars: 3, trial_car: 2 }
+  rally
+}
+
+pub fn open_rally(rally: Rally = simple_rally()) -> BrowserTab {
+  tab = open_tab("/")
+  tab.store(:local, "rally", json.encode(rally))
+  tab.reload()
+  tab
+}
+
+pub fn ideal_times(tab: BrowserTab) -> List<Text> { tab.texts(css(".checkpoints .marker span")) }
