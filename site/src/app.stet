@@ -1,4 +1,5 @@
 import ./state/document
+import ./views/dashboard { Dashboard }
 import ./views/track { Track }
 
 view Page() {
@@ -9,6 +10,7 @@ view Page() {
         "The rally that was saved in this browser couldn't be read, so this is the sample."
       </p>
     }
+    <Dashboard/>
     <Track/>
   </main>
 }

@@ -1,4 +1,5 @@
 // A control is a place where cars are timed: a checkpoint, or the finish.
+import ./crew { Leg, clocked_at }
 import ./route { Route }
 import ./timing { ideal_seconds }
 import ./units { Km }
@@ -14,13 +15,25 @@ pub data Control {
 pub fn controls_of(route: Route) -> List<Control> {
   var controls = List<Control>()
   for index, point in route.checkpoints.sorted_by(point => point.at) {
-    controls.push(control(route, "CP {index + 1}", point.name, point.at))
+    controls.push(control_at(route, "CP {index + 1}", point.name, point.at))
   }
 
-  controls.push(control(route, "Finish", "", route.length))
+  controls.push(control_at(route, "Finish", "", route.length))
   controls
 }
 
-fn control(route: Route, label: Str, name: Str, at: Km) -> Control {
+fn control_at(route: Route, label: Str, name: Str, at: Km) -> Control {
   Control { label, name, at, ideal: ideal_seconds(route, at) }
 }
+
+// How the trial crew did at a control.
+pub data Score { control: Control, clocked: Int }
+
+pub fn scores_of(controls: [Control], legs: [Leg]) -> List<Score> {
+  controls.map(control => Score { control, clocked: clocked_at(legs, control.at) })
+}
+
+pub fn Score.seconds_late(self) -> Int { @clocked - @control.ideal }
+
+// Each second costs a point, whether it's early or late.
+pub fn Score.points(self) -> Int { @seconds_late().abs() }

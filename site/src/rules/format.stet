@@ -2,6 +2,10 @@
 import time { TimeOfDay }
 import ./units { Speed }
 
+pub fn whole(number: F64) -> Int {
+  number.round().to_int() else panic("a time or a distance is finite")
+}
+
 pub fn duration(seconds: Int) -> Text {
   (hours, minutes, rest) = (seconds / 3600, seconds / 60 % 60, (seconds % 60).zero_pad(2))
   if hours == 0 { "{minutes}:{rest}" } else { "{hours}:{minutes.zero_pad(2)}:{rest}" }

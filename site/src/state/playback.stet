@@ -1,0 +1,81 @@
+// Where the replay has got to.
+import ../rules/format
+import ../rules/units { Km }
+import ./document
+
+const float_noise = 1e-9
+
+// The replay stays at whichever of the two was scrubbed last, while edits change the other. A time
+// is in seconds since the first car's start.
+type Cursor = time(F64) | distance(Km)
+
+// The sample opens partway through, so that there are cars on the road.
+var cursor: Cursor = if document.is_first_visit { :distance(9.4) } else { :time(0.0) }
+pub var is_playing = false
+pub var rate = 30
+
+live crew_start = F64(document.rally.starts.start_of(document.rally.starts.trial_car))
+live last_start = F64(document.rally.starts.start_of(document.rally.starts.cars))
+
+// When the last car is in.
+pub live end = max(
+  @crew_start + document.run.end().crew_time,
+  @last_start + document.run.end().ideal_time,
+).ceil()
+
+pub live crew = match @cursor {
+  :time(seconds) => document.run.crew_after(seconds - @crew_start)
+  :distance(at) => document.run.crew_at(F64(at))
+}
+
+pub live now = match @cursor {
+  :time(seconds) => min(seconds, @end)
+  :distance(_) => @crew_start + @crew.crew_time
+}
+
+// The nearest place to the crew at which something can be put.
+pub live place: Km = Km.units((@crew.km * 100.0).round().to_int_clamped(0, document.length.units))
+
+live scored = document.scores.filter(score => F64(score.control.at) <= @crew.km + float_noise)
+pub live points_so_far = @scored.sum(score => score.points())
+
+pub live second = format.whole(@now)
+
+// At a control this is the marshal's figure. That compares two rounded times, so it can be a second
+// away from the gap itself.
+pub live seconds_late = match @scored.last() {
+  some(score) if @crew.km <= F64(score.control.at) + float_noise => score.seconds_late()
+  else => format.whole(@crew.seconds_late())
+}
+
+pub fn go_to_time(seconds: F64) {
+  @is_playing = false
+  @cursor = :time(seconds)
+}
+
+pub fn go_to_distance(at: Km) {
+  @is_playing = false
+  @cursor = :distance(at)
+}
+
+pub fn set_rate(times: Int) { @rate = times }
+
+pub fn play_or_pause() {
+  if not @is_playing and @now >= @end { @cursor = :time(0.0) }
+  @is_playing = not @is_playing
+}
+
+task play {
+  run while @is_playing
+
+  var last_frame = await Window.next_frame()
+  while @now < @end {
+    frame = await Window.next_frame()
+
+    // A hidden tab gets no frames, and shouldn't leap ahead when it's shown again.
+    @cursor = :time(@now + min(frame - last_frame, 250.0) / 1000.0 * F64(@rate))
+    last_frame = frame
+  }
+
+  @is_playing = false
+}

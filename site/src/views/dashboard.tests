@@ -1,0 +1,85 @@
+import test_tabs { BrowserTab, css, wait }
+import ../helpers { open_rally, simple_rally }
+import ../rules/rally { Rally }
+import ../rules/route { Checkpoint, Route }
+import ../rules/zones { zones_of }
+
+with test_tabs
+
+fn readings(tab: BrowserTab) -> List<Text> {
+  tab.texts(css("#clock, #points, #lateness, #activity"))
+}
+
+fn drums(tab: BrowserTab, id: Str) -> Text? { tab.attribute(css("#{id} .drums"), "aria-label") }
+
+test "scrubbing by distance sets the clock" {
+  tab = open_rally()
+  expect readings(tab) == ["09:00:00", "0", "on time", "Waiting to start"]
+  tab.type("Distance", "1.5")
+  expect readings(tab) == ["09:04:20", "0", "50 s late", "Catching up at 60 km/h"]
+  expect tab.value("Time") == "260"
+  tab.type("Distance", "2")
+  expect readings(tab) == ["09:04:50", "30", "30 s late", "Catching up at 60 km/h"]
+  expect tab.attribute(css(".needle"), "transform") == "rotate(53)"
+}
+
+test "scrubbing by time sets the distance" {
+  tab = open_rally()
+  tab.type("Time", "180")
+  expect readings(tab) == ["09:03:00", "0", "20 s late", "Stopped by a delay"]
+  expect drums(tab, "road-km") == "1.00 km"
+  tab.type("Time", "530")
+  expect readings(tab) == ["09:08:50", "30", "on time", "Stopped for a pause"]
+  expect tab.value("Distance").to_float() == 5.0
+}
+
+test "the odometer shows its error" {
+  var rally = simple_rally()
+  rally.set_odometer_error(2)
+  tab = open_rally(rally)
+  tab.type("Distance", "7.5")
+  expect drums(tab, "road-km") == "7.50 km" and drums(tab, "odometer") == "7.65 km"
+  expect tab.texts(css("#odometer .drums span")) == ["0", "7", "6", "5"]
+  expect readings(tab)[2..] == ["12 s late", "Holding 58.8 km/h"]
+}
+
+test "at a control, the dashboard agrees with the score" {
+  // The crew takes 14.54 seconds where 14.4 are due. That's close, but the marshal has 15
+  // against 14.
+  route = Route {
+    length: 1,
+    averages: zones_of(50),
+    limits: zones_of(80),
+    checkpoints: [Checkpoint { at: 0.2 }],
+  }
+
+  var rally = Rally("Short", route)
+  rally.set_odometer_error(1)
+  tab = open_rally(rally)
+  tab.type("Distance", "0.2")
+  expect readings(tab)[..3] == ["09:02:15", "1", "1 s late"]
+}
+
+test "the replay runs until the last car is in, and then plays again from the start" {
+  tab = open_rally()
+  tab.set_frame_rate(10)
+  tab.type("Replay speed", "100×")
+  tab.click("Play")
+  wait(7s)
+  expect tab.is_visible("Pause")
+  wait(2s)
+  expect readings(tab) == ["09:13:00", "30", "on time", "Finished"]
+  tab.click("Play")
+  wait(1s)
+  tab.click("Pause")
+  wait(5s)
+  expect 80 <= (tab.value("Time").to_int() else 0) <= 100
+}
+
+test "scrubbing stops the replay" {
+  tab = open_rally()
+  tab.click("Play")
+  tab.type("Time", "90")
+  wait(1s)
+  expect readings(tab)[0] == "09:01:30" and tab.is_visible("Play")
+}
