@@ -34,3 +34,15 @@ pub fn open_rally(rally: Rally = simple_rally()) -> BrowserTab {
 }
 
 pub fn ideal_times(tab: BrowserTab) -> List<Text> { tab.texts(css(".checkpoints .marker span")) }
+
+// These two go by the ruler of the simple rally, which is 8 km long.
+pub fn ruler_reading(tab: BrowserTab, x: F64) -> Text {
+  ruler = tab.bounding_box(css("#ruler"))
+  ((x - ruler.x) / ruler.width * 8.0).to_fixed(1)
+}
+
+pub fn point_at_km(tab: BrowserTab, lane: Str, km: F64) {
+  body = css(".{lane} .lane-body")
+  box = tab.bounding_box(body)
+  tab.point_at(body, box.width * km / 8.0, box.height / 2.0)
+}

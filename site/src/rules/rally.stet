@@ -15,7 +15,7 @@ pub type Rally {
   pub readonly route: Route,
   pub readonly crew: Crew = Crew {},
 }
-  claim is_on_the_road(@route, @crew), "has something at or beyond its finish"
+  claim is_on_the_road(@route, @crew)
 
 pub Rally is Json
 

@@ -8,9 +8,7 @@ pub data Zone is Json { from: Km, speed: Speed }
 
 pub type Zones { pub readonly list: List<Zone> }
   claim @list.size > 0 and @list[0].from == 0
-  claim every later in 0..@list.size {
-    every earlier in 0..later { @list[earlier].from < @list[later].from }
-  }
+  claim every index in 1..@list.size { @list[index - 1].from < @list[index].from }
 
 pub Zones is Json
 

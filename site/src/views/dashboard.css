@@ -29,8 +29,8 @@ select { flex: none; width: auto; border-color: #5f8270; background-color: #0f31
 .play :global(svg) { width: 1.3rem; height: 1.3rem; fill: currentColor; }
 
 .scrubbers { display: grid; flex: 1; gap: 0.15rem; }
-label { grid-template-columns: 4.4rem minmax(0, 1fr); align-items: center; }
-input { width: 100%; accent-color: var(--brass); }
+label { display: flex; align-items: center; justify-content: space-between; }
+input { --primary: var(--brass); --ring: var(--brass); width: calc(100% - 4.8rem); }
 
 label, dt {
   color: #e2cd98;

@@ -36,6 +36,7 @@
 .marker {
   position: absolute;
   top: 50%;
+  z-index: 2;
   display: flex;
   align-items: center;
   translate: -50% -50%;

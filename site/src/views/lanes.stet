@@ -11,7 +11,7 @@ import ./scale { percent }
 pub view LaneItems(lane: Lane) {
   match lane {
     :checkpoints => for index, point in document.rally.route.checkpoints key index {
-      <CheckpointMarker item={Item { lane, index }} at={point.at}/>
+      <CheckpointMarker at={point.at}/>
     }
     :averages | :limits => for index, zone in document.rally.zones(lane).list key index {
       <ZoneBlock item={Item { lane, index }} zone={zone}/>
@@ -42,7 +42,7 @@ view ZoneBlock(item: Item, zone: Zone) {
   </div>
 }
 
-view CheckpointMarker(item: Item, at: Km) {
+view CheckpointMarker(at: Km) {
   control = document.controls.first_where(control => control.at == at) else return
 
   <div class="marker checkpoint" style.left="{percent(F64(at))}%">

@@ -15,3 +15,23 @@
   color: var(--muted-foreground);
   font-size: 0.7rem;
 }
+
+.ruler .lane-body { cursor: ew-resize; touch-action: none; }
+
+.overlay {
+  position: absolute;
+  inset: 7rem var(--lane-margin) 0 calc(var(--lane-title) + var(--lane-margin));
+  pointer-events: none;
+}
+
+.guide, .playhead { position: absolute; inset-block: 0; }
+.guide { border-left: 1px dashed color-mix(in srgb, var(--brass) 80%, transparent); }
+.playhead { z-index: 1; margin-left: -1px; border-left: 2px solid var(--crew); }
+
+.playhead::before {
+  content: "";
+  position: absolute;
+  left: -7px;
+  border: 6px solid transparent;
+  border-top: 8px solid var(--crew);
+}

@@ -2,13 +2,17 @@
 import ../rules/rally { Lane }
 import ../rules/units { Km }
 import ../state/document
+import ../state/playback
 import ./lanes { LaneItems }
-import ./scale { percent, round_step }
+import ./scale { km_under, percent, round_step }
+import ./scene { Scene }
 
 pub view Track() {
   <section class="track panel" aria-label="Distance track">
     <div class="scroller">
       <div class="lanes">
+        <Overlay/>
+        <Scene/>
         <Ruler/>
         for lane in Lane.all { <EditableLane lane={lane}/> }
       </div>
@@ -16,12 +20,37 @@ pub view Track() {
   </section>
 }
 
+// The lines that run down through every lane.
+view Overlay() {
+  <div class="overlay">
+    for control in document.controls key control.label {
+      <div class="guide" style.left="{percent(F64(control.at))}%"></div>
+    }
+    <div class="playhead" style.left="{percent(playback.crew.km)}%"></div>
+  </div>
+}
+
 view Ruler() {
+  var is_held = false
   live step = round_step(document.length.units, 16)
+
+  fn scrub(event: PointerEvent) {
+    if @is_held { playback.go_to_distance(km_under(event.client_x)) }
+  }
 
   <div class="lane ruler">
     <div class="lane-title">"km"</div>
-    <div class="lane-body" id="ruler">
+    <div
+      class="lane-body"
+      id="ruler"
+      on.pointerdown={
+        @is_held = event.button == 0
+        scrub(event)
+      }
+      on.pointermove={scrub(event)}
+      on.pointerup={@is_held = false}
+      on.pointercancel={@is_held = false}
+    >
       for units in 0..=document.length.units by @step {
         km = F64(Km.units(units))
         <span class="tick" style.left="{percent(km)}%">

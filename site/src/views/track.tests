@@ -1,4 +1,5 @@
 import test_tabs { css, open_tab }
+import ../helpers { ruler_reading, open_rally, point_at_km }
 
 with test_tabs
 
@@ -23,4 +24,15 @@ test "a zone is drawn over its own part of the ruler" {
   zone = tab.bounding_boxes(css(".averages .zone"))[2]
   expect ((zone.x - ruler.x) / ruler.width * 16.0).to_fixed(1) == "4.5"
   expect (zone.width / ruler.width * 16.0).to_fixed(1) == "3.7"
+}
+
+test "dragging along the ruler scrubs by distance, until it's let go" {
+  tab = open_rally()
+  point_at_km(tab, "ruler", 1.0)
+  tab.pointer_down()
+  point_at_km(tab, "ruler", 3.0)
+  tab.pointer_up()
+  point_at_km(tab, "ruler", 5.0)
+  expect ruler_reading(tab, tab.bounding_box(css(".playhead")).x) == "3.0"
+  expect tab.texts(css("#lateness")) == ["30 s late"]
 }
