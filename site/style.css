@@ -12,6 +12,9 @@
   --ideal: light-dark(#17553b, #7cc79c);
   --crew: light-dark(#b92f24, #ff8a7a);
   --pause: light-dark(#2c5a8c, #93bdeb);
+  --tarmac: light-dark(#8d8678, #55524a);
+  --sky: light-dark(#bcd9dc, #1c2b3d);
+  --horizon: light-dark(#fbeecb, #6b5648);
   --font-heading: "Iowan Old Style", "Palatino Linotype", Palatino, Georgia, "Liberation Serif", serif;
   --radius: 0.4rem;
   --spacing: 3.5px;

@@ -30,6 +30,7 @@ pub fn zones_of(first: Speed, others: [(Km, Speed)] = []) -> Zones {
 // The zone that a car is in as it leaves this point.
 pub fn Zones.index_at(self, at: Km) -> Size {
   claim result < @list.size and @list[result].from <= at
+  claim every earlier in 0..result { @list[earlier].from < at }
   claim every later in result + 1..@list.size { at < @list[later].from }
 
   @list.find_last_where(zone => zone.from <= at) else panic("the first zone begins at 0")

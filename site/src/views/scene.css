@@ -1,9 +1,6 @@
 .scene {
   --lane-height: 7rem;
   --road: 2.5rem;
-  --tarmac: light-dark(#8d8678, #55524a);
-  --sky: light-dark(#bcd9dc, #1c2b3d);
-  --horizon: light-dark(#fbeecb, #6b5648);
   position: relative;
   border-top: 0;
   background:
