@@ -66,3 +66,22 @@ main {
   height: var(--lane-height, 2.3rem);
   margin-inline: var(--lane-margin);
 }
+
+.workbench { display: grid; grid-template-columns: minmax(0, 1fr) 17.5rem; gap: 0.9rem; }
+.sidebar { display: grid; grid-template-rows: minmax(12rem, 1fr); gap: 0.6rem; }
+
+@media (width < 70rem) {
+  .workbench { grid-template-columns: minmax(0, 1fr); }
+  .sidebar { grid-template: none / repeat(auto-fit, minmax(15rem, 1fr)); }
+}
+
+.settings { display: grid; align-content: start; gap: 0.5rem; padding: 0.7rem 0.9rem 0.85rem; }
+.settings > header { display: flex; align-items: center; justify-content: space-between; }
+.settings h2 { margin: 0; font-size: 1.15rem; }
+.settings h2::first-letter { text-transform: uppercase; }
+.settings :is(p, label) { margin: 0; font-size: 0.8rem; }
+
+.fields { display: grid; grid-template-columns: repeat(2, minmax(0, 1fr)); gap: 0.45rem 0.6rem; }
+.fields label { row-gap: 0.15rem; }
+.fields .whole { grid-column: 1 / -1; }
+input:invalid { border-color: var(--destructive); }

@@ -46,3 +46,8 @@ pub fn point_at_km(tab: BrowserTab, lane: Str, km: F64) {
   box = tab.bounding_box(body)
   tab.point_at(body, box.width * km / 8.0, box.height / 2.0)
 }
+
+pub fn enter(tab: BrowserTab, field: Str, text: Str) {
+  tab.type(field, text)
+  tab.press("enter")
+}

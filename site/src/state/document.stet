@@ -1,13 +1,19 @@
 // The rally that's open, which is saved in the browser, and what follows from it.
 import storage
+import extra/undo
 import ../rules/controls { controls_of, scores_of }
 import ../rules/crew { drive }
+import ../rules/rally { Rally }
 import ../rules/replay { Replay }
 import ../rules/sample { sample_rally }
+import ./editor
 
-live saved = storage.slot("rally", sample_rally())
+live saved = storage.slot("rally", sample_rally(), on.outside_change: follow_other_tab())
+var history = undo.History<Rally>.new()
 
 pub live rally = @saved.value
+pub live can_undo = @history.can_undo()
+pub live can_redo = @history.can_redo()
 pub live is_unreadable = @saved.is_unreadable
 pub live is_first_visit = @saved.found is none
 
@@ -17,3 +23,33 @@ pub live controls = controls_of(@rally.route)
 live legs = drive(@rally.route, @rally.crew)
 pub live scores = scores_of(@controls, @legs)
 pub live run = Replay(@rally.route, @rally.crew, @legs)
+
+// Makes a change, and saves it as one step that can be undone.
+pub fn change<R: Owned, E>(make_change: fn(edit Rally) -> R fails E) -> R fails E {
+  var edited = @rally
+  outcome = make_change(edit edited)
+  save(edited)
+  outcome
+}
+
+fn save(take edited: Rally) {
+  if edited == @saved.value { return }
+  @history.record(@saved.value)
+  @saved.set(edited)
+}
+
+pub type Direction = back | forward
+
+pub fn retrace(direction: Direction) {
+  before = @saved.value
+  var after = copy before
+  if direction == :back { @history.undo(edit after) } else { @history.redo(edit after) }
+  @saved.set(after)
+  editor.keep_selection_from(before)
+}
+
+// Undo mustn't erase what another tab has done.
+fn follow_other_tab() {
+  @history.clear()
+  editor.deselect()
+}

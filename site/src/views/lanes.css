@@ -54,3 +54,6 @@
 .finish { left: 100%; background: var(--foreground); color: var(--card); }
 .stop { gap: 0.2rem; border-radius: 1rem; color: var(--pause); font-weight: 600; }
 .stop.delay { color: var(--crew); }
+
+.zone[aria-pressed="true"] { box-shadow: inset 0 0 0 3px #e9ae2b; }
+.marker[aria-pressed="true"] { z-index: 3; box-shadow: 0 0 0 2px var(--card), 0 0 0 4px #e9ae2b; }

@@ -6,12 +6,14 @@ import ../rules/route { Stop }
 import ../rules/units { Km }
 import ../rules/zones { Zone }
 import ../state/document
+import ../state/editor
+import ./handle { Handle }
 import ./scale { percent }
 
 pub view LaneItems(lane: Lane) {
   match lane {
     :checkpoints => for index, point in document.rally.route.checkpoints key index {
-      <CheckpointMarker at={point.at}/>
+      <CheckpointMarker item={Item { lane, index }} at={point.at}/>
     }
     :averages | :limits => for index, zone in document.rally.zones(lane).list key index {
       <ZoneBlock item={Item { lane, index }} zone={zone}/>
@@ -30,29 +32,44 @@ pub view LaneItems(lane: Lane) {
 view ZoneBlock(item: Item, zone: Zone) {
   live end = document.rally.zones(item.lane).end_of(item.index, document.length)
 
-  <div
-    class="zone"
+  <button
+    class="plain zone"
     class.limit={item.lane == :limits}
     style.left="{percent(F64(zone.from))}%"
     style.width="{percent(F64(@end - zone.from))}%"
     style.--speed={F64(zone.speed)}
+    aria-label="{item.lane.title} {format.speed(zone.speed)} km/h from {zone.from} km"
+    aria-pressed={editor.selected == item}
+    on.click={editor.select(item)}
   >
     <b>{format.speed(zone.speed)}</b>
     if item.lane == :averages { <small>"km/h"</small> }
-  </div>
+  </button>
 }
 
-view CheckpointMarker(at: Km) {
+view CheckpointMarker(item: Item, at: Km) {
   control = document.controls.first_where(control => control.at == at) else return
+  time = format.duration(control.ideal)
 
-  <div class="marker checkpoint" style.left="{percent(F64(at))}%">
-    <b>{control.label}</b><span>{format.duration(control.ideal)}</span>
-  </div>
+  <Handle
+    item={item}
+    class="marker checkpoint"
+    aria-label="{control.label} at {at} km, due at {time}"
+    style.left="{percent(F64(at))}%"
+  >
+    <b>{control.label}</b><span>{time}</span>
+  </Handle>
 }
 
 view StopMarker(item: Item, stop: Stop) {
-  <div class="marker stop" class.delay={item.lane == :delays} style.left="{percent(F64(stop.at))}%">
+  <Handle
+    item={item}
+    class="marker stop"
+    class.delay={item.lane == :delays}
+    aria-label="{stop.seconds} s {item.lane.noun} at {stop.at} km"
+    style.left="{percent(F64(stop.at))}%"
+  >
     <Icon name={if item.lane == :delays { icons.wrench } else { icons.hourglass }}/>
     "{stop.seconds} s"
-  </div>
+  </Handle>
 }

@@ -1,7 +1,9 @@
 // The distance track: a stack of lanes that share one scale.
+import icons { Icon }
 import ../rules/rally { Lane }
 import ../rules/units { Km }
 import ../state/document
+import ../state/editor
 import ../state/playback
 import ./lanes { LaneItems }
 import ./scale { km_under, percent, round_step }
@@ -63,7 +65,19 @@ view Ruler() {
 
 view EditableLane(lane: Lane) {
   <div class="lane {lane.name}" role="group" aria-label={lane.title}>
-    <div class="lane-title">{lane.title}</div>
-    <div class="lane-body"><LaneItems lane={lane}/></div>
+    <div class="lane-title">
+      {lane.title}
+      <button
+        class="ghost icon small"
+        aria-label="Add a {lane.noun}"
+        data-tip="Add a {lane.noun} at the red line"
+        on.click={editor.add(lane, playback.place)}
+      >
+        <Icon name={icons.plus}/>
+      </button>
+    </div>
+    <div class="lane-body" on.dblclick={editor.add(lane, km_under(event.client_x))}>
+      <LaneItems lane={lane}/>
+    </div>
   </div>
 }

@@ -1,0 +1,45 @@
+// What's selected on the track, and the edits that can be refused.
+import widgets/toasts
+import ../rules/rally { Item, Lane, Rally, Refusal }
+import ../rules/units { Km }
+import ./document
+
+pub var selected: Item? = none
+
+pub fn select(item: Item) { @selected = item }
+
+pub fn deselect() { @selected = none }
+
+pub fn add(lane: Lane, at: Km) {
+  @selected = document.change(rally => rally.add(lane, at)) catch refusal {
+    return explain(refusal)
+  }
+
+  Window.focus("first-field")
+}
+
+pub fn move(item: Item, to: Km) {
+  document.change(rally => rally.move(item, to)) catch refusal { explain(refusal) }
+}
+
+pub fn remove(item: Item) {
+  document.change(rally => rally.remove(item)) catch refusal { return explain(refusal) }
+  @selected = none
+}
+
+// An item is known by its index, which may mean another item once its lane has grown or shrunk.
+pub fn keep_selection_from(before: Rally) {
+  item = @selected else return
+  if before.places(item.lane).size != document.rally.places(item.lane).size { @selected = none }
+}
+
+fn explain(refusal: Refusal) {
+  message = match refusal {
+    :out_of_range(low, high) => "That has to be between {low} and {high} km."
+    :taken(lane) if lane is :averages | :limits => "A {lane.noun} already begins there."
+    :taken(lane) => "There's already a {lane.noun} there."
+    :only_zone => "The road needs at least one of these."
+  }
+
+  toasts.show(message, kind: :warning)
+}

@@ -1,0 +1,46 @@
+// The top of the page: the rally's name, and the commands that apply to all of it.
+import icons { Icon }
+import ../rules/format
+import ../state/document
+
+pub view Masthead() {
+  <header class="masthead">
+    <div class="title">
+      <h1>"Regularity Rally Route Timer"</h1>
+      <input
+        aria-label="Rally name"
+        placeholder="Name this rally"
+        value={document.rally.name}
+        on.change={document.change(rally => { rally.name = value.trim() })}
+      />
+    </div>
+    <Summary/>
+    <div class="row">
+      <button
+        class="ghost icon"
+        aria-label="Undo"
+        data-tip="Undo"
+        disabled={not document.can_undo}
+        on.click={document.retrace(:back)}
+      >
+        <Icon name={icons.undo_2}/>
+      </button>
+      <button
+        class="ghost icon"
+        aria-label="Redo"
+        data-tip="Redo"
+        disabled={not document.can_redo}
+        on.click={document.retrace(:forward)}
+      >
+        <Icon name={icons.redo_2}/>
+      </button>
+    </div>
+  </header>
+}
+
+view Summary() {
+  finish = document.controls.last() else return
+  checkpoints = document.rally.route.checkpoints.size.with_noun("checkpoint", "checkpoints")
+
+  <p class="summary muted">"{finish.at} km in {format.duration(finish.ideal)} · {checkpoints}"</p>
+}
