@@ -5,13 +5,20 @@ import ../rules/controls { controls_of, scores_of }
 import ../rules/crew { drive }
 import ../rules/rally { Rally }
 import ../rules/replay { Replay }
+import ../rules/route { Route }
 import ../rules/sample { sample_rally }
 import ./editor
 
 live saved = storage.slot("rally", sample_rally(), on.outside_change: follow_other_tab())
+
+// A change that's shown but not yet saved, as during a drag.
+var draft: Rally? = none
 var history = undo.History<Rally>.new()
 
-pub live rally = @saved.value
+// The route before the latest change, to show which times that moved.
+pub var route_before: Route? = none
+
+pub live rally = @draft else @saved.value
 pub live can_undo = @history.can_undo()
 pub live can_redo = @history.can_redo()
 pub live is_unreadable = @saved.is_unreadable
@@ -32,8 +39,24 @@ pub fn change<R: Owned, E>(make_change: fn(edit Rally) -> R fails E) -> R fails 
   outcome
 }
 
+pub fn preview<E>(make_change: fn(edit Rally) fails E) fails E {
+  var edited = @saved.value
+  make_change(edit edited)
+  @route_before = @saved.value.route
+  @draft = edited
+}
+
+pub fn keep_preview() { save(@rally) }
+
+pub fn discard_preview() {
+  @draft = none
+  @route_before = none
+}
+
 fn save(take edited: Rally) {
+  @draft = none
   if edited == @saved.value { return }
+  @route_before = @saved.value.route
   @history.record(@saved.value)
   @saved.set(edited)
 }
@@ -41,6 +64,9 @@ fn save(take edited: Rally) {
 pub type Direction = back | forward
 
 pub fn retrace(direction: Direction) {
+  if @draft is not none { return editor.deselect() }
+
+  @route_before = none
   before = @saved.value
   var after = copy before
   if direction == :back { @history.undo(edit after) } else { @history.redo(edit after) }

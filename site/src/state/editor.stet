@@ -1,14 +1,18 @@
 // What's selected on the track, and the edits that can be refused.
 import widgets/toasts
 import ../rules/rally { Item, Lane, Rally, Refusal }
-import ../rules/units { Km }
+import ../rules/units { Distance, Km }
 import ./document
 
 pub var selected: Item? = none
 
 pub fn select(item: Item) { @selected = item }
 
-pub fn deselect() { @selected = none }
+// This also calls off a drag, since only the selected item can be dragged.
+pub fn deselect() {
+  document.discard_preview()
+  @selected = none
+}
 
 pub fn add(lane: Lane, at: Km) {
   @selected = document.change(rally => rally.add(lane, at)) catch refusal {
@@ -25,6 +29,21 @@ pub fn move(item: Item, to: Km) {
 pub fn remove(item: Item) {
   document.change(rally => rally.remove(item)) catch refusal { return explain(refusal) }
   @selected = none
+}
+
+pub fn nudge(item: Item, distance: Distance) {
+  move(item, nearest_in_range(item, document.rally.place_of(item) + distance))
+}
+
+// An item that's dragged onto another stays where it last was, until it's dragged past.
+pub fn drag(item: Item, toward: Distance) {
+  to = nearest_in_range(item, toward)
+  document.preview(rally => rally.move(item, to)) catch _ {}
+}
+
+fn nearest_in_range(item: Item, wanted: Distance) -> Km {
+  (low, high) = document.rally.range_of(item)
+  wanted.clamp(low, high)
 }
 
 // An item is known by its index, which may mean another item once its lane has grown or shrunk.

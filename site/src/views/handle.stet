@@ -1,15 +1,73 @@
-// A button on the track that stands for an item.
-import ../rules/rally { Item }
+// A button on the track that selects an item, and moves it when it's dragged or by the arrow keys.
+import ../rules/rally { Item, Lane }
+import ../rules/units { Distance, Km, shortest_step }
+import ../state/document
 import ../state/editor
+import ./scale { distance_across }
+
+// A hand that moves less than this is clicking.
+const slop_pixels = 3.0
+const snap_pixels = 5.0
+
+data Grab { client_x: F64, at: Km, has_moved: Bool = false }
 
 pub view Handle(item: Item, children: view(), ...button) {
+  var grab: Grab? = none
+
+  fn pick_up(event: PointerEvent) {
+    if event.button != 0 { return }
+    editor.select(item)
+    @grab = Grab { client_x: event.client_x, at: document.rally.place_of(item) }
+  }
+
+  fn follow(event: PointerEvent) {
+    if editor.selected != item { @grab = none }
+    held = @grab else return
+    pixels = event.client_x - held.client_x
+    if pixels.abs() < slop_pixels and not held.has_moved { return }
+    editor.drag(item, snapped(item, held.at + distance_across(pixels)))
+    @grab = Grab { ..held, has_moved: true }
+  }
+
+  fn put_down() {
+    if @grab.take() is not none { document.keep_preview() }
+  }
+
+  fn put_back() {
+    if @grab.take() is not none { document.discard_preview() }
+  }
+
   <button
-    class="plain"
+    class="plain handle"
     aria-pressed={editor.selected == item}
-    on.click={editor.select(item)}
+    on.click={if event.click_count == 0 { editor.select(item) }}
     on.dblclick={event.stop_propagation()}
+    on.pointerdown={pick_up(event)}
+    on.pointermove={follow(event)}
+    on.pointerup={put_down()}
+    on.pointercancel={put_back()}
+    on.keydown={nudge(item, event)}
     ...
   >
     children()
   </button>
+}
+
+// Lines an item up with whatever is very near it in another lane.
+fn snapped(item: Item, wanted: Distance) -> Distance {
+  others = Lane.all.filter(lane => lane != item.lane).flat_map(lane => document.rally.places(lane))
+  nearest = others.min_by(place => (place - wanted).abs()) else return wanted
+  if (nearest - wanted).abs() <= distance_across(snap_pixels) { nearest } else { wanted }
+}
+
+fn nudge(item: Item, event: KeyEvent) {
+  direction = match event.key {
+    "ArrowLeft" => -1
+    "ArrowRight" => 1
+    else => return
+  }
+
+  event.prevent_default()
+  editor.select(item)
+  editor.nudge(item, shortest_step * direction * if event.shift { 10 } else { 1 })
 }

@@ -12,7 +12,9 @@ pub view Inspector() {
       <Selection key={(item.lane, item.index)} item={item}/>
     } else {
       <h2>"Lay out the route"</h2>
-      <p class="muted">"Click a zone or a marker to change it."</p>
+      <p class="muted">
+        "Click a zone or a marker to change it. Drag a marker to move it, or a brass grip to trim a zone."
+      </p>
       <p class="muted">
         "Double-click a lane to add to it, or press its + to add at the red line."
       </p>

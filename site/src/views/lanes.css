@@ -57,3 +57,31 @@
 
 .zone[aria-pressed="true"] { box-shadow: inset 0 0 0 3px #e9ae2b; }
 .marker[aria-pressed="true"] { z-index: 3; box-shadow: 0 0 0 2px var(--card), 0 0 0 4px #e9ae2b; }
+
+.grip { position: absolute; inset-block: 0; z-index: 2; width: 1.25rem; translate: -50%; }
+
+.grip::before {
+  content: "";
+  position: absolute;
+  inset: 24% 0.37rem;
+  border: 1px solid #6f5a26;
+  border-radius: 3px;
+  background: linear-gradient(90deg, #fbeab9, var(--brass));
+}
+
+.grip:is(:hover, [aria-pressed="true"])::before { inset: 10% 0.3rem; }
+
+.shift {
+  position: absolute;
+  top: -0.45rem;
+  left: calc(100% - 1.3rem);
+  padding-inline: 0.3rem;
+  border-radius: 1rem;
+  background: #2c5a8c;
+  color: white;
+  font-size: 0.65rem;
+  font-style: normal;
+  font-weight: 700;
+}
+
+.finish .shift { right: -0.3rem; left: auto; }

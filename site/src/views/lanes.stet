@@ -1,8 +1,10 @@
 // The zones and markers in the track's lanes.
 import icons { Icon }
+import ../rules/controls { Control }
 import ../rules/format
 import ../rules/rally { Item, Lane }
 import ../rules/route { Stop }
+import ../rules/timing { ideal_seconds }
 import ../rules/units { Km }
 import ../rules/zones { Zone }
 import ../state/document
@@ -24,7 +26,7 @@ pub view LaneItems(lane: Lane) {
   }
   if lane == :checkpoints and document.controls.last() is some(finish) {
     <div class="marker finish">
-      <b>{finish.label}</b><span>{format.duration(finish.ideal)}</span>
+      <b>{finish.label}</b><span>{format.duration(finish.ideal)}</span><Shift control={finish}/>
     </div>
   }
 }
@@ -45,6 +47,16 @@ view ZoneBlock(item: Item, zone: Zone) {
     <b>{format.speed(zone.speed)}</b>
     if item.lane == :averages { <small>"km/h"</small> }
   </button>
+  if item.index > 0 {
+    <Handle
+      item={item}
+      class="grip"
+      aria-label="Start of the {item.lane.noun} at {zone.from} km"
+      style.left="{percent(F64(zone.from))}%"
+    >
+      ""
+    </Handle>
+  }
 }
 
 view CheckpointMarker(item: Item, at: Km) {
@@ -57,8 +69,18 @@ view CheckpointMarker(item: Item, at: Km) {
     aria-label="{control.label} at {at} km, due at {time}"
     style.left="{percent(F64(at))}%"
   >
-    <b>{control.label}</b><span>{time}</span>
+    <b>{control.label}</b><span>{time}</span><Shift control={control}/>
   </Handle>
+}
+
+// How far the latest change moved a control's time.
+view Shift(control: Control) {
+  before = document.route_before else return
+  seconds = control.ideal - ideal_seconds(before, control.at)
+
+  if seconds != 0 {
+    <i class="shift">"{if seconds > 0 { "+" } else { "−" }}{seconds.abs()} s"</i>
+  }
 }
 
 view StopMarker(item: Item, stop: Stop) {

@@ -1,6 +1,7 @@
 // Converts between distances along the road and places on the track.
 import page
-import ../rules/units { Km }
+import ../rules/format
+import ../rules/units { Distance, Km }
 import ../state/document
 
 // How far along the track a distance is drawn, in percent.
@@ -8,10 +9,14 @@ pub fn percent(km: F64) -> F64 { (km / F64(document.length) * 100_000.0).round()
 
 // The place on the road that's nearest to a position in the window.
 pub fn km_under(client_x: F64) -> Km {
-  ruler = page.rect("#ruler") else panic("the ruler is always drawn")
-  steps = document.length.units
-  Km.units(((client_x - ruler.x) / ruler.width * F64(steps)).round().to_int_clamped(0, steps))
+  distance_across(client_x - ruler().x).clamp(0, document.length)
 }
+
+pub fn distance_across(pixels: F64) -> Distance {
+  Distance.units(format.whole(pixels / ruler().width * F64(document.length.units)))
+}
+
+fn ruler() -> page.Rect { page.rect("#ruler") else panic("the ruler is always drawn") }
 
 // The smallest round step that divides a span into no more than `most` parts.
 pub fn round_step(span: Int, most: Int) -> Int {

@@ -1,0 +1,1 @@
+.handle { cursor: ew-resize; touch-action: none; }

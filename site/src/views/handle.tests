@@ -1,0 +1,63 @@
+import test_tabs { BrowserTab, css }
+import ../helpers { ideal_times, open_rally, point_at_km }
+
+with test_tabs
+
+fn start_dragging(tab: BrowserTab, lane: Str, from: F64, to: F64) {
+  point_at_km(tab, lane, from)
+  tab.pointer_down()
+  point_at_km(tab, lane, to)
+}
+
+test "trimming a zone shows which times move, and is one step to undo" {
+  tab = open_rally()
+  start_dragging(tab, "averages", 4.0, 4.5)
+
+  // This is near enough to snap to the pause at 5 km.
+  point_at_km(tab, "averages", 5.03)
+  expect ideal_times(tab) == ["9:40", "3:20", "11:40"]
+  expect tab.texts(css(".shift")) == ["+40 s", "+40 s"]
+  tab.pointer_up()
+  point_at_km(tab, "averages", 7.0)
+  expect tab.value("From (km)") == "5.00"
+  tab.click("Undo")
+  expect ideal_times(tab) == ["9:00", "3:20", "11:00"] and tab.is_disabled("Undo")
+  expect tab.count(css(".shift")) == 0
+}
+
+test "a zone can't be dragged past its neighbor" {
+  tab = open_rally()
+  start_dragging(tab, "limits", 2.0, 7.0)
+  tab.pointer_up()
+  expect tab.value("From (km)") == "2.99"
+}
+
+test "a checkpoint is renumbered when it's dragged past another" {
+  tab = open_rally()
+  start_dragging(tab, "checkpoints", 6.0, 1.0)
+  tab.pointer_up()
+  expect tab.is_visible("CP 1 at 1.00 km, due at 1:40") and tab.value("Name") == "Bridge"
+}
+
+test "a shaky click moves nothing" {
+  tab = open_rally()
+  start_dragging(tab, "checkpoints", 6.0, 6.02)
+  tab.pointer_up()
+  expect tab.value("At (km)") == "6.00" and tab.is_disabled("Undo")
+}
+
+test "a touch that's canceled puts the item back" {
+  tab = open_rally()
+  tab.finger_down("20 s pause at 5.00 km", 10.0, 10.0)
+  tab.finger_move(css(".pauses .lane-body"), 20.0, 10.0)
+  expect ideal_times(tab)[1] == "3:40"
+  tab.cancel_touch()
+  expect ideal_times(tab)[1] == "3:20" and tab.is_disabled("Undo")
+}
+
+test "the arrow keys move an item by ten meters, or a hundred with Shift" {
+  tab = open_rally()
+  tab.press_in("70 s delay at 1.00 km", "shift+right")
+  tab.press("left")
+  expect tab.value("At (km)") == "1.09"
+}
