@@ -16,17 +16,24 @@ pub view Handle(item: Item, children: view(), ...button) {
 
   fn pick_up(event: PointerEvent) {
     if event.button != 0 { return }
-    editor.select(item)
+
+    // A finger doesn't take the focus, and a field only saves its entry when the focus leaves.
+    Window.focus("handle-{item.lane.name}-{item.index}")
     @grab = Grab { client_x: event.client_x, at: document.rally.place_of(item) }
   }
 
   fn follow(event: PointerEvent) {
-    if editor.selected != item { @grab = none }
     held = @grab else return
     pixels = event.client_x - held.client_x
-    if pixels.abs() < slop_pixels and not held.has_moved { return }
-    editor.drag(item, snapped(item, held.at + distance_across(pixels)))
-    @grab = Grab { ..held, has_moved: true }
+    if not held.has_moved {
+      if pixels.abs() < slop_pixels { return }
+      editor.select(item)
+      @grab = Grab { ..held, has_moved: true }
+    }
+
+    if editor.selected == item {
+      editor.drag(item, snapped(item, held.at + distance_across(pixels)))
+    }
   }
 
   fn put_down() {
@@ -38,9 +45,10 @@ pub view Handle(item: Item, children: view(), ...button) {
   }
 
   <button
+    id="handle-{item.lane.name}-{item.index}"
     class="plain handle"
     aria-pressed={editor.selected == item}
-    on.click={if event.click_count == 0 { editor.select(item) }}
+    on.click={editor.select(item)}
     on.dblclick={event.stop_propagation()}
     on.pointerdown={pick_up(event)}
     on.pointermove={follow(event)}

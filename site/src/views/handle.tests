@@ -61,3 +61,11 @@ test "the arrow keys move an item by ten meters, or a hundred with Shift" {
   tab.press("left")
   expect tab.value("At (km)") == "1.09"
 }
+
+test "a half-typed entry is kept when a finger picks something else" {
+  tab = open_rally()
+  tab.click("20 s pause at 5.00 km")
+  tab.type("Seconds", "45")
+  tab.tap("70 s delay at 1.00 km")
+  expect tab.texts(css(".stop")) == ["45 s", "70 s"] and tab.value("Name") == "Sheep"
+}
