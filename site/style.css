@@ -82,6 +82,7 @@ main {
 .settings :is(p, label) { margin: 0; font-size: 0.8rem; }
 
 .fields { display: grid; grid-template-columns: repeat(2, minmax(0, 1fr)); gap: 0.45rem 0.6rem; }
+.fields.thirds { grid-template-columns: repeat(3, minmax(0, 1fr)); }
 .fields label { row-gap: 0.15rem; }
 .fields .whole { grid-column: 1 / -1; }
 input:invalid { border-color: var(--destructive); }

@@ -4,6 +4,7 @@ import ./state/document
 import ./views/dashboard { Dashboard }
 import ./views/inspector { Inspector }
 import ./views/masthead { Masthead }
+import ./views/settings { CrewSettings, EventSettings }
 import ./views/track { Track }
 
 view Page() {
@@ -19,6 +20,8 @@ view Page() {
       <Track/>
       <div class="sidebar">
         <Inspector/>
+        <CrewSettings/>
+        <EventSettings/>
       </div>
     </div>
     <toasts.ToastList/>

@@ -26,6 +26,10 @@ pub fn move(item: Item, to: Km) {
   document.change(rally => rally.move(item, to)) catch refusal { explain(refusal) }
 }
 
+pub fn move_finish(to: Km) {
+  document.change(rally => rally.move_finish(to)) catch refusal { explain(refusal) }
+}
+
 pub fn remove(item: Item) {
   document.change(rally => rally.remove(item)) catch refusal { return explain(refusal) }
   @selected = none

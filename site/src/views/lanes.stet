@@ -25,9 +25,13 @@ pub view LaneItems(lane: Lane) {
     }
   }
   if lane == :checkpoints and document.controls.last() is some(finish) {
-    <div class="marker finish">
+    <button
+      class="plain marker finish"
+      on.click={Window.focus("route-length")}
+      on.dblclick={event.stop_propagation()}
+    >
       <b>{finish.label}</b><span>{format.duration(finish.ideal)}</span><Shift control={finish}/>
-    </div>
+    </button>
   }
 }
 

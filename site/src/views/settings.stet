@@ -1,0 +1,102 @@
+// The fields for the trial crew, and for the event as a whole.
+import widgets/toasts
+import ../rules/starts { CarNumber }
+import ../state/document
+import ../state/editor
+
+pub view CrewSettings() {
+  live crew = document.rally.crew
+
+  <section class="panel settings">
+    <h2>"Trial crew"</h2>
+    <div class="fields">
+      <label>
+        "Odometer error (%)"
+        <input
+          type="number"
+          step="0.1"
+          data-tip="At 2%, the odometer shows 1.02 km for each real one"
+          value={@crew.odometer_error}
+          on.change={document.change(rally => rally.set_odometer_error(value))}
+        />
+      </label>
+      <label>
+        "Top speed (km/h)"
+        <input
+          type="number"
+          step="any"
+          value={@crew.top_speed}
+          on.change={document.change(rally => rally.set_top_speed(value))}
+        />
+      </label>
+      <label class="whole">
+        <input
+          type="checkbox"
+          role="switch"
+          checked={@crew.follows_advice}
+          on.change={document.change(rally => rally.set_follows_advice(checked))}
+        />
+        "Follows the catch-up advice"
+      </label>
+    </div>
+  </section>
+}
+
+pub view EventSettings() {
+  live starts = document.rally.starts
+
+  <section class="panel settings">
+    <h2>"Event"</h2>
+    <div class="fields">
+      <label>
+        "Length (km)"
+        <input
+          id="route-length"
+          type="number"
+          step="any"
+          value={document.length}
+          on.change={editor.move_finish(value)}
+        />
+      </label>
+      <label>
+        "First start"
+        <input
+          type="time"
+          value={@starts.first_start}
+          on.change={document.change(rally => { rally.starts.first_start = value })}
+        />
+      </label>
+    </div>
+    <div class="fields thirds">
+      <label>
+        "Cars"
+        <input
+          type="number"
+          value={@starts.cars}
+          on.change={document.change(rally => rally.starts.set_cars(value))}
+        />
+      </label>
+      <label>
+        "Interval (s)"
+        <input
+          type="number"
+          value={@starts.interval}
+          on.change={document.change(rally => { rally.starts.interval = value })}
+        />
+      </label>
+      <label>
+        "Trial car"
+        <input type="number" value={@starts.trial_car} on.change={choose_trial_car(value)}/>
+      </label>
+    </div>
+  </section>
+}
+
+fn choose_trial_car(number: CarNumber) {
+  last = document.rally.starts.cars
+  if number > last {
+    return toasts.show("The last car is number {last}.", kind: :warning)
+  }
+
+  document.change(rally => { rally.starts.trial_car = number })
+}
