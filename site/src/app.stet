@@ -1,5 +1,6 @@
 import widgets/toasts
 import widgets/tooltips
+import ./rules/format
 import ./state/document
 import ./views/dashboard { Dashboard }
 import ./views/inspector { Inspector }
@@ -24,7 +25,22 @@ view Page() {
         <EventSettings/>
       </div>
     </div>
+    <SpeedingWarning/>
     <toasts.ToastList/>
     <tooltips.Tooltips/>
   </main>
+}
+
+// This goes below the track, so that it can't move the track in the middle of a drag.
+view SpeedingWarning() {
+  places = document.stretches.filter(stretch => stretch.is_too_fast()).map(stretch => {
+    (average, limit) = (format.speed(stretch.average), format.speed(stretch.limit))
+    "{stretch.from} to {stretch.to} km ({average} km/h where the limit is {limit})"
+  })
+
+  if not places.is_empty() {
+    <p class="alert warning speeding" role="status">
+      "A crew would have to break the speed limit to keep time from {places.join(", and from ")}."
+    </p>
+  }
 }

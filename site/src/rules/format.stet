@@ -21,6 +21,10 @@ pub fn speed(value: Speed) -> Text {
   if value.units % 10 == 0 { "{value.units / 10}" } else { "{value}" }
 }
 
+pub fn signed(number: Int) -> Text {
+  if number > 0 { "+{number}" } else if number < 0 { "−{-number}" } else { "0" }
+}
+
 pub fn lateness(seconds: Int) -> Text {
   if seconds == 0 {
     "on time"
@@ -34,4 +38,5 @@ pub fn lateness(seconds: Int) -> Text {
 expect [0, 65, 3599, 3605].map(duration) == ["0:00", "1:05", "59:59", "1:00:05"]
 expect clock(TimeOfDay { hour: 23, minute: 59, second: 0, ms: 0 }, 125) == "00:01:05"
 expect speed(50) == "50" and speed(49.9) == "49.9"
+expect [-3, 0, 2].map(signed) == ["−3", "0", "+2"]
 expect [-3, 0, 2].map(lateness) == ["3 s early", "on time", "2 s late"]

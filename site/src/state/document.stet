@@ -1,12 +1,14 @@
 // The rally that's open, which is saved in the browser, and what follows from it.
 import storage
 import extra/undo
+import ../rules/advice { advise }
 import ../rules/controls { controls_of, scores_of }
 import ../rules/crew { drive }
 import ../rules/rally { Rally }
 import ../rules/replay { Replay }
 import ../rules/route { Route }
 import ../rules/sample { sample_rally }
+import ../rules/stretches { stretches_of }
 import ./editor
 
 live saved = storage.slot("rally", sample_rally(), on.outside_change: follow_other_tab())
@@ -25,10 +27,12 @@ pub live is_unreadable = @saved.is_unreadable
 pub live is_first_visit = @saved.found is none
 
 pub live length = @rally.route.length
+pub live stretches = stretches_of(@rally.route)
 pub live controls = controls_of(@rally.route)
 
 live legs = drive(@rally.route, @rally.crew)
 pub live scores = scores_of(@controls, @legs)
+pub live advice = advise(@rally.route, @rally.crew)
 pub live run = Replay(@rally.route, @rally.crew, @legs)
 
 // Makes a change, and saves it as one step that can be undone.

@@ -83,7 +83,7 @@ view Shift(control: Control) {
   seconds = control.ideal - ideal_seconds(before, control.at)
 
   if seconds != 0 {
-    <i class="shift">"{if seconds > 0 { "+" } else { "−" }}{seconds.abs()} s"</i>
+    <i class="shift">"{format.signed(seconds)} s"</i>
   }
 }
 

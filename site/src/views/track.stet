@@ -5,6 +5,7 @@ import ../rules/units { Km }
 import ../state/document
 import ../state/editor
 import ../state/playback
+import ./charts { LatenessChart, SpeedChart }
 import ./lanes { LaneItems }
 import ./scale { km_under, percent, round_step }
 import ./scene { Scene }
@@ -17,6 +18,8 @@ pub view Track() {
         <Scene/>
         <Ruler/>
         for lane in Lane.all { <EditableLane lane={lane}/> }
+        <SpeedChart/>
+        <LatenessChart/>
       </div>
     </div>
   </section>
