@@ -34,6 +34,8 @@ main {
   font-variant-numeric: tabular-nums;
 }
 
+h2 { font-family: var(--font-heading); }
+
 .panel {
   border: 1px solid var(--border);
   border-radius: 0.75rem;
@@ -86,3 +88,9 @@ main {
 .fields label { row-gap: 0.15rem; }
 .fields .whole { grid-column: 1 / -1; }
 input:invalid { border-color: var(--destructive); }
+
+@media print {
+  :root { --background: white; --card: white; }
+  main { display: block; padding: 0; }
+  .screen-only { display: none !important; }
+}

@@ -6,6 +6,7 @@ import ./views/dashboard { Dashboard }
 import ./views/inspector { Inspector }
 import ./views/masthead { Masthead }
 import ./views/settings { CrewSettings, EventSettings }
+import ./views/tables { Tables }
 import ./views/track { Track }
 
 view Page() {
@@ -17,7 +18,7 @@ view Page() {
       </p>
     }
     <Dashboard/>
-    <div class="workbench">
+    <div class="workbench screen-only">
       <Track/>
       <div class="sidebar">
         <Inspector/>
@@ -26,6 +27,7 @@ view Page() {
       </div>
     </div>
     <SpeedingWarning/>
+    <Tables/>
     <toasts.ToastList/>
     <tooltips.Tooltips/>
   </main>

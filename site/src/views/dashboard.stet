@@ -9,7 +9,7 @@ import ./instruments { Drums, LatenessGauge }
 live clock = format.clock(document.rally.starts.first_start, playback.second)
 
 pub view Dashboard() {
-  <section class="dashboard dark" aria-label="Replay">
+  <section class="dashboard dark screen-only" aria-label="Replay">
     <Transport/>
     <Instruments/>
   </section>

@@ -15,7 +15,7 @@ pub view Masthead() {
       />
     </div>
     <Summary/>
-    <div class="row">
+    <div class="row screen-only">
       <button
         class="ghost icon"
         aria-label="Undo"

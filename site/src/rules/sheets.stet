@@ -1,0 +1,118 @@
+// The timing tables, as rows of text that can be shown, printed or saved.
+import ./controls { Control, Score }
+import ./crew { Crew }
+import ./format
+import ./route { Route }
+import ./starts { StartList }
+import ./stretches { stretches_of }
+import ./timing { ideal_seconds }
+import ./units { Km }
+
+// Any more wouldn't fit across a sheet of paper.
+const controls_per_sheet = 7
+
+pub data Sheet { title: Text, headings: List<Text>, rows: List<List<Text>>, note: Text }
+
+pub fn score_sheet(scores: [Score]) -> Sheet {
+  var rows = List<List<Text>>()
+  for score in scores {
+    rows.push([
+      with_name(score.control.label, score.control.name),
+      "{score.control.at}",
+      format.duration(score.control.ideal),
+      format.duration(score.clocked),
+      format.lateness(score.seconds_late()),
+      "{score.points()}",
+    ])
+  }
+
+  Sheet {
+    title: "The trial crew loses {scores.sum(score => score.points()).with_noun("point", "points")}",
+    headings: ["Control", "km", "Ideal time", "Trial crew", "Error", "Points"],
+    rows,
+    note: "Each second early or late costs a point. Times run from the car's own start.",
+  }
+}
+
+pub fn road_book(route: Route, controls: [Control]) -> Sheet {
+  landmarks = route.pauses.map(pause => pause.at) + controls.map(control => control.at)
+  var rows: List<List<Text>> = [road_book_row(route, controls, 0, 0)]
+  for stretch in stretches_of(route, cuts: landmarks) {
+    rows.push(road_book_row(route, controls, stretch.from, stretch.to))
+  }
+
+  Sheet {
+    title: "Road book",
+    headings: ["Instruction", "Total km", "Interval km", "Ideal time"],
+    rows,
+    note: "Each time is when a car arrives, before any pause at that place.",
+  }
+}
+
+fn road_book_row(route: Route, controls: [Control], previous: Km, at: Km) -> List<Text> {
+  var steps = List<Text>()
+  if at == 0 { steps.push("Start") }
+  for control in controls {
+    if control.at == at { steps.push(with_name(control.label, control.name)) }
+  }
+
+  for pause in route.pauses {
+    if pause.at == at { steps.push(with_name("Pause {pause.seconds} s", pause.name)) }
+  }
+
+  for zone in route.averages.list {
+    if zone.from == at { steps.push("Average {format.speed(zone.speed)} km/h") }
+  }
+
+  for zone in route.limits.list {
+    if zone.from == at { steps.push("Limit {format.speed(zone.speed)}") }
+  }
+
+  [steps.join(" · "), "{at}", "{at - previous}", format.duration(ideal_seconds(route, at))]
+}
+
+pub fn timetables(starts: StartList, controls: [Control]) -> List<Sheet> {
+  var sheets = List<Sheet>()
+  for group in controls.chunks(controls_per_sheet) { sheets.push(timetable(starts, group)) }
+  sheets
+}
+
+fn timetable(starts: StartList, controls: [Control]) -> Sheet {
+  var rows = List<List<Text>>()
+  for car in 1..=starts.cars {
+    start = starts.start_of(car)
+    var row: List<Text> = ["{car}", format.clock(starts.first_start, start)]
+    row += controls.map(control => format.clock(starts.first_start, start + control.ideal))
+    rows.push(row)
+  }
+
+  var headings: List<Text> = ["Car", "Start"]
+  headings += controls.map(control => control.label)
+  places = controls.map(control => "{with_name(control.label, control.name)} at {control.at} km")
+  Sheet { title: "When each car is due", headings, rows, note: places.join(" · ") }
+}
+
+pub fn pace_table(route: Route, crew: Crew, step: Km) -> Sheet {
+  require step > 0
+
+  var rows = List<List<Text>>()
+  for count in 1..=route.length.units.ceil_div(step.units) {
+    at: Km = min(step * count, route.length)
+    rows.push([
+      "{at}",
+      format.duration(ideal_seconds(route, at)),
+      crew.odometer_reading(F64(at)).to_fixed(2),
+    ])
+  }
+
+  Sheet {
+    title: "Pace table",
+    headings: ["km", "Ideal time", "Trial odometer"],
+    rows,
+    note: "A crew that reaches each odometer reading at its ideal time cancels the odometer's error.",
+  }
+}
+
+fn with_name(label: Str, name: Str) -> Text {
+  if name.is_blank() { label } else { "{label} ({name})" }
+}

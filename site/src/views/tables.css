@@ -1,0 +1,25 @@
+.tables { padding: 0.7rem 1.1rem 1.1rem; }
+header { display: flex; flex-wrap: wrap; align-items: center; justify-content: space-between; gap: 0.6rem; }
+select { width: auto; }
+
+.sheets {
+  display: grid;
+  grid-template-columns: repeat(auto-fit, minmax(min(34rem, 100%), 1fr));
+  gap: 1.5rem 2rem;
+  padding-top: 1rem;
+}
+
+article { display: block; width: 100%; max-width: 56rem; margin-inline: auto; }
+h2 { margin: 0; font-size: 1.35rem; }
+p { margin: 0.15rem 0 0.7rem; font-size: 0.85rem; }
+
+@media screen {
+  .figures { max-height: 38rem; }
+}
+
+@media print {
+  .tables { padding: 0; border: 0; box-shadow: none; }
+  .sheets { display: block; }
+  article + article { margin-top: 2rem; }
+  h2, p { break-after: avoid; }
+}

@@ -1,0 +1,96 @@
+// The timing tables, which are all that's printed.
+import fields
+import icons { Icon }
+import extra/data_table
+import widgets/tabs
+import ../rules/sheets { Sheet }
+import ../rules/units { Km }
+import ../state/document
+
+table Report | title: Str {
+  score      | "Score"
+  road_book  | "Road book"
+  timetable  | "Timetable"
+  pace       | "Pace table"
+}
+
+const pace_steps: List<Km> = [0.1, 0.25, 0.5, 1, 5]
+
+var report = Report.score
+var pace_step: Km = 1
+
+live shown: List<Sheet> = match @report {
+  :score => [sheets.score_sheet(document.scores)]
+  :road_book => [sheets.road_book(document.rally.route, document.controls)]
+  :timetable => sheets.timetables(document.rally.starts, document.controls)
+  :pace => [sheets.pace_table(document.rally.route, document.rally.crew, @pace_step)]
+}
+
+pub view Tables() {
+  <section class="tables panel" aria-label="Timing tables">
+    <header class="screen-only">
+      <tabs.Tabs
+        id="reports"
+        aria-label="Timing tables"
+        items={Report.all}
+        selected={@report}
+        on.select={@report = value}
+      >
+        view label(tab) { {tab.title} }
+      </tabs.Tabs>
+      <Tools/>
+    </header>
+    <tabs.Panel id="reports" class="sheets">
+      for index, sheet in @shown key index { <SheetTable sheet={sheet}/> }
+    </tabs.Panel>
+  </section>
+}
+
+view Tools() {
+  <div class="row">
+    if @report == :pace {
+      <select aria-label="Distance between rows" value={edit @pace_step}>
+        for step in pace_steps { <option value="{step}">"Every {step} km"</option> }
+      </select>
+    }
+    <button class="primary" on.click={Window.print()}><Icon name={icons.printer}/>"Print"</button>
+  </div>
+}
+
+data Line { number: Int }
+Line is fields.Fields
+
+// The first column says what each row is about, and the others are figures.
+view SheetTable(sheet: Sheet) {
+  live columns = sheet.headings.map(heading => {
+    is_first = heading == sheet.headings[0]
+    data_table.column(
+      heading,
+      heading,
+      numeric: not is_first,
+      cell_class: if is_first { "wrap" } else { none },
+      has_data: false,
+    )
+  })
+
+  live lines = List.filled_by(sheet.rows.size, number => Line { number })
+  live table = data_table.table(@lines, line => "{line.number}", @columns, is_paged: false)
+
+  <article>
+    <h2>{sheet.title}</h2>
+    <p class="muted">{sheet.note}</p>
+    <data_table.Table
+      table={@table}
+      label={sheet.title}
+      empty="There are none."
+      cards={false}
+      class="figures"
+    >
+      view cell(line, heading) {
+        row = sheet.rows.get(line.number) else return
+        column = sheet.headings.find(heading) else return
+        {row[column]}
+      }
+    </data_table.Table>
+  </article>
+}

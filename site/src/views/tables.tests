@@ -1,0 +1,83 @@
+import test_tabs { BrowserTab, css }
+import ../helpers { open_rally, simple_rally }
+import ../rules/rally { Rally }
+
+with test_tabs
+
+fn rows(tab: BrowserTab, sheet: Int = 1) -> List<Text> {
+  article = "article:nth-of-type({sheet})"
+  cells = tab.texts(css("{article} tbody td")).filter(cell => not cell.is_empty())
+  var found = List<Text>()
+  for row in cells.chunks(tab.count(css("{article} thead th"))) { found.push(row.join(" | ")) }
+  found
+}
+
+test "the score counts seconds early as well as seconds late" {
+  // The odometer takes 1% off 200, 520 and 640 seconds of driving, but at the mill they're still
+  // hurrying after the sheep, so only the first kilometer's second shows.
+  var rally = simple_rally()
+  rally.set_odometer_error(-1)
+  tab = open_rally(rally)
+  expect rows(tab) == [
+    "CP 1 (Mill) | 2.00 | 3:20 | 3:49 | 29 s late | 29",
+    "CP 2 (Bridge) | 6.00 | 9:00 | 8:55 | 5 s early | 5",
+    "Finish | 8.00 | 11:00 | 10:54 | 6 s early | 6",
+  ]
+  expect tab.is_visible("The trial crew loses 40 points")
+}
+
+test "a route with no checkpoints is still timed at its finish" {
+  expect rows(open_rally(Rally.blank())) == ["Finish | 10.00 | 13:20 | 13:20 | on time | 0"]
+}
+
+test "the road book lists the instructions in order, without the trial crew's delays" {
+  tab = open_rally()
+  tab.click("Road book")
+  expect rows(tab) == [
+    "Start · Average 36 km/h · Limit 60 | 0.00 | 0.00 | 0:00",
+    "CP 1 (Mill) · Limit 36 | 2.00 | 2.00 | 3:20",
+    "Limit 90 | 3.00 | 1.00 | 5:00",
+    "Average 60 km/h | 4.00 | 1.00 | 6:40",
+    "Pause 20 s (Gate) | 5.00 | 1.00 | 7:40",
+    "CP 2 (Bridge) | 6.00 | 1.00 | 9:00",
+    "Finish | 8.00 | 2.00 | 11:00",
+  ]
+}
+
+test "the timetable gives each car's time of day at each control" {
+  tab = open_rally()
+  tab.click("Timetable")
+  expect rows(tab) == [
+    "1 | 09:00:00 | 09:03:20 | 09:09:00 | 09:11:00",
+    "2 | 09:01:00 | 09:04:20 | 09:10:00 | 09:12:00",
+    "3 | 09:02:00 | 09:05:20 | 09:11:00 | 09:13:00",
+  ]
+}
+
+test "a timetable that's too wide for the paper goes on in a second one" {
+  var rally = Rally.blank()
+  for km in 1..=8 { _ = rally.add(:checkpoints, Km(km)) }
+  tab = open_rally(rally)
+  tab.click("Timetable")
+  expect rows(tab, sheet: 2)[0] == "1 | 09:00:00 | 09:10:40 | 09:13:20"
+}
+
+test "the pace table ends at the finish, whatever its step" {
+  var rally = simple_rally()
+  rally.set_odometer_error(2)
+  tab = open_rally(rally)
+  tab.click("Pace table")
+  expect rows(tab).size == 8
+  tab.type("Distance between rows", "Every 5.00 km")
+  expect rows(tab) == ["5.00 | 7:40 | 5.10", "8.00 | 11:00 | 8.16"]
+}
+
+test "a printout has the rally's name and every row, and none of the editor" {
+  tab = open_rally()
+  tab.click("Pace table")
+  tab.type("Distance between rows", "Every 0.10 km")
+  expect tab.is_visible("Play") and tab.is_visible(css(".track"))
+  tab.set_printing(true)
+  expect rows(tab).size == 80 and tab.is_visible("Rally name")
+  expect not tab.is_visible("Play") and not tab.is_visible(css(".track"))
+}
