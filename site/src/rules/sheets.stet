@@ -1,12 +1,13 @@
 // The timing tables, as rows of text that can be shown, printed or saved.
+import ./advice { Advice }
 import ./controls { Control, Score }
 import ./crew { Crew }
 import ./format
 import ./route { Route }
 import ./starts { StartList }
-import ./stretches { stretches_of }
+import ./stretches { Stretch, stretches_of }
 import ./timing { ideal_seconds }
-import ./units { Km }
+import ./units { Km, Speed }
 
 // Any more wouldn't fit across a sheet of paper.
 const controls_per_sheet = 7
@@ -31,6 +32,51 @@ pub fn score_sheet(scores: [Score]) -> Sheet {
     headings: ["Control", "km", "Ideal time", "Trial crew", "Error", "Points"],
     rows,
     note: "Each second early or late costs a point. Times run from the car's own start.",
+  }
+}
+
+pub fn advice_sheet(plan: [Advice]) -> Sheet {
+  var rows = List<List<Text>>()
+  for advice in plan {
+    rows.push([
+      "{advice.from} to {advice.to}",
+      format.speed(advice.speed),
+      format.speed(advice.limit),
+      "{advice.seconds_regained.to_fixed(1)} s",
+      "{advice.seconds_left.to_fixed(1)} s",
+    ])
+  }
+
+  Sheet {
+    title: "Advice for the trial crew",
+    headings: ["km", "Drive at", "Limit", "Wins back", "Left to win"],
+    rows,
+    note: if plan.is_empty() {
+      "The crew has no lost time that it can win back. Try adding a delay."
+    } else {
+      "These are true speeds, in km/h. A crew can't see its odometer's error, so that isn't won back."
+    },
+  }
+}
+
+pub fn room_sheet(stretches: [Stretch], top_speed: Speed) -> Sheet {
+  var rows = List<List<Text>>()
+  for stretch in stretches {
+    spare = stretch.spare_seconds(top_speed)
+    amount = "{spare.abs().to_fixed(1)} s"
+    rows.push([
+      "{stretch.from} to {stretch.to}",
+      format.speed(stretch.average),
+      format.speed(stretch.limit),
+      if spare > 0.0 { amount } else if spare < 0.0 { "loses {amount}" } else { "none" },
+    ])
+  }
+
+  Sheet {
+    title: "Where any crew could catch up",
+    headings: ["km", "Average", "Limit", "Time to gain"],
+    rows,
+    note: "The most that's possible within the limit, in a car that does {format.speed(top_speed)} km/h.",
   }
 }
 

@@ -9,6 +9,7 @@ import ../state/document
 
 table Report | title: Str {
   score      | "Score"
+  catch_up   | "Catch-up"
   road_book  | "Road book"
   timetable  | "Timetable"
   pace       | "Pace table"
@@ -21,6 +22,10 @@ var pace_step: Km = 1
 
 live shown: List<Sheet> = match @report {
   :score => [sheets.score_sheet(document.scores)]
+  :catch_up => [
+    sheets.advice_sheet(document.advice),
+    sheets.room_sheet(document.stretches, document.rally.crew.top_speed),
+  ]
   :road_book => [sheets.road_book(document.rally.route, document.controls)]
   :timetable => sheets.timetables(document.rally.starts, document.controls)
   :pace => [sheets.pace_table(document.rally.route, document.rally.crew, @pace_step)]
@@ -82,7 +87,7 @@ view SheetTable(sheet: Sheet) {
     <data_table.Table
       table={@table}
       label={sheet.title}
-      empty="There are none."
+      empty="Nothing to list."
       cards={false}
       class="figures"
     >

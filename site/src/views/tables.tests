@@ -1,5 +1,5 @@
 import test_tabs { BrowserTab, css }
-import ../helpers { open_rally, simple_rally }
+import ../helpers { enter, open_rally, simple_rally }
 import ../rules/rally { Rally }
 
 with test_tabs
@@ -80,4 +80,28 @@ test "a printout has the rally's name and every row, and none of the editor" {
   tab.set_printing(true)
   expect rows(tab).size == 80 and tab.is_visible("Rally name")
   expect not tab.is_visible("Play") and not tab.is_visible(css(".track"))
+}
+
+test "the catch-up advice keeps to each stretch's limit, and follows a change to one" {
+  tab = open_rally()
+  tab.click("Catch-up")
+  expect rows(tab)
+    == ["1.00 to 2.00 | 60 | 60 | 40.0 s | 30.0 s", "3.00 to 3.60 | 72 | 90 | 30.0 s | 0.0 s"]
+  expect rows(tab, sheet: 2) == [
+    "0.00 to 2.00 | 36 | 60 | 80.0 s",
+    "2.00 to 3.00 | 36 | 36 | none",
+    "3.00 to 4.00 | 36 | 90 | 50.0 s",
+    "4.00 to 8.00 | 60 | 90 | 40.0 s",
+  ]
+
+  tab.click("Speed limit 90 km/h from 3.00 km")
+  enter(tab, "Speed limit (km/h)", "45")
+  expect rows(tab)[1..] == ["3.00 to 4.00 | 45 | 45 | 20.0 s | 10.0 s"]
+  expect rows(tab, sheet: 2)[3] == "4.00 to 8.00 | 60 | 45 | loses 80.0 s"
+}
+
+test "a crew with nothing to win back gets no advice" {
+  tab = open_rally(Rally.blank())
+  tab.click("Catch-up")
+  expect tab.has_text(css(".tables"), "has no lost time that it can win back")
 }
