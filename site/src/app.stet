@@ -1,3 +1,4 @@
+import widgets/dialog
 import widgets/toasts
 import widgets/tooltips
 import ./rules/format
@@ -28,6 +29,7 @@ view Page() {
     </div>
     <SpeedingWarning/>
     <Tables/>
+    <dialog.ConfirmDialog/>
     <toasts.ToastList/>
     <tooltips.Tooltips/>
   </main>

@@ -1,7 +1,12 @@
 // The top of the page: the rally's name, and the commands that apply to all of it.
 import icons { Icon }
+import uploads
+import widgets/menus
 import ../rules/format
+import ../rules/rally { Rally }
+import ../rules/sample { sample_rally }
 import ../state/document
+import ../state/transfer
 
 pub view Masthead() {
   <header class="masthead">
@@ -34,6 +39,7 @@ pub view Masthead() {
       >
         <Icon name={icons.redo_2}/>
       </button>
+      <FileButtons/>
     </div>
   </header>
 }
@@ -43,4 +49,25 @@ view Summary() {
   checkpoints = document.rally.route.checkpoints.size.with_noun("checkpoint", "checkpoints")
 
   <p class="summary muted">"{finish.at} km in {format.duration(finish.ideal)} · {checkpoints}"</p>
+}
+
+view FileButtons() {
+  <menus.Menu class="ghost">
+    view label() { <Icon name={icons.file_plus}/>"New" }
+    <menus.MenuItem on.click={transfer.replace_rally(Rally.blank())}>"Empty rally"</menus.MenuItem>
+    <menus.MenuItem on.click={transfer.replace_rally(sample_rally())}>
+      "Sample rally"
+    </menus.MenuItem>
+  </menus.Menu>
+  <uploads.FileButton
+    class="ghost"
+    accept=".json"
+    multiple={false}
+    on.files={for file in value { transfer.open_file(file) }}
+  >
+    <Icon name={icons.folder_open}/>"Open"
+  </uploads.FileButton>
+  <button class="ghost" data-tip="Save a copy as a file" on.click={transfer.save_rally()}>
+    <Icon name={icons.download}/>"Save"
+  </button>
 }

@@ -1,0 +1,41 @@
+// Brings whole rallies into the page, and sends them out as files.
+import browser
+import json
+import widgets/dialog
+import widgets/toasts
+import ../rules/rally { Rally }
+import ../rules/sample { sample_rally }
+import ./document
+import ./editor
+import ./playback
+
+pub action replace_rally(replacement: Rally) {
+  skip if running
+
+  has_work = document.rally != sample_rally() and document.rally != Rally.blank()
+  warning = "This browser keeps one rally. To keep this one too, save it to a file first."
+  if has_work {
+    if not await dialog.confirm("Replace this rally?", detail: warning, accept: "Replace") {
+      return
+    }
+  }
+
+  document.change(rally => { rally = replacement })
+  editor.deselect()
+  playback.go_to_time(0.0)
+}
+
+pub action open_file(file: File) {
+  queue if running
+
+  if await Files.read_text(file) is some(text) and json.try_decode<Rally>(text) is some(opened) {
+    replace_rally(opened)
+  } else {
+    toasts.show("That file isn't a rally that this page can read.", kind: :error)
+  }
+}
+
+pub fn save_rally() {
+  name = if document.rally.name.is_blank() { "Rally" } else { document.rally.name }
+  Files.download(File([json.encode(document.rally)], "{name}.json"))
+}
