@@ -7,10 +7,10 @@ const float_noise = 1e-9
 
 // The replay stays at whichever of the two was scrubbed last, while edits change the other. A time
 // is in seconds since the first car's start.
-type Cursor = time(F64) | distance(Km)
+pub type Cursor = time(F64) | distance(Km)
 
 // The sample opens partway through, so that there are cars on the road.
-var cursor: Cursor = if document.is_first_visit { :distance(9.4) } else { :time(0.0) }
+pub var cursor: Cursor = if document.is_first_visit { :distance(9.4) } else { :time(0.0) }
 pub var is_playing = false
 pub var rate = 30
 

@@ -1,6 +1,6 @@
 .track { overflow: hidden; }
 .scroller { overflow-x: auto; }
-.lanes { position: relative; min-width: 46rem; overflow: clip; user-select: none; }
+.lanes { position: relative; width: calc(max(100%, 46rem) * var(--zoom)); overflow: clip; user-select: none; }
 
 .ruler { --lane-height: 1.75rem; }
 .checkpoints { --lane-height: 3.1rem; }

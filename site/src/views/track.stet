@@ -9,11 +9,12 @@ import ./charts { LatenessChart, SpeedChart }
 import ./lanes { LaneItems }
 import ./scale { km_under, percent, round_step }
 import ./scene { Scene }
+import ./zoom { ZoomButtons }
 
 pub view Track() {
   <section class="track panel" aria-label="Distance track">
-    <div class="scroller">
-      <div class="lanes">
+    <div class="scroller" id="scroller">
+      <div class="lanes" id="lanes" style.--zoom={zoom.factor}>
         <Overlay/>
         <Scene/>
         <Ruler/>
@@ -37,14 +38,14 @@ view Overlay() {
 
 view Ruler() {
   var is_held = false
-  live step = round_step(document.length.units, 16)
+  live step = round_step(document.length.units, 16 * zoom.factor)
 
   fn scrub(event: PointerEvent) {
     if @is_held { playback.go_to_distance(km_under(event.client_x)) }
   }
 
   <div class="lane ruler">
-    <div class="lane-title">"km"</div>
+    <div class="lane-title" id="ruler-title">"km"<ZoomButtons/></div>
     <div
       class="lane-body"
       id="ruler"

@@ -36,3 +36,16 @@ test "dragging along the ruler scrubs by distance, until it's let go" {
   expect ruler_reading(tab, tab.bounding_box(css(".playhead")).x) == "3.0"
   expect tab.texts(css("#lateness")) == ["30 s late"]
 }
+
+test "a zoomed track keeps the replay in view" {
+  tab = open_rally()
+  frame = tab.bounding_box(css("#scroller"))
+  tab.type("Distance", "7")
+  tab.click("Zoom in")
+  tab.click("Zoom in")
+  expect tab.bounding_box(css("#ruler")).width > frame.width * 3.0
+  expect tab.bounding_box(css(".playhead")).overlaps(frame)
+  tab.type("Distance", "1")
+  expect tab.bounding_box(css(".playhead")).overlaps(frame)
+  expect ruler_reading(tab, tab.bounding_box(css(".playhead")).x) == "1.0"
+}
