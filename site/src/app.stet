@@ -2,6 +2,7 @@ import widgets/dialog
 import widgets/toasts
 import widgets/tooltips
 import ./rules/format
+import ./state/commands
 import ./state/document
 import ./views/dashboard { Dashboard }
 import ./views/inspector { Inspector }
@@ -11,7 +12,7 @@ import ./views/tables { Tables }
 import ./views/track { Track }
 
 view Page() {
-  <main>
+  <main on.keydown={commands.press(event)}>
     <Masthead/>
     if document.is_unreadable {
       <p class="alert warning" role="alert">

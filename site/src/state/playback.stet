@@ -58,6 +58,16 @@ pub fn go_to_distance(at: Km) {
   @cursor = :distance(at)
 }
 
+pub fn go_to_previous_control() {
+  go_to_distance(document.controls.last_where(control => control.at < @place)?.at else 0)
+}
+
+pub fn go_to_next_control() {
+  go_to_distance(
+    document.controls.first_where(control => control.at > @place)?.at else document.length
+  )
+}
+
 pub fn set_rate(times: Int) { @rate = times }
 
 pub fn play_or_pause() {

@@ -69,3 +69,21 @@ test "a half-typed entry is kept when a finger picks something else" {
   tab.tap("70 s delay at 1.00 km")
   expect tab.texts(css(".stop")) == ["45 s", "70 s"] and tab.value("Name") == "Sheep"
 }
+
+test "a key calls off a drag, even if the pointer goes on moving" {
+  tab = open_rally()
+  start_dragging(tab, "averages", 4.0, 5.0)
+  tab.press(each("escape", "ctrl+z"))
+  point_at_km(tab, "averages", 7.0)
+  tab.pointer_up()
+  expect ideal_times(tab) == ["9:00", "3:20", "11:00"] and tab.is_disabled("Undo")
+}
+
+test "removing an item as it's dragged leaves the others alone" {
+  tab = open_rally()
+  start_dragging(tab, "checkpoints", 6.0, 7.0)
+  tab.press("delete")
+  point_at_km(tab, "checkpoints", 4.0)
+  tab.pointer_up()
+  expect ideal_times(tab) == ["3:20", "11:00"]
+}

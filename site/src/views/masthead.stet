@@ -7,6 +7,7 @@ import ../rules/rally { Rally }
 import ../rules/sample { sample_rally }
 import ../state/document
 import ../state/transfer
+import ./help { HelpButton }
 
 pub view Masthead() {
   <header class="masthead">
@@ -40,6 +41,7 @@ pub view Masthead() {
         <Icon name={icons.redo_2}/>
       </button>
       <FileButtons/>
+      <HelpButton/>
     </div>
   </header>
 }

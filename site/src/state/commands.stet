@@ -1,0 +1,47 @@
+// The keyboard shortcuts.
+import widgets/shortcuts { Command }
+import ../rules/rally { Lane }
+import ./document
+import ./editor
+import ./playback
+
+pub type Action =
+  | play
+  | previous_control
+  | next_control
+  | add(Lane)
+  | remove
+  | deselect
+  | undo
+  | redo
+
+pub const all: List<Command<Action>> = [
+  Command { id: :play, label: "Play or pause", keys: "p" },
+  Command { id: :previous_control, label: "Go to the previous checkpoint", keys: "j" },
+  Command { id: :next_control, label: "Go to the next checkpoint", keys: "k" },
+  Command { id: :add(:checkpoints), label: "Add a checkpoint at the red line", keys: "c" },
+  Command { id: :add(:averages), label: "Begin a speed zone there", keys: "a" },
+  Command { id: :add(:limits), label: "Begin a speed limit there", keys: "l" },
+  Command { id: :add(:pauses), label: "Add a pause there", keys: "s" },
+  Command { id: :add(:delays), label: "Delay the trial crew there", keys: "d" },
+  Command { id: :remove, label: "Remove what's selected", keys: "delete" },
+  Command { id: :deselect, label: "Deselect, or call off a drag", keys: "escape" },
+  Command { id: :undo, label: "Undo", keys: "mod+z" },
+  Command { id: :redo, label: "Redo", keys: "mod+shift+z" },
+]
+
+var listener = shortcuts.Listener()
+
+pub fn press(event: KeyEvent) {
+  chosen = @listener.press(event, all) else return
+  match chosen {
+    :play => playback.play_or_pause()
+    :previous_control => playback.go_to_previous_control()
+    :next_control => playback.go_to_next_control()
+    :add(lane) => editor.add(lane, playback.place)
+    :remove => if editor.selected is some(item) { editor.remove(item) }
+    :deselect => editor.deselect()
+    :undo => document.retrace(:back)
+    :redo => document.retrace(:forward)
+  }
+}
