@@ -89,6 +89,12 @@ h2 { font-family: var(--font-heading); }
 .fields .whole { grid-column: 1 / -1; }
 input:invalid { border-color: var(--destructive); }
 
+@media (width < 36rem) {
+  :root { --lane-title: 7rem; }
+  main { padding-inline: 0.5rem; }
+  .lane-title { padding-inline: 0.4rem 0; font-size: 0.7rem; }
+}
+
 @media print {
   :root { --background: white; --card: white; }
   main { display: block; padding: 0; }

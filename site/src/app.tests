@@ -16,3 +16,13 @@ test "a saved rally that breaks the rules gives way to the sample, with a warnin
   expect tab.has_text(css(".alert"), "couldn't be read")
   expect ideal_times(tab).last() == "22:38"
 }
+
+test "the page and each of its tables fit a phone" {
+  tab = open_tab("/")
+  tab.resize(390, 800)
+  for report in ["Score", "Catch-up", "Road book", "Timetable", "Pace table"] {
+    tab.click(report)
+    expect not tab.overflows_horizontally(css("html"))
+    expect not tab.overflows_horizontally(css("article:first-of-type .figures"))
+  }
+}

@@ -24,6 +24,7 @@ b { color: var(--crew); font-size: 0.72rem; line-height: 1.1rem; }
 
 /* As in a zone, a label that doesn't fit wraps out of sight. */
 .advised { position: absolute; display: flex; flex-wrap: wrap; justify-content: center; height: 1.1rem; overflow: hidden; }
+.advised b { align-self: start; background: var(--card); line-height: 0.9rem; }
 .advised::before { content: ""; height: 100%; }
 
 .score {

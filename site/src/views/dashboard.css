@@ -47,3 +47,13 @@ dd { display: flex; align-items: center; height: 2.2rem; margin: 0; font-size: 1
 .verdict { display: flex; align-items: center; gap: 0.9rem; }
 .verdict p { display: grid; width: 9.5rem; margin: 0; font-size: 0.8rem; }
 .verdict b { font: 700 1.5rem/1.2 var(--font-heading); }
+
+@media (width < 36rem) {
+  .dashboard { gap: 0.4rem 0.7rem; padding-inline: 0.8rem; }
+  .transport { display: contents; }
+  .scrubbers { flex-basis: 100%; order: 1; }
+  .instruments { order: 2; justify-content: space-between; width: 100%; column-gap: 0.3rem; }
+  dt { font-size: 0.6rem; }
+  dd { font-size: 1.05rem; }
+  .verdict p { width: 9rem; }
+}

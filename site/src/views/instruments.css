@@ -22,3 +22,8 @@
 .graduation { stroke: #2b2619; stroke-width: 1.2; }
 .needle { fill: #b92f24; }
 text { font-size: 9px; font-weight: 700; text-anchor: middle; }
+
+@media (width < 36rem) {
+  .drums { font-size: 0.95rem; }
+  .gauge { display: none; }
+}

@@ -6,7 +6,8 @@
   align-items: center;
   justify-content: center;
   flex-wrap: wrap;
-  overflow: hidden;
+  gap: 0;
+  overflow: clip;
   border-radius: 0.3rem;
   box-shadow: inset 0 0 0 1px var(--card);
   background: color-mix(in oklab, #0f3d2b clamp(0%, (var(--speed) - 30) * 4%, 100%), #477f5c);
@@ -15,8 +16,11 @@
 
 /* This fills the first line's height, so a label that doesn't fit wraps out of sight whole. */
 .zone::before { content: ""; height: 100%; }
-.zone b { font-size: 1rem; }
-.zone small { margin-left: 0.25rem; color: inherit; font-size: 0.7rem; }
+
+/* A label stays in view while any of its zone is. */
+.speed { position: sticky; inset-inline: calc(var(--lane-title) + 0.5rem) 0.5rem; display: grid; line-height: 1; text-align: center; }
+.speed b { font-size: 1rem; }
+.speed small { color: inherit; font-size: 0.65rem; line-height: 1.1; }
 
 .zone.limit { inset-block: 0.2rem; background: var(--sand); }
 
@@ -73,7 +77,7 @@
 
 .shift {
   position: absolute;
-  top: -0.45rem;
+  top: -0.65rem;
   left: calc(100% - 1.3rem);
   padding-inline: 0.3rem;
   border-radius: 1rem;

@@ -48,8 +48,10 @@ view ZoneBlock(item: Item, zone: Zone) {
     aria-pressed={editor.selected == item}
     on.click={editor.select(item)}
   >
-    <b>{format.speed(zone.speed)}</b>
-    if item.lane == :averages { <small>"km/h"</small> }
+    <span class="speed">
+      <b>{format.speed(zone.speed)}</b>
+      if item.lane == :averages { <small>"km/h"</small> }
+    </span>
   </button>
   if item.index > 0 {
     <Handle

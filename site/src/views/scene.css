@@ -11,7 +11,8 @@
 
 .lane-body { grid-column: 2; }
 
-.landscape { position: absolute; width: 100%; height: calc(100% - var(--road)); }
+.landscapes { position: absolute; display: flex; width: 100%; height: calc(100% - var(--road)); }
+.landscapes svg { flex: 1; min-width: 0; height: 100%; }
 .peaks { fill: light-dark(#a6bcba, #36434d); }
 .hills { fill: light-dark(#98b283, #33473a); }
 .meadow { fill: light-dark(#b5c27f, #43553a); }

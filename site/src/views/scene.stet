@@ -3,12 +3,15 @@
 import ../state/document
 import ../state/playback
 import ./scale { percent }
+import ./zoom
 
 const paints: List<Literal> = ["#1d5c3f", "#3f72b5", "#e9e2cc", "#d9a521", "#9fb0b5", "#5a3d6b"]
 
 pub view Scene() {
   <div class="lane scene" role="img" aria-label="The cars on the road">
-    <Landscape/>
+    <div class="landscapes">
+      for tile in 0..zoom.factor { <Landscape/> }
+    </div>
     <div class="lane-body">
       for control in document.controls key control.label {
         <span
@@ -72,13 +75,13 @@ view Roadster(paint: Literal, number: Int) {
 }
 
 view Landscape() {
-  <svg class="landscape" viewBox="0 0 1200 80" preserveAspectRatio="none">
+  <svg viewBox="0 0 1200 80" preserveAspectRatio="none">
     <path
       class="peaks"
-      d="M0 48l70-24 60 16 90-32 80 34 70-14 90 22 110-38 60 22 50-12 100 28 90-30 70 16 90-30 80 32 90-14v56H0z"
+      d="M0 48l70-24 60 16 90-32 80 34 70-14 90 22 110-38 60 22 50-12 100 28 90-30 70 16 90-30 80 32 90 10v32H0z"
     />
-    <path class="hills" d="M0 60q110-26 240-4t260-2 250 0 230-6 220 8v24H0z"/>
-    <path class="meadow" d="M0 72q200-14 400-2t400-2 400 2v10H0z"/>
+    <path class="hills" d="M0 60q110-26 240-4t260-2 250 0 230-6 220 12v20H0z"/>
+    <path class="meadow" d="M0 72q200-14 400-2t400-2 400 4v8H0z"/>
     for x in [28, 46, 62, 118, 310, 328, 470, 640, 657, 676, 860, 1010, 1028, 1120] {
       <path class="fir" d="M{x} {46 + x % 9}l6 12h-3l6 13h-18l6-13h-3z"/>
     }

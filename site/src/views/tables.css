@@ -1,4 +1,4 @@
-.tables { padding: 0.7rem 1.1rem 1.1rem; }
+.tables { --background: var(--card); padding: 0.7rem 1.1rem 1.1rem; }
 header { display: flex; flex-wrap: wrap; align-items: center; justify-content: space-between; gap: 0.6rem; }
 select { width: auto; }
 
@@ -9,9 +9,18 @@ select { width: auto; }
   padding-top: 1rem;
 }
 
-article { display: block; width: 100%; max-width: 56rem; margin-inline: auto; }
+article { display: block; width: 100%; max-width: 50rem; margin-inline: auto; }
 h2 { margin: 0; font-size: 1.35rem; }
 p { margin: 0.15rem 0 0.7rem; font-size: 0.85rem; }
+
+/* The columns take just the width that their figures need. */
+.figures :global(table) { min-width: 0 !important; table-layout: auto; }
+.figures :global(:is(th, td)) { min-width: 0; }
+
+@media (width < 36rem) {
+  .tables { padding-inline: 0.6rem; }
+  .figures :global(:is(th, td)) { padding-inline: 0.2rem; font-size: 0.72rem; }
+}
 
 @media screen {
   .figures { max-height: 38rem; }
