@@ -1,6 +1,8 @@
 import json
 import test_tabs { css, open_tab }
 import ./helpers { ideal_times, open_rally, simple_rally }
+import ./rules/rally { Rally }
+import ./rules/units { Km }
 
 with test_tabs
 
@@ -25,4 +27,36 @@ test "the page and each of its tables fit a phone" {
     expect not tab.overflows_horizontally(css("html"))
     expect not tab.overflows_horizontally(css("article:first-of-type .figures"))
   }
+}
+
+test "the longest route, crowded with zones and checkpoints, can be edited" {
+  set_time_limit(120s)
+
+  // Every 5 km there's a checkpoint, and the average changes between 36 and 60.
+  var rally = Rally.blank()
+  rally.move_finish(300)
+  rally.starts.set_cars(150)
+  for count in 1..60 {
+    at = Km(count * 5)
+    zone = rally.add(:averages, at)
+    rally.set_speed(zone, if count % 2 == 0 { 36 } else { 60 })
+    _ = rally.add(:checkpoints, at + 1)
+    _ = rally.add(if count % 2 == 0 { :limits } else { :delays }, at + 2)
+  }
+
+  tab = open_rally(rally)
+  tab.click("Road book")
+  for _ in 0..10 { tab.press_in(css("#handle-averages-1"), "shift+right") }
+  tab.click("Pace table")
+  tab.type("Distance between rows", "Every 0.10 km")
+
+  // That's 6 km at 45, 149 at 60 and 145 at 36.
+  expect ideal_times(tab).last() == "6:38:40"
+}
+
+test "nothing that's pressed or typed breaks the page" {
+  set_time_limit(120s)
+  tab = open_rally()
+  tab.run_random_steps(150)
+  expect tab.is_visible("Regularity Rally Route Timer")
 }

@@ -33,7 +33,9 @@ pub const all: List<Command<Action>> = [
 var listener = shortcuts.Listener()
 
 pub fn press(event: KeyEvent) {
-  chosen = @listener.press(event, all) else return
+  // The key that a Mac calls Delete is Backspace to the browser.
+  pressed = if event.key == "Backspace" { KeyEvent { ..event, key: "Delete" } } else { event }
+  chosen = @listener.press(pressed, all) else return
   match chosen {
     :play => playback.play_or_pause()
     :previous_control => playback.go_to_previous_control()

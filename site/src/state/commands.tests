@@ -10,7 +10,8 @@ test "the keys step between controls, add, remove and undo" {
   tab.press("s")
   expect ideal_times(tab) == ["9:00", "3:20", "11:30"]
   tab.click("20 s pause at 5.00 km")
-  tab.press("delete")
+  tab.press(each("delete", "backspace"))
+  expect tab.count(css(".pauses .marker")) == 1
   tab.press("delete")
   expect ideal_times(tab) == ["8:40", "3:20", "11:10"]
   tab.press("ctrl+z")

@@ -15,8 +15,9 @@ pub fn deselect() {
 }
 
 pub fn add(lane: Lane, at: Km) {
+  hint = " Move the red line, or double-click where you want it."
   @selected = document.change(rally => rally.add(lane, at)) catch refusal {
-    return explain(refusal)
+    return explain(refusal, hint: hint)
   }
 
   Window.focus("first-field")
@@ -56,7 +57,7 @@ pub fn keep_selection_from(before: Rally) {
   if before.places(item.lane).size != document.rally.places(item.lane).size { @selected = none }
 }
 
-fn explain(refusal: Refusal) {
+fn explain(refusal: Refusal, hint: Str = "") {
   message = match refusal {
     :out_of_range(low, high) => "That has to be between {low} and {high} km."
     :taken(lane) if lane is :averages | :limits => "A {lane.noun} already begins there."
@@ -64,5 +65,5 @@ fn explain(refusal: Refusal) {
     :only_zone => "The road needs at least one of these."
   }
 
-  toasts.show(message, kind: :warning)
+  toasts.show(message + hint, kind: :warning)
 }

@@ -12,6 +12,7 @@ pub view Inspector() {
       <Selection key={(item.lane, item.index)} item={item}/>
     } else {
       <h2>"Lay out the route"</h2>
+      <p>"Press play to watch a trial crew, in the red car, try to keep up with the ideal ones."</p>
       <p class="muted">
         "Click a zone or a marker to change it. Drag a marker to move it, or a brass grip to trim a zone."
       </p>
@@ -60,6 +61,19 @@ view ZoneFields(item: Item) {
     at={zones.end_of(item.index, document.length)}
     disabled={next.index == zones.list.size}
   />
+  if item.lane == :averages { <Reach from={zone.from}/> }
+}
+
+view Reach(from: Km) {
+  first = document.controls.first_where(control => control.at > from) else return
+
+  <p class="whole muted">
+    if first.at == document.length {
+      "This speed only sets the time at the finish."
+    } else {
+      "This speed sets the times from {first.label} on, and none before."
+    }
+  </p>
 }
 
 view CheckpointFields(item: Item) {

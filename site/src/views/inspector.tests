@@ -1,4 +1,4 @@
-import test_tabs { css, open_tab }
+import test_tabs { browser_only, css, open_tab }
 import ../helpers { enter, ideal_times, open_rally }
 
 with test_tabs
@@ -31,7 +31,9 @@ test "a checkpoint is added at the red line, and only once" {
   tab.click("Add a checkpoint")
   expect tab.is_focused("Name")
   tab.click("Add a checkpoint")
-  expect tab.is_visible("There's already a checkpoint there.")
+  expect tab.is_visible(
+    "There's already a checkpoint there. Move the red line, or double-click where you want it."
+  )
   expect tab.texts(css(".checkpoint b")) == ["CP 3", "CP 1", "CP 2"]
   expect tab.value("Ideal time") == "5:00"
 }
@@ -85,4 +87,27 @@ test "an edit in another tab ends this one's selection and history" {
   other.click("Remove")
   expect tab.texts(css(".averages .zone b")) == ["36"]
   expect tab.is_disabled("Undo") and not tab.is_visible("Remove")
+}
+
+test "a zone says which checkpoints it can't affect" {
+  tab = open_rally()
+  tab.click(second_zone)
+  expect tab.is_visible("This speed sets the times from CP 2 on, and none before.")
+  enter(tab, "From (km)", "6")
+  expect tab.is_visible("This speed only sets the time at the finish.")
+}
+
+test "a double click cuts a zone in two, and moves no time" {
+  browser_only()
+  tab = open_rally()
+  tab.double_click(second_zone)
+  expect tab.texts(css(".averages .zone b")) == ["36", "60", "60"]
+    and tab.value("From (km)") == "6.00"
+  expect ideal_times(tab) == ["9:00", "3:20", "11:00"]
+}
+
+test "adding on the start line says what to do instead" {
+  tab = open_rally()
+  tab.click("Add a checkpoint")
+  expect tab.has_text(css(".toast"), "Move the red line")
 }

@@ -1,4 +1,4 @@
-.tables { --background: var(--card); padding: 0.7rem 1.1rem 1.1rem; }
+.tables { padding: 0.7rem 1.1rem 1.1rem; }
 header { display: flex; flex-wrap: wrap; align-items: center; justify-content: space-between; gap: 0.6rem; }
 select { width: auto; }
 
@@ -16,6 +16,9 @@ p { margin: 0.15rem 0 0.7rem; font-size: 0.85rem; }
 /* The columns take just the width that their figures need. */
 .figures :global(table) { min-width: 0 !important; table-layout: auto; }
 .figures :global(:is(th, td)) { min-width: 0; }
+
+.figures, .figures :global(th) { background: var(--card); }
+.figures :global(tr:not(:hover)) { --row-background: var(--card); }
 
 @media (width < 36rem) {
   .tables { padding-inline: 0.6rem; }
