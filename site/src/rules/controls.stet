@@ -1,7 +1,8 @@
 // A control is a place where cars are timed: a checkpoint, or the finish.
 import ./crew { Leg, clocked_at }
+import ./exact_time { rounds_to }
 import ./route { Route }
-import ./timing { ideal_seconds }
+import ./timing { ideal_seconds, unrounded_time }
 import ./units { Km }
 
 pub data Control {
@@ -13,6 +14,9 @@ pub data Control {
 }
 
 pub fn controls_of(route: Route) -> List<Control> {
+  claim result.size == route.checkpoints.size + 1
+  claim every control in result { rounds_to(unrounded_time(route, control.at), control.ideal) }
+
   var controls = List<Control>()
   for index, point in route.checkpoints.sorted_by(point => point.at) {
     controls.push(control_at(route, "CP {index + 1}", point.name, point.at))

@@ -10,7 +10,8 @@ pub const seconds_per_step = 360
 // The time that it takes to reach a point, with nothing rounded: the pauses on the way, and each
 // zone's length divided by its speed.
 pub spec fn unrounded_time(route: Route, at: Km) -> Fraction {
-  running_total(seconds_paused_before(route, at), route.averages.entered_before(at), at)
+  paused = route.pauses.filter(pause => pause.at < at).sum(pause => pause.seconds)
+  running_total(paused, route.averages.entered_before(at), at)
 }
 
 pub spec fn running_total(paused: Int, zones: [Zone], to: Km) -> Fraction {
@@ -23,7 +24,7 @@ pub spec fn running_total(paused: Int, zones: [Zone], to: Km) -> Fraction {
 }
 
 // A car is timed as it arrives, so a pause at this very point doesn't count yet.
-pub fn seconds_paused_before(route: Route, at: Km) -> Int {
+fn seconds_paused_before(route: Route, at: Km) -> Int {
   route.pauses.sum(pause => if pause.at < at { pause.seconds } else { 0 })
 }
 
