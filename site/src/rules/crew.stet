@@ -26,10 +26,9 @@ pub fn Crew.meters_shown_per_km(self) -> Int { 1000 + @odometer_error.units }
 
 pub fn Crew.odometer_reading(self, km: F64) -> F64 { km * F64(@meters_shown_per_km()) / 1000.0 }
 
-// One stretch as the crew drove it. Its times are in seconds since their own start.
+// One stretch as the crew drove it. Its time is in seconds since their own start.
 pub data Leg {
   stretch: Stretch,
-  departs: F64,
   arrives: ExactTime,
 
   // How late they believe they are as they set off.
@@ -46,13 +45,12 @@ pub fn drive(route: Route, crew: Crew) -> List<Leg> {
     paused = seconds_stopped_at(route.pauses, stretch.from)
     now = now.plus(paused + seconds_stopped_at(crew.delays, stretch.from))
     due = due.plus(paused)
-    departs = now.to_float()
-    behind = departs - due.to_float()
+    behind = now.to_float() - due.to_float()
 
     due = crew.after_keeping_pace(due, stretch)
     wanted = if crew.follows_advice { copy due } else { crew.after_keeping_pace(now, stretch) }
     now = later_of(wanted, crew.after_hurrying(now, stretch))
-    legs.push(Leg { stretch, departs, arrives: now, behind })
+    legs.push(Leg { stretch, arrives: now, behind })
   }
 
   legs

@@ -59,8 +59,11 @@ test "no crew goes faster than the limit or their car" (
   crew: Crew,
 ) {
   route = Route { length: 300, averages: zones_of(40, averages), limits: zones_of(80, limits) }
+  var arrived = 0.0
   for leg in drive(route, crew) {
-    speed = F64(leg.stretch.to - leg.stretch.from) * 3600.0 / (leg.arrives.to_float() - leg.departs)
+    departed = arrived + F64(seconds_stopped_at(crew.delays, leg.stretch.from))
+    arrived = leg.arrives.to_float()
+    speed = F64(leg.stretch.to - leg.stretch.from) * 3600.0 / (arrived - departed)
     expect speed <= F64(min(route.limits.speed_at(leg.stretch.from), crew.top_speed)) + 0.0001
   }
 }

@@ -32,6 +32,10 @@ test "the lateness chart climbs at the delay and comes down where there's room" 
   expect tab.texts(css(".score")) == ["+30", "0", "0"]
   dots = tab.bounding_boxes(css(".score"))
   expect dots[0].y < dots[1].y
+
+  // The dot of a control that's reached on time sits on the ideal time's line.
+  line = tab.bounding_box(css(".gap"))
+  expect dots[1].y < line.y + line.height < dots[1].y + dots[1].height
 }
 
 test "an average above the limit is pointed out" {

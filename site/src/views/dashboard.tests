@@ -1,5 +1,5 @@
 import test_tabs { BrowserTab, css, wait }
-import ../helpers { open_rally, simple_rally }
+import ../helpers { enter, open_rally, simple_rally }
 import ../rules/rally { Rally }
 import ../rules/route { Checkpoint, Route }
 import ../rules/zones { zones_of }
@@ -82,4 +82,19 @@ test "scrubbing stops the replay" {
   tab.type("Time", "90")
   wait(1s)
   expect readings(tab)[0] == "09:01:30" and tab.is_visible("Play")
+}
+
+test "the needle leans the other way for an early crew" {
+  tab = open_rally()
+  enter(tab, "Odometer error (%)", "-3")
+  tab.type("Distance", "4")
+  expect readings(tab)[2] == "12 s early"
+  expect tab.attribute(css(".needle"), "transform") == "rotate(-34)"
+}
+
+test "the replay waits for a crew that's behind the last ideal car" {
+  tab = open_rally()
+  enter(tab, "Trial car", "3")
+  tab.click("Follows the catch-up advice")
+  expect tab.attribute("Time", "max") == "850"
 }

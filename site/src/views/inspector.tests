@@ -1,5 +1,5 @@
-import test_tabs { browser_only, css, open_tab }
-import ../helpers { enter, ideal_times, open_rally }
+import test_tabs { css, open_tab }
+import ../helpers { enter, ideal_times, open_rally, ruler_reading }
 
 with test_tabs
 
@@ -98,11 +98,10 @@ test "a zone says which checkpoints it can't affect" {
 }
 
 test "a double click cuts a zone in two, and moves no time" {
-  browser_only()
   tab = open_rally()
   tab.double_click(second_zone)
   expect tab.texts(css(".averages .zone b")) == ["36", "60", "60"]
-    and tab.value("From (km)") == "6.00"
+    and ruler_reading(tab, tab.bounding_boxes(css(".averages .zone"))[2].x) == "6.0"
   expect ideal_times(tab) == ["9:00", "3:20", "11:00"]
 }
 
@@ -110,4 +109,21 @@ test "adding on the start line says what to do instead" {
   tab = open_rally()
   tab.click("Add a checkpoint")
   expect tab.has_text(css(".toast"), "Move the red line")
+}
+
+test "each kind of marker keeps its own name and seconds" {
+  tab = open_rally()
+  tab.click("70 s delay at 1.00 km")
+  enter(tab, "Name", "Puncture")
+  enter(tab, "Seconds", "300")
+  tab.type("Time", "400")
+  expect tab.texts(css(".stop")) == ["20 s", "300 s"] and tab.texts(css(".excuse")) == ["Puncture"]
+
+  tab.click("20 s pause at 5.00 km")
+  enter(tab, "Name", "Ford")
+  tab.click("CP 2 at 6.00 km, due at 9:00")
+  enter(tab, "Name", "Inn")
+  enter(tab, "At (km)", "5")
+  tab.click("Road book")
+  expect tab.is_visible("CP 2 (Inn) · Pause 20 s (Ford)")
 }
