@@ -36,6 +36,8 @@ main {
 
 h2 { font-family: var(--font-heading); }
 
+.alert { margin: 0; }
+
 .panel {
   border: 1px solid var(--border);
   border-radius: 0.75rem;

@@ -1,3 +1,4 @@
+// A route editor for regularity rallies, which replays a trial crew against the ideal times.
 import widgets/dialog
 import widgets/toasts
 import widgets/tooltips

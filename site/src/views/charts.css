@@ -29,6 +29,7 @@ b { color: var(--crew); font-size: 0.72rem; line-height: 1.1rem; }
 
 .score {
   position: absolute;
+  z-index: 2;
   width: 0.6rem;
   height: 0.6rem;
   translate: -50% 50%;

@@ -48,6 +48,10 @@ dd { display: flex; align-items: center; height: 2.2rem; margin: 0; font-size: 1
 .verdict p { display: grid; width: 9.5rem; margin: 0; font-size: 0.8rem; }
 .verdict b { font: 700 1.5rem/1.2 var(--font-heading); }
 
+@media (width < 72rem) {
+  .transport { flex-basis: 100%; }
+}
+
 @media (width < 36rem) {
   .dashboard { gap: 0.4rem 0.7rem; padding-inline: 0.8rem; }
   .transport { display: contents; }

@@ -1,5 +1,5 @@
 .masthead { display: flex; flex-wrap: wrap; align-items: center; gap: 0 1.25rem; }
-.title { flex: 1 1 20rem; min-width: 0; }
+.title { flex: 1 1 16rem; min-width: 0; }
 .summary { margin: 0 auto 0 0; }
 .row { --gap: 0.2rem; }
 
