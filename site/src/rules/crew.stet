@@ -11,7 +11,8 @@ import ./timing { seconds_per_step }
 import ./units { Km, Speed }
 
 pub type Percent = Decimal(1)
-pub type OdometerError = Percent where -10 <= it <= 10, "Enter an error from -10% to 10%."
+pub type OdometerError = Percent where -10 <= it <= 10
+pub const odometer_hint = "Enter an error from -10% to 10%."
 
 pub data Crew is Json {
   // At 2%, the odometer shows 1.02 km for each real one.

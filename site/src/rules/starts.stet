@@ -3,7 +3,8 @@ import json { Json }
 import time { TimeOfDay }
 import ./units { Seconds }
 
-pub type CarNumber = Int where 1 <= it <= 150, "Enter a number from 1 to 150."
+pub type CarNumber = Int where 1 <= it <= 150
+pub const car_hint = "Enter a number from 1 to 150."
 
 pub data StartList is Json {
   first_start: TimeOfDay = TimeOfDay { hour: 9, minute: 0, second: 0, ms: 0 },

@@ -5,6 +5,7 @@ import ../rules/rally { Item }
 import ../rules/units { Km }
 import ../state/document
 import ../state/editor
+import ./number_inputs { KmInput, SecondsInput, SpeedInput }
 
 pub view Inspector() {
   <section class="inspector panel settings" aria-label="Selection" tabindex="-1">
@@ -46,12 +47,10 @@ view ZoneFields(item: Item) {
 
   <label class="whole">
     "{item.lane.title} (km/h)"
-    <input
+    <SpeedInput
       id="first-field"
-      type="number"
-      step="any"
-      value={zone.speed}
-      on.change={document.change(rally => rally.set_speed(item, value))}
+      speed={zone.speed}
+      on.enter={document.change(rally => rally.set_speed(item, value))}
     />
   </label>
   <PlaceField label="From (km)" item={item} at={zone.from} disabled={item.index == 0}/>
@@ -92,10 +91,9 @@ view StopFields(item: Item) {
   <PlaceField label="At (km)" item={item} at={stop.at}/>
   <label>
     "Seconds"
-    <input
-      type="number"
-      value={stop.seconds}
-      on.change={document.change(rally => rally.set_seconds(item, value))}
+    <SecondsInput
+      seconds={stop.seconds}
+      on.enter={document.change(rally => rally.set_seconds(item, value))}
     />
   </label>
 }
@@ -112,7 +110,5 @@ view NameField(item: Item, name: Text) {
 }
 
 view PlaceField(label: Str, item: Item, at: Km, ...input) {
-  <label>
-    {label} <input type="number" step="0.01" value={at} on.change={editor.move(item, value)} .../>
-  </label>
+  <label>{label} <KmInput at={at} on.enter={editor.move(item, value)} .../></label>
 }

@@ -3,6 +3,7 @@ import widgets/toasts
 import ../rules/starts { CarNumber }
 import ../state/document
 import ../state/editor
+import ./number_inputs { CarInput, KmInput, OdometerInput, SecondsInput, SpeedInput }
 
 pub view CrewSettings() {
   live crew = document.rally.crew
@@ -12,21 +13,17 @@ pub view CrewSettings() {
     <div class="fields">
       <label>
         "Odometer error (%)"
-        <input
-          type="number"
-          step="0.1"
+        <OdometerInput
           data-tip="At 2%, the odometer shows 1.02 km for each real one"
-          value={@crew.odometer_error}
-          on.change={document.change(rally => rally.set_odometer_error(value))}
+          error={@crew.odometer_error}
+          on.enter={document.change(rally => rally.set_odometer_error(value))}
         />
       </label>
       <label>
         "Top speed (km/h)"
-        <input
-          type="number"
-          step="any"
-          value={@crew.top_speed}
-          on.change={document.change(rally => rally.set_top_speed(value))}
+        <SpeedInput
+          speed={@crew.top_speed}
+          on.enter={document.change(rally => rally.set_top_speed(value))}
         />
       </label>
       <label class="whole">
@@ -50,13 +47,7 @@ pub view EventSettings() {
     <div class="fields">
       <label>
         "Length (km)"
-        <input
-          id="route-length"
-          type="number"
-          step="any"
-          value={document.length}
-          on.change={editor.move_finish(value)}
-        />
+        <KmInput id="route-length" at={document.length} on.enter={editor.move_finish(value)}/>
       </label>
       <label>
         "First start"
@@ -70,23 +61,21 @@ pub view EventSettings() {
     <div class="fields thirds">
       <label>
         "Cars"
-        <input
-          type="number"
-          value={@starts.cars}
-          on.change={document.change(rally => rally.starts.set_cars(value))}
+        <CarInput
+          car={@starts.cars}
+          on.enter={document.change(rally => rally.starts.set_cars(value))}
         />
       </label>
       <label>
         "Interval (s)"
-        <input
-          type="number"
-          value={@starts.interval}
-          on.change={document.change(rally => { rally.starts.interval = value })}
+        <SecondsInput
+          seconds={@starts.interval}
+          on.enter={document.change(rally => { rally.starts.interval = value })}
         />
       </label>
       <label>
         "Trial car"
-        <input type="number" value={@starts.trial_car} on.change={choose_trial_car(value)}/>
+        <CarInput car={@starts.trial_car} on.enter={choose_trial_car(value)}/>
       </label>
     </div>
   </section>
