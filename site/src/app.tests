@@ -13,7 +13,10 @@ test "the page opens the rally that was saved" {
 test "a saved rally that breaks the rules gives way to the sample, with a warning" {
   tab = open_tab("/")
   expect tab.count(css(".alert")) == 0
-  tab.store(:local, "rally", json.encode(simple_rally()).replace(`"length":8.00`, `"length":5.50`))
+
+  // One has a checkpoint beyond its finish, and the other has two at one place.
+  (sound, broken) = each((`"length":8.00`, `"length":5.50`), (`"at":6.00`, `"at":2.00`))
+  tab.store(:local, "rally", json.encode(simple_rally()).replace(sound, broken))
   tab.reload()
   expect tab.has_text(css(".alert"), "couldn't be read")
   expect ideal_times(tab).last() == "22:38"

@@ -16,6 +16,7 @@ pub type Rally {
   pub readonly crew: Crew = Crew {},
 }
   claim is_on_the_road(@route, @crew)
+  claim shares_no_place(@route, @crew)
 
 pub Rally is Json
 
@@ -27,8 +28,21 @@ fn is_on_the_road(route: Route, crew: Crew) -> Bool {
     and crew.delays.all(delay => delay.at < route.length)
 }
 
+// Items of different kinds may be at one place, but not two of a kind.
+fn shares_no_place(route: Route, crew: Crew) -> Bool {
+  are_apart(route.checkpoints.map(point => point.at))
+    and are_apart(route.pauses.map(pause => pause.at))
+    and are_apart(crew.delays.map(delay => delay.at))
+}
+
+fn are_apart(places: [Km]) -> Bool {
+  every later in 0..places.size {
+    every earlier in 0..later { places[earlier] != places[later] }
+  }
+}
+
 pub fn Rally.new(name: Str, route: Route, crew: Crew = Crew {}) -> Rally {
-  require is_on_the_road(route, crew)
+  require is_on_the_road(route, crew), shares_no_place(route, crew)
 
   Rally { name, route, crew }
 }

@@ -1,3 +1,4 @@
+import json
 import ./timing { ideal_seconds }
 
 // Ten kilometers at 80 seconds each, with a second zone from 4 km and checkpoints at 2, 4 and 6.
@@ -48,4 +49,30 @@ test "a lane keeps its last zone" {
   var rally = two_zones()
   rally.remove(second_zone)
   expect rally.remove(Item { lane: :averages, index: 0 }) fails Refusal.only_zone
+}
+
+// A rally as the page saves it. Its checkpoint, pause and delay at 2 km rightly share a place.
+const saved_rally = `{"name":"Trial","route":{"length":8.00,`
+  + `"averages":{"list":[{"from":0.00,"speed":36.0},{"from":4.00,"speed":60.0}]},`
+  + `"limits":{"list":[{"from":0.00,"speed":60.0},{"from":3.00,"speed":90.0}]},`
+  + `"pauses":[{"at":2.00,"seconds":20},{"at":5.00,"seconds":20}],`
+  + `"checkpoints":[{"at":2.00},{"at":1.00},{"at":6.00}]},`
+  + `"crew":{"delays":[{"at":2.00,"seconds":70},{"at":7.00,"seconds":70}]}}`
+
+// Whether it can still be read once an item has been moved by hand.
+fn opens_after_moving(from: Km, to: Km) -> Bool {
+  json.try_decode<Rally>(saved_rally.replace(":{from}", ":{to}")) is not none
+}
+
+test "a saved rally can't have two items of a kind at one place" {
+  for from in [Km(4), Km(3), Km(5), Km(6), Km(7)] { expect opens_after_moving(from, 2.01) }
+
+  expect not opens_after_moving(each(4, 3), 0)
+  expect not opens_after_moving(each(5, 6, 7), 2)
+}
+
+test "a saved rally can't have anything at its finish, or a checkpoint at its start" {
+  from: Km = each(4, 3, 5, 6, 7)
+  expect opens_after_moving(from, 7.99) and not opens_after_moving(from, 8)
+  expect opens_after_moving(6, 0.01) and not opens_after_moving(6, 0)
 }

@@ -1,5 +1,6 @@
+import json
 import test_tabs { css, open_tab }
-import ../helpers { enter, ideal_times, open_rally }
+import ../helpers { enter, ideal_times, open_rally, simple_rally }
 
 with test_tabs
 
@@ -23,6 +24,15 @@ test "a file that isn't a rally changes nothing" {
   tab.type(css("input[type=file]"), "notes.json")
   expect tab.is_visible("That file isn't a rally that this page can read.")
   expect tab.value("Rally name") == "Spring Trial"
+}
+
+test "a file with two checkpoints at one place isn't opened" {
+  tab = open_tab("/")
+  doubled = json.encode(simple_rally()).replace(`"at":6.00`, `"at":2.00`)
+  tab.add_file("doubled.json", "application/json", doubled.bytes)
+  tab.type(css("input[type=file]"), "doubled.json")
+  expect tab.is_visible("That file isn't a rally that this page can read.")
+  expect tab.value("Rally name") == "Col des Chèvres Classic"
 }
 
 test "a new rally asks before it replaces someone's work, and can be undone" {
