@@ -1,7 +1,8 @@
 // A control is a place where cars are timed: a checkpoint, or the finish.
 import ./crew { Leg, clocked_at }
 import ./exact_time { rounds_to }
-import ./route { Route }
+import ./rally { Rally }
+import ./route { Checkpoint, Route }
 import ./timing { ideal_seconds, unrounded_time }
 import ./units { Km }
 
@@ -14,16 +15,43 @@ pub data Control {
 }
 
 pub fn controls_of(route: Route) -> List<Control> {
-  claim result.size == route.checkpoints.size + 1
+  spec count = route.checkpoints.size
+  claim result.size == count + 1
+
+  // First come the checkpoints, each once and with its own name, numbered in road order.
+  claim is_permutation(as_checkpoints(result[..count]), route.checkpoints)
+  claim every index in 1..count { result[index - 1].at <= result[index].at }
+  claim every index in 0..count { result[index].label == "CP {index + 1}" }
+  claim result[count].label == "Finish" and result[count].at == route.length
+
   claim every control in result { rounds_to(unrounded_time(route, control.at), control.ideal) }
 
+  in_order = route.checkpoints.sorted_by(point => point.at)
   var controls = List<Control>()
-  for index, point in route.checkpoints.sorted_by(point => point.at) {
+  for index, point in in_order {
+    invariant as_checkpoints(controls) == in_order[..index]
+
     controls.push(control_at(route, "CP {index + 1}", point.name, point.at))
   }
 
+  spec checkpoints = controls
+  prove every index in 0..count { controls[index].at == in_order[index].at }
   controls.push(control_at(route, "Finish", "", route.length))
+  prove controls[..count] == checkpoints
   controls
+}
+
+pub spec fn as_checkpoints(controls: [Control]) -> [Checkpoint] {
+  controls.map(control => Checkpoint { at: control.at, name: control.name })
+}
+
+// The track finds a checkpoint's control by its place, so a tie would show the wrong one.
+pub proof fn controls_are_apart(rally: Rally) {
+  claim if controls_of(rally.route) returns controls {
+    every later in 0..controls.size {
+      every earlier in 0..later { controls[earlier].at < controls[later].at }
+    }
+  }
 }
 
 fn control_at(route: Route, label: Str, name: Str, at: Km) -> Control {
