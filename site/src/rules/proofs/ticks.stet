@@ -1,0 +1,61 @@
+// Why a time is a whole number of ticks.
+part of exact_time
+
+spec fn factorial(n: Int) -> Int {
+  opaque
+
+  claim result > 0
+
+  if n <= 1 { 1 } else { n * factorial(n - 1) }
+}
+
+proof fn divides_factorial(divisor: Int, n: Int) {
+  require 1 <= divisor <= n
+  claim factorial(n) / divisor * divisor == factorial(n)
+
+  if divisor < n { divides_factorial(divisor, n - 1) }
+}
+
+spec fn ticks_of(exact: Fraction) -> Int {
+  opaque
+
+  if exact.denominator > 0 { exact.numerator * ticks_per_second() / exact.denominator } else { 0 }
+}
+
+spec fn is_in_ticks(exact: Fraction, ticks: Int) -> Bool {
+  exact.denominator > 0 and ticks * exact.denominator == exact.numerator * ticks_per_second()
+}
+
+proof fn has_ticks(exact: Fraction, ticks: Int) {
+  require is_in_ticks(exact, ticks)
+  claim ticks_of(exact) == ticks
+}
+
+proof fn ticks_add(a: Fraction, b: Fraction, a_ticks: Int, b_ticks: Int) {
+  require is_in_ticks(a, a_ticks), is_in_ticks(b, b_ticks)
+  claim is_in_ticks(add(a, b), a_ticks + b_ticks) and ticks_of(add(a, b)) == a_ticks + b_ticks
+
+  multiply_both_sides(a_ticks * a.denominator, a.numerator * ticks_per_second(), b.denominator)
+  multiply_both_sides(b_ticks * b.denominator, b.numerator * ticks_per_second(), a.denominator)
+  has_ticks(add(a, b), a_ticks + b_ticks)
+}
+
+proof fn ticks_keep_order(a: Fraction, b: Fraction, a_ticks: Int, b_ticks: Int) {
+  require is_in_ticks(a, a_ticks), is_in_ticks(b, b_ticks)
+  claim (a_ticks > b_ticks) == (a.numerator * b.denominator > b.numerator * a.denominator)
+
+  multiply_both_sides(a_ticks * a.denominator, a.numerator * ticks_per_second(), b.denominator)
+  multiply_both_sides(b_ticks * b.denominator, b.numerator * ticks_per_second(), a.denominator)
+  scaling_keeps_order(a_ticks, b_ticks, a.denominator * b.denominator)
+  scaling_keeps_order(a.numerator * b.denominator, b.numerator * a.denominator, ticks_per_second())
+}
+
+proof fn ticks_round_alike(exact: Fraction, ticks: Int, whole: Int) {
+  require is_in_ticks(exact, ticks)
+  claim ticks_round_to(ticks, whole) == rounds_to(exact, whole)
+
+  scaling_keeps_order((2 * whole - 1) * exact.denominator, 2 * exact.numerator, ticks_per_second())
+  scaling_keeps_order((2 * whole + 1) * exact.denominator, 2 * exact.numerator, ticks_per_second())
+  scaling_keeps_order((2 * whole - 1) * ticks_per_second(), 2 * ticks, exact.denominator)
+  scaling_keeps_order((2 * whole + 1) * ticks_per_second(), 2 * ticks, exact.denominator)
+}
