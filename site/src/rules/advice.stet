@@ -45,7 +45,7 @@ pub fn advice_for(leg: Leg, crew: Crew) -> Advice? {
   if spare <= 0.0 or leg.behind <= 0.0 { return none }
 
   seconds_regained = min(spare, leg.behind)
-  steps = (stretch.to - stretch.from).units
+  steps = stretch.steps()
   steps_needed = (F64(steps) * seconds_regained / spare).round().to_int_clamped(1, steps)
   Advice {
     from: stretch.from,

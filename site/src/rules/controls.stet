@@ -1,6 +1,7 @@
 // A control is a place where cars are timed: a checkpoint, or the finish.
-import ./crew { Leg, clocked_at }
-import ./exact_time { rounds_to }
+import ./crew { Crew, Leg, clocked_at, drive }
+import ./crew_model { crew_ticks }
+import ./exact_time { rounds_to, ticks_round_to }
 import ./rally { Rally }
 import ./route { Checkpoint, Route }
 import ./timing { ideal_seconds, unrounded_time }
@@ -62,7 +63,18 @@ fn control_at(route: Route, label: Str, name: Str, at: Km) -> Control {
 pub data Score { control: Control, clocked: Int }
 
 pub fn scores_of(controls: [Control], legs: [Leg]) -> List<Score> {
+  claim result.map(score => score.control) == controls
+
   controls.map(control => Score { control, clocked: clocked_at(legs, control.at) })
+}
+
+// What the marshal writes down is the crew's exact time at that control, rounded once.
+pub proof fn crew_times_are_rounded_once(route: Route, crew: Crew, controls: [Control]) {
+  claim if drive(route, crew) returns legs and scores_of(controls, legs) returns scores {
+    every score in scores {
+      ticks_round_to(crew_ticks(route, crew, score.control.at), score.clocked)
+    }
+  }
 }
 
 pub fn Score.seconds_late(self) -> Int { @clocked - @control.ideal }

@@ -4,11 +4,17 @@
 // pace by their odometer, so its error builds up without their knowing. They do know what a delay
 // or a speed limit has cost them, and that's the time that they can try to win back.
 import json { Json }
-import ./exact_time { ExactTime, later_of }
+import ./crew_model {
+  crew_ticks, late_arriving, late_leaving, spare_in_step, step_at_pace, step_flat_out, ticks_due,
+  ticks_stopped,
+}
+import ./exact_time { ExactTime, later_of, ticks_in, ticks_scale }
 import ./route { Route, Stop, seconds_stopped_at }
-import ./stretches { Stretch, is_legal, stretches_of }
+import ./stretches { Stretch, is_legal, is_steady, stretches_of }
 import ./timing { seconds_per_step }
-import ./units { Km, Speed }
+import ./units { Km, Speed, shortest_step }
+
+part proofs/legs
 
 pub type Percent = Decimal(1)
 pub type OdometerError = Percent where -10 <= it <= 10
@@ -41,16 +47,46 @@ pub fn drive(route: Route, crew: Crew) -> List<Leg> {
     is_legal(route.limits, leg.stretch.from, leg.stretch.to, leg.stretch.limit)
   }
 
+  claim every leg in result {
+    leg.arrives.ticks() == crew_ticks(route, crew, leg.stretch.to)
+  }
+
+  // Every control has a leg that ends there, to take the crew's time from.
+  claim (result.last()?.stretch.to else 0) == route.length
+  claim every point in route.checkpoints {
+    if 0 < point.at <= route.length {
+      any leg in result { leg.stretch.to == point.at }
+    }
+  }
+
+  stretches = stretches_of(route, cuts: landmarks(route, crew))
+  prove every stretch in stretches { is_clear(route, crew, stretch) }
   var legs = List<Leg>(), now = ExactTime(0), due = ExactTime(0)
-  for stretch in stretches_of(route, cuts: landmarks(route, crew)) {
+  for index, stretch in stretches {
+    invariant legs.map(leg => leg.stretch) == stretches[..index]
+    invariant due.ticks() == ticks_due(route, crew, end_of(stretches[..index]))
+    invariant now.ticks() == crew_ticks(route, crew, end_of(stretches[..index]))
+    invariant every leg in legs {
+      leg.arrives.ticks() == crew_ticks(route, crew, leg.stretch.to)
+    }
+
+    prove end_of(stretches[..index]) == stretch.from
+      and end_of(stretches[..index + 1]) == stretch.to
+    proof stops_add_up(route, crew, stretch.from)
+    proof along_stretch(route, crew, stretch, stretch.to)
     paused = seconds_stopped_at(route.pauses, stretch.from)
     now = now.plus(paused + seconds_stopped_at(crew.delays, stretch.from))
     due = due.plus(paused)
+    prove due.ticks()
+      == ticks_due(route, crew, stretch.from) + ticks_stopped(route.pauses, stretch.from)
+    prove now.ticks() == due.ticks() + late_leaving(route, crew, stretch.from)
     behind = now.to_float() - due.to_float()
 
     due = crew.after_keeping_pace(due, stretch)
     wanted = if crew.follows_advice { copy due } else { crew.after_keeping_pace(now, stretch) }
     now = later_of(wanted, crew.after_hurrying(now, stretch))
+    prove due.ticks() == ticks_due(route, crew, stretch.to)
+    prove now.ticks() == crew_ticks(route, crew, stretch.to)
     legs.push(Leg { stretch, arrives: now, behind })
   }
 
@@ -63,13 +99,22 @@ fn landmarks(route: Route, crew: Crew) -> List<Km> {
 
 // They take as long as the distance on their odometer would take at the set average.
 fn Crew.after_keeping_pace(self, start: ExactTime, stretch: Stretch) -> ExactTime {
-  steps = (stretch.to - stretch.from).units
-  start.plus(steps * seconds_per_step * @meters_shown_per_km(), stretch.average.units * 1000)
+  spec step = ticks_in(360 * (1000 + @odometer_error.units), 1000 * stretch.average.units)
+  claim result.ticks() == start.ticks() + stretch.steps() * step
+
+  proof ticks_scale(stretch.steps(), 360 * @meters_shown_per_km(), 1000 * stretch.average.units)
+  start.plus(
+    stretch.steps() * seconds_per_step * @meters_shown_per_km(),
+    stretch.average.units * 1000,
+  )
 }
 
 fn Crew.after_hurrying(self, start: ExactTime, stretch: Stretch) -> ExactTime {
-  steps = (stretch.to - stretch.from).units
-  start.plus(steps * seconds_per_step, stretch.fastest(@top_speed).units)
+  spec step = ticks_in(360, min(stretch.limit, @top_speed).units)
+  claim result.ticks() == start.ticks() + stretch.steps() * step
+
+  proof ticks_scale(stretch.steps(), 360, stretch.fastest(@top_speed).units)
+  start.plus(stretch.steps() * seconds_per_step, stretch.fastest(@top_speed).units)
 }
 
 // How much sooner they'd cover a stretch by hurrying than by keeping their pace.

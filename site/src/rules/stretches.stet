@@ -12,10 +12,30 @@ pub spec fn is_legal(limits: Zones, from: Km, to: Km, speed: Speed) -> Bool {
   }
 }
 
+// Whether the stretch's average and limit are the route's, all the way along it.
+pub spec fn is_steady(route: Route, stretch: Stretch) -> Bool {
+  every at: Km {
+    if stretch.from <= at < stretch.to {
+      route.averages.speed_at(at) == stretch.average and route.limits.speed_at(at) == stretch.limit
+    }
+  }
+}
+
 // Also ends a stretch at each of the `cuts`, which may be in any order.
 pub fn stretches_of(route: Route, cuts: [Km] = []) -> List<Stretch> {
   claim every stretch in result {
     is_legal(route.limits, stretch.from, stretch.to, stretch.limit)
+  }
+
+  claim every stretch in result { is_steady(route, stretch) }
+  claim every stretch in result {
+    every cut in cuts { not stretch.from < cut < stretch.to }
+  }
+
+  claim every cut in cuts {
+    if 0 < cut <= route.length {
+      any stretch in result { stretch.to == cut }
+    }
   }
 
   // The stretches cover the road from start to finish.
@@ -46,6 +66,8 @@ pub fn stretches_of(route: Route, cuts: [Km] = []) -> List<Stretch> {
 }
 
 fn zone_end(zones: Zones, at: Km, finish: Km) -> Km { zones.end_of(zones.index_at(at), finish) }
+
+pub fn Stretch.steps(self) -> Int { (@to - @from).units }
 
 // This is for drawings and estimates. Checkpoint times never come from floats.
 pub fn Stretch.seconds_at(self, speed: Speed) -> F64 { F64(@to - @from) * 3600.0 / F64(speed) }

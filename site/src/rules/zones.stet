@@ -36,7 +36,15 @@ pub fn Zones.index_at(self, at: Km) -> Size {
   @list.find_last_where(zone => zone.from <= at) else panic("the first zone begins at 0")
 }
 
-pub fn Zones.speed_at(self, at: Km) -> Speed { @list[@index_at(at)].speed }
+pub fn Zones.speed_at(self, at: Km) -> Speed {
+  claim every index, zone in @list {
+    if zone.from <= at and (index + 1 == @list.size or at < @list[index + 1].from) {
+      result == zone.speed
+    }
+  }
+
+  @list[@index_at(at)].speed
+}
 
 pub fn Zones.end_of(self, index: Size, finish: Km) -> Km {
   if index + 1 < @list.size { @list[index + 1].from } else { finish }

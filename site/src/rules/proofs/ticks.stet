@@ -59,3 +59,19 @@ proof fn ticks_round_alike(exact: Fraction, ticks: Int, whole: Int) {
   scaling_keeps_order((2 * whole - 1) * ticks_per_second(), 2 * ticks, exact.denominator)
   scaling_keeps_order((2 * whole + 1) * ticks_per_second(), 2 * ticks, exact.denominator)
 }
+
+pub proof fn ticks_scale(count: Int, numerator: Int, denominator: Int) {
+  require 0 < denominator <= Int.max_value()
+  claim ticks_in(count * numerator, denominator) == count * ticks_in(numerator, denominator)
+
+  multiply_both_sides(
+    ticks_in(numerator, denominator) * denominator,
+    numerator * ticks_per_second(),
+    count,
+  )
+  scaling_keeps_order(
+    ticks_in(count * numerator, denominator),
+    count * ticks_in(numerator, denominator),
+    denominator,
+  )
+}

@@ -1,0 +1,53 @@
+// What the trial crew's times should be, worked out ten meters at a time with nothing rounded. The
+// claims judge crew.stet and advice.stet by this, so it mustn't share their arithmetic.
+import ./crew { Crew }
+import ./exact_time { ticks_in, ticks_per_second }
+import ./route { Route, Stop }
+import ./units { Km, shortest_step }
+
+// The time from the crew's start until they arrive at a point.
+pub spec fn crew_ticks(route: Route, crew: Crew, at: Km) -> Int {
+  ticks_due(route, crew, at) + late_arriving(route, crew, at)
+}
+
+// When they believe that they're due, going by their odometer.
+pub spec fn ticks_due(route: Route, crew: Crew, at: Km) -> Int {
+  if at == 0 { return 0 }
+  last: Km = at - shortest_step
+  ticks_due(route, crew, last) + ticks_stopped(route.pauses, last) + step_at_pace(route, crew, last)
+}
+
+// How far behind that they are. A crew that ignores the advice never gains, but can still lose.
+pub spec fn late_arriving(route: Route, crew: Crew, at: Km) -> Int {
+  claim result >= 0
+
+  if at == 0 { return 0 }
+  last: Km = at - shortest_step
+  late = late_arriving(route, crew, last) + ticks_stopped(crew.delays, last)
+  max(late - spare_in_step(route, crew, last), if crew.follows_advice { 0 } else { late })
+}
+
+pub spec fn late_leaving(route: Route, crew: Crew, at: Km) -> Int {
+  late_arriving(route, crew, at) + ticks_stopped(crew.delays, at)
+}
+
+pub spec fn ticks_stopped(stops: [Stop], at: Km) -> Int {
+  claim result >= 0
+
+  stops.filter(stop => stop.at == at).sum(stop => stop.seconds) * ticks_per_second()
+}
+
+// A step is the ten meters that begin at a point. It takes 36 seconds at 1 km/h, and the units of a
+// speed and of a percentage are tenths.
+pub spec fn step_at_pace(route: Route, crew: Crew, at: Km) -> Int {
+  ticks_in(360 * (1000 + crew.odometer_error.units), 1000 * route.averages.speed_at(at).units)
+}
+
+pub spec fn step_flat_out(route: Route, crew: Crew, at: Km) -> Int {
+  ticks_in(360, min(route.limits.speed_at(at), crew.top_speed).units)
+}
+
+// This is negative where they can't even keep their pace.
+pub spec fn spare_in_step(route: Route, crew: Crew, at: Km) -> Int {
+  step_at_pace(route, crew, at) - step_flat_out(route, crew, at)
+}
