@@ -51,3 +51,19 @@ pub spec fn step_flat_out(route: Route, crew: Crew, at: Km) -> Int {
 pub spec fn spare_in_step(route: Route, crew: Crew, at: Km) -> Int {
   step_at_pace(route, crew, at) - step_flat_out(route, crew, at)
 }
+
+// The crew's time at a point doesn't depend on any speed from there on.
+pub proof fn later_speeds_are_ignored(a: Route, b: Route, crew: Crew, to: Km) {
+  require a.pauses == b.pauses
+  require every at: Km {
+    if at < to {
+      a.averages.speed_at(at) == b.averages.speed_at(at)
+        and a.limits.speed_at(at) == b.limits.speed_at(at)
+    }
+  }
+
+  claim ticks_due(a, crew, to) == ticks_due(b, crew, to)
+  claim late_arriving(a, crew, to) == late_arriving(b, crew, to)
+
+  if to > 0 { later_speeds_are_ignored(a, b, crew, to - shortest_step) }
+}

@@ -63,8 +63,33 @@ pub spec fn keeps_earlier_times(before: Route, after: Route, lane: Lane, start: 
   }
 }
 
+// The same promise to the trial crew, whoever they are. A limit can hold them back, so an edit to
+// one only leaves their times up to `start`.
+pub spec fn keeps_earlier_crew_times(before: Route, after: Route, lane: Lane, start: Km) -> Bool {
+  if lane is :averages | :limits {
+    every crew: Crew {
+      every at: Km {
+        if at <= start { crew_ticks(after, crew, at) == crew_ticks(before, crew, at) }
+      }
+    }
+  }
+}
+
 fn edit_zones(edit route: Route, lane: Lane, change: ZoneEdit) -> ignorable Bool {
   claim keeps_earlier_times(old route, route, lane, (old route).averages.start_of_edit(change))
+  spec start =
+    (if lane == :limits { old route.limits } else { old route.averages }).start_of_edit(change)
+  claim keeps_earlier_crew_times(old route, route, lane, start) by {
+    prove every crew: Crew {
+      every at: Km {
+        if at <= start {
+          crew_ticks(route, crew, at) == crew_ticks(old route, crew, at)
+        }
+      }
+    } by {
+      later_speeds_are_ignored(old route, route, crew, at)
+    }
+  }
 
   if lane == :limits { route.limits.apply(change) } else { route.averages.apply(change) }
 }
@@ -73,6 +98,7 @@ fn edit_zones(edit route: Route, lane: Lane, change: ZoneEdit) -> ignorable Bool
 pub fn Rally.add(edit self, lane: Lane, at: Km) -> Item {
   claim if fails { identical(self, old self) }
   claim keeps_earlier_times(old @route, @route, lane, at)
+  claim keeps_earlier_crew_times(old @route, @route, lane, at)
 
   first_place = if lane is :pauses | :delays { 0 } else { shortest_step }
   if @places(lane).has(at) { fail Refusal.taken(lane) }
@@ -93,6 +119,7 @@ pub fn Rally.move(edit self, item: Item, to: Km) {
   require @has(item)
   claim if fails { identical(self, old self) }
   claim keeps_earlier_times(old @route, @route, item.lane, min(to, old @place_of(item)))
+  claim keeps_earlier_crew_times(old @route, @route, item.lane, min(to, old @place_of(item)))
 
   (low, high) = @range_of(item)
   check_range(to, low, high)
@@ -112,6 +139,7 @@ pub fn Rally.remove(edit self, item: Item) {
   require @has(item)
   claim if fails { identical(self, old self) }
   claim keeps_earlier_times(old @route, @route, item.lane, old @place_of(item))
+  claim keeps_earlier_crew_times(old @route, @route, item.lane, old @place_of(item))
 
   match item.lane {
     :checkpoints => _ = @route.checkpoints.remove(item.index)
@@ -126,6 +154,7 @@ pub fn Rally.remove(edit self, item: Item) {
 pub fn Rally.set_speed(edit self, zone: Item, speed: Speed) {
   require @has(zone)
   claim keeps_earlier_times(old @route, @route, zone.lane, old @place_of(zone))
+  claim keeps_earlier_crew_times(old @route, @route, zone.lane, old @place_of(zone))
 
   edit_zones(edit @route, zone.lane, :set_speed(zone.index, speed))
 }

@@ -1,6 +1,7 @@
 // The whole document: a route, who starts when, and the trial crew.
 import json { Json }
 import ./crew { Crew, OdometerError }
+import ./crew_model { crew_ticks, later_speeds_are_ignored }
 import ./route { Checkpoint, Route, Stop }
 import ./starts { StartList }
 import ./timing { unrounded_time }

@@ -1,4 +1,6 @@
 import json
+import ./controls { controls_of, scores_of }
+import ./crew { drive }
 import ./timing { ideal_seconds }
 
 // Ten kilometers at 80 seconds each, with a second zone from 4 km and checkpoints at 2, 4 and 6.
@@ -27,6 +29,22 @@ test "a zone that's drawn back over a checkpoint is no longer after it" {
   rally.set_speed(second_zone, 60)
   rally.move(second_zone, 2)
   expect times(rally) == [160, 280, 400]
+}
+
+fn crew_times(rally: Rally) -> List<Int> {
+  scores_of(controls_of(rally.route), drive(rally.route, rally.crew)).map(score => score.clocked)
+}
+
+test "a late crew's times only change past the start of the zone or the limit that's edited" {
+  // They lose 30 seconds at 1 km, and at 48 km/h win back 5 in each kilometer.
+  var rally = two_zones()
+  _ = rally.add(:delays, 1)
+  rally.set_top_speed(48)
+  expect crew_times(rally) == [185, 335, 485, 800]
+  rally.set_speed(second_zone, 36)
+  expect crew_times(rally) == [185, 335, 520, 920]
+  rally.set_speed(rally.add(:limits, 4), 30)
+  expect crew_times(rally) == [185, 335, 575, 1055]
 }
 
 test "two items of a kind can't share a place" {

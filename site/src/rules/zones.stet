@@ -72,6 +72,10 @@ pub fn Zones.apply(edit self, change: ZoneEdit) -> ignorable Bool {
     }
   }
 
+  claim every at: Km {
+    if at < (old self).start_of_edit(change) { @speed_at(at) == (old self).speed_at(at) }
+  }
+
   match change {
     :begin(zone) => {
       index = @index_at(zone.from)
