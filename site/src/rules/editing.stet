@@ -96,7 +96,20 @@ fn edit_zones(edit route: Route, lane: Lane, change: ZoneEdit) -> ignorable Bool
 
 // A new zone has the speed of the one that it's cut from.
 pub fn Rally.add(edit self, lane: Lane, at: Km) -> Item {
+  claim succeeds == has_room(old self, lane, at)
   claim if fails { identical(self, old self) }
+  claim if succeeds {
+    changes_only(old self, self, lane)
+      and result.lane == lane
+      and result.index < entries(self, lane).size
+      and entry_of(self, result).at == at
+      and entries(self, lane).without(result.index) == entries(old self, lane)
+  }
+
+  claim if succeeds and lane is :averages | :limits {
+    entry_of(self, result).speed == (old self).zones(lane).speed_at(at)
+  }
+
   claim keeps_earlier_times(old @route, @route, lane, at)
   claim keeps_earlier_crew_times(old @route, @route, lane, at)
 
@@ -117,7 +130,12 @@ pub fn Rally.add(edit self, lane: Lane, at: Km) -> Item {
 
 pub fn Rally.move(edit self, item: Item, to: Km) {
   require @has(item)
+  claim succeeds == can_move(old self, item, to)
   claim if fails { identical(self, old self) }
+  claim if succeeds {
+    replaces(old self, self, item, Entry { ..entry_of(old self, item), at: to })
+  }
+
   claim keeps_earlier_times(old @route, @route, item.lane, min(to, old @place_of(item)))
   claim keeps_earlier_crew_times(old @route, @route, item.lane, min(to, old @place_of(item)))
 
@@ -137,7 +155,16 @@ pub fn Rally.move(edit self, item: Item, to: Km) {
 
 pub fn Rally.remove(edit self, item: Item) {
   require @has(item)
+  spec is_zone = item.lane is :averages | :limits
+  spec others = entries(old self, item.lane).without(item.index)
+  claim fails == (is_zone and others.size == 0)
   claim if fails { identical(self, old self) }
+  claim changes_only(old self, self, item.lane)
+  claim if succeeds {
+    entries(self, item.lane)
+      == if is_zone { others.with_item_at(0, Entry { ..others[0], at: 0 }) } else { others }
+  }
+
   claim keeps_earlier_times(old @route, @route, item.lane, old @place_of(item))
   claim keeps_earlier_crew_times(old @route, @route, item.lane, old @place_of(item))
 
@@ -152,7 +179,8 @@ pub fn Rally.remove(edit self, item: Item) {
 }
 
 pub fn Rally.set_speed(edit self, zone: Item, speed: Speed) {
-  require @has(zone)
+  require @has(zone), zone.lane is :averages | :limits
+  claim replaces(old self, self, zone, Entry { ..entry_of(old self, zone), speed })
   claim keeps_earlier_times(old @route, @route, zone.lane, old @place_of(zone))
   claim keeps_earlier_crew_times(old @route, @route, zone.lane, old @place_of(zone))
 
@@ -160,6 +188,9 @@ pub fn Rally.set_speed(edit self, zone: Item, speed: Speed) {
 }
 
 pub fn Rally.set_seconds(edit self, stop: Item, seconds: Seconds) {
+  require @has(stop), stop.lane is :pauses | :delays
+  claim replaces(old self, self, stop, Entry { ..entry_of(old self, stop), seconds })
+
   if stop.lane == :delays {
     @crew.delays[stop.index].seconds = seconds
   } else {
@@ -168,6 +199,9 @@ pub fn Rally.set_seconds(edit self, stop: Item, seconds: Seconds) {
 }
 
 pub fn Rally.rename(edit self, item: Item, name: Str) {
+  require @has(item)
+  claim replaces(old self, self, item, Entry { ..entry_of(old self, item), name })
+
   match item.lane {
     :checkpoints => @route.checkpoints[item.index].name = name
     :averages | :limits => panic("a zone has no name")
@@ -178,7 +212,15 @@ pub fn Rally.rename(edit self, item: Item, name: Str) {
 
 // The finish can't be brought back past anything, so that shortening a route never loses work.
 pub fn Rally.move_finish(edit self, to: Km) {
+  claim succeeds == every lane: Lane {
+    every entry in entries(old self, lane) { entry.at < to }
+  }
+
   claim if fails { identical(self, old self) }
+  claim if succeeds {
+    @route == Route { ..old @route, length: to }
+      and (@name, @starts, @crew) == old (@name, @starts, @crew)
+  }
 
   check_range(to, @last_place() + shortest_step, longest_route)
   @route.length = to

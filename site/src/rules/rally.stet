@@ -2,6 +2,7 @@
 import json { Json }
 import ./crew { Crew, OdometerError }
 import ./crew_model { crew_ticks, later_speeds_are_ignored }
+import ./edit_model { Entry, can_move, changes_only, entries, entry_of, has_room, replaces }
 import ./route { Checkpoint, Route, Stop }
 import ./starts { StartList }
 import ./timing { unrounded_time }
