@@ -1,5 +1,6 @@
 // Where a late crew should hurry, and how fast, to be back on time as soon as they legally can.
 import ./crew { Crew, Leg, drive }
+import ./exact_time { ExactTime }
 import ./route { Route }
 import ./stretches { is_legal }
 import ./units { Km, Speed }
@@ -9,8 +10,8 @@ pub data Advice {
   to: Km,
   speed: Speed,
   limit: Speed,
-  seconds_regained: F64,
-  seconds_left: F64,
+  regained: ExactTime,
+  left: ExactTime,
 }
 
 pub fn advise(route: Route, crew: Crew) -> List<Advice> {
@@ -41,24 +42,32 @@ pub fn advise(route: Route, crew: Crew) -> List<Advice> {
 pub fn advice_for(leg: Leg, crew: Crew) -> Advice? {
   stretch = leg.stretch
   speed = stretch.fastest(crew.top_speed)
-  spare = crew.spare_seconds(stretch)
-  if spare <= 0.0 or leg.behind <= 0.0 { return none }
+  spare = leg.spare
+  if not spare.is_positive() or not leg.behind.is_positive() { return none }
 
-  seconds_regained = min(spare, leg.behind)
-  steps = stretch.steps()
-  steps_needed = (F64(steps) * seconds_regained / spare).round().to_int_clamped(1, steps)
-  Advice {
+  left = leg.behind.minus(spare)
+  all_the_way = Advice {
     from: stretch.from,
-    to: stretch.from + Km.units(steps_needed),
+    to: stretch.to,
     speed,
     limit: stretch.limit,
-    seconds_regained,
-    seconds_left: leg.behind - seconds_regained,
+    regained: spare,
+    left,
+  }
+
+  if left.is_positive() { return all_the_way }
+
+  steps_needed = max(leg.behind.parts_of(spare, stretch.steps()), 1)
+  Advice {
+    ..all_the_way,
+    to: stretch.from + Km.units(steps_needed),
+    regained: leg.behind,
+    left: ExactTime(0),
   }
 }
 
 // A crew needn't be told twice to hold the same speed.
 fn Advice.joined(self, next: Advice) -> Advice? {
   if (@to, @speed, @limit) != (next.from, next.speed, next.limit) { return none }
-  Advice { ..next, from: @from, seconds_regained: @seconds_regained + next.seconds_regained }
+  Advice { ..next, from: @from, regained: @regained.plus_time(next.regained) }
 }

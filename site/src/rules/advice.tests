@@ -14,7 +14,7 @@ fn village_road() -> Route {
 
 fn told(route: Route, crew: Crew) -> List<Text> {
   advise(route, crew).map(advice => {
-    "{advice.from}-{advice.to} at {advice.speed}: {advice.seconds_regained.to_fixed(0)} won, {advice.seconds_left.to_fixed(0)} left"
+    "{advice.from}-{advice.to} at {advice.speed}: {advice.regained.to_float().to_fixed(0)} won, {advice.left.to_float().to_fixed(0)} left"
   })
 }
 
@@ -44,6 +44,6 @@ test "following the advice wins just what it promises" (
   })
 
   var promised = 0.0
-  for advice in advise(route, crew) { promised += advice.seconds_regained }
+  for advice in advise(route, crew) { promised += advice.regained.to_float() }
   expect (finishes[0] - finishes[1] - promised).abs() < 0.0001
 }

@@ -8,7 +8,7 @@ import ./crew_model {
   crew_ticks, late_arriving, late_leaving, spare_in_step, step_at_pace, step_flat_out, ticks_due,
   ticks_stopped,
 }
-import ./exact_time { ExactTime, later_of, ticks_in, ticks_scale }
+import ./exact_time { ExactTime, ticks_in, ticks_scale }
 import ./route { Route, Stop, seconds_stopped_at }
 import ./stretches { Stretch, is_legal, is_steady, stretches_of }
 import ./timing { seconds_per_step }
@@ -39,7 +39,18 @@ pub data Leg {
   arrives: ExactTime,
 
   // How late they believe they are as they set off.
-  behind: F64,
+  behind: ExactTime,
+
+  // How much sooner they'd cover it by hurrying than by keeping their pace.
+  spare: ExactTime,
+}
+
+// Whether a leg's times are the model's.
+pub spec fn is_driven(route: Route, crew: Crew, leg: Leg) -> Bool {
+  is_clear(route, crew, leg.stretch)
+    and leg.arrives.ticks() == crew_ticks(route, crew, leg.stretch.to)
+    and leg.behind.ticks() == late_leaving(route, crew, leg.stretch.from)
+    and leg.spare.ticks() == leg.stretch.steps() * spare_in_step(route, crew, leg.stretch.from)
 }
 
 pub fn drive(route: Route, crew: Crew) -> List<Leg> {
@@ -47,8 +58,9 @@ pub fn drive(route: Route, crew: Crew) -> List<Leg> {
     is_legal(route.limits, leg.stretch.from, leg.stretch.to, leg.stretch.limit)
   }
 
-  claim every leg in result {
-    leg.arrives.ticks() == crew_ticks(route, crew, leg.stretch.to)
+  claim every leg in result { is_driven(route, crew, leg) }
+  claim every index, leg in result {
+    leg.stretch.from == if index == 0 { 0 } else { result[index - 1].stretch.to }
   }
 
   // Every control has a leg that ends there, to take the crew's time from.
@@ -61,35 +73,45 @@ pub fn drive(route: Route, crew: Crew) -> List<Leg> {
 
   stretches = stretches_of(route, cuts: landmarks(route, crew))
   prove every stretch in stretches { is_clear(route, crew, stretch) }
-  var legs = List<Leg>(), now = ExactTime(0), due = ExactTime(0)
+  prove ends_at_checkpoints(route, stretches)
+
+  // `late` is `now` minus `due`. Keeping it saves multiplying two long numbers on every leg.
+  var legs = List<Leg>(), now = ExactTime(0), due = ExactTime(0), late = ExactTime(0)
   for index, stretch in stretches {
     invariant legs.map(leg => leg.stretch) == stretches[..index]
     invariant due.ticks() == ticks_due(route, crew, end_of(stretches[..index]))
-    invariant now.ticks() == crew_ticks(route, crew, end_of(stretches[..index]))
-    invariant every leg in legs {
-      leg.arrives.ticks() == crew_ticks(route, crew, leg.stretch.to)
-    }
+    invariant late.ticks() == late_arriving(route, crew, end_of(stretches[..index]))
+    invariant now.ticks() == due.ticks() + late.ticks()
+    invariant every leg in legs { is_driven(route, crew, leg) }
 
     prove end_of(stretches[..index]) == stretch.from
       and end_of(stretches[..index + 1]) == stretch.to
     proof stops_add_up(route, crew, stretch.from)
     proof along_stretch(route, crew, stretch, stretch.to)
     paused = seconds_stopped_at(route.pauses, stretch.from)
-    now = now.plus(paused + seconds_stopped_at(crew.delays, stretch.from))
-    due = due.plus(paused)
-    prove due.ticks()
-      == ticks_due(route, crew, stretch.from) + ticks_stopped(route.pauses, stretch.from)
-    prove now.ticks() == due.ticks() + late_leaving(route, crew, stretch.from)
-    behind = now.to_float() - due.to_float()
+    delayed = seconds_stopped_at(crew.delays, stretch.from)
+    (departs, behind) = (now.plus(paused + delayed), late.plus(delayed))
+    spare = crew.spare_time(stretch)
+    prove behind.ticks() == late_leaving(route, crew, stretch.from)
+    prove spare.ticks() == stretch.steps() * spare_in_step(route, crew, stretch.from)
 
-    due = crew.after_keeping_pace(due, stretch)
-    wanted = if crew.follows_advice { copy due } else { crew.after_keeping_pace(now, stretch) }
-    now = later_of(wanted, crew.after_hurrying(now, stretch))
+    due = crew.after_keeping_pace(due.plus(paused), stretch)
+    left = behind.minus(spare)
+    (now, late) = if spare.is_positive() and not crew.follows_advice {
+      (crew.after_keeping_pace(departs, stretch), copy behind)
+    } else if left.is_positive() {
+      (crew.after_hurrying(departs, stretch), left)
+    } else {
+      (copy due, ExactTime(0))
+    }
+
     prove due.ticks() == ticks_due(route, crew, stretch.to)
-    prove now.ticks() == crew_ticks(route, crew, stretch.to)
-    legs.push(Leg { stretch, arrives: now, behind })
+    prove late.ticks() == late_arriving(route, crew, stretch.to)
+    prove now.ticks() == due.ticks() + late.ticks()
+    legs.push(Leg { stretch, arrives: now, behind, spare })
   }
 
+  proof legs_end_at_checkpoints(route, stretches, legs)
   legs
 }
 
@@ -117,10 +139,8 @@ fn Crew.after_hurrying(self, start: ExactTime, stretch: Stretch) -> ExactTime {
   start.plus(stretch.steps() * seconds_per_step, stretch.fastest(@top_speed).units)
 }
 
-// How much sooner they'd cover a stretch by hurrying than by keeping their pace.
-pub fn Crew.spare_seconds(self, stretch: Stretch) -> F64 {
-  start = ExactTime(0)
-  @after_keeping_pace(start, stretch).to_float() - @after_hurrying(start, stretch).to_float()
+fn Crew.spare_time(self, stretch: Stretch) -> ExactTime {
+  @after_keeping_pace(ExactTime(0), stretch).minus(@after_hurrying(ExactTime(0), stretch))
 }
 
 // The time that a marshal writes down at a checkpoint or the finish.

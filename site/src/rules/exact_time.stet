@@ -81,11 +81,53 @@ pub fn ExactTime.plus(self, numerator: Int, denominator: Int = 1) -> ExactTime {
   }
 }
 
+pub fn ExactTime.plus_time(self, other: ExactTime) -> ExactTime {
+  claim result.ticks() == @ticks() + other.ticks()
+
+  proof ticks_add(@value(), other.value(), @ticks(), other.ticks())
+  ExactTime {
+    numerator: @numerator.mul(other.denominator).add(@denominator.mul(other.numerator)),
+    denominator: @denominator.mul(other.denominator),
+  }
+}
+
+pub fn ExactTime.minus(self, other: ExactTime) -> ExactTime {
+  claim result.ticks() == @ticks() - other.ticks()
+
+  proof has_ticks(Fraction { ..other.value(), numerator: -other.numerator.value() }, -other.ticks())
+  @plus_time(ExactTime { ..other, numerator: other.numerator.neg() })
+}
+
+pub fn ExactTime.is_positive(self) -> Bool {
+  claim result == (@ticks() > 0)
+
+  proof ticks_keep_order(@value(), Fraction { numerator: 0, denominator: 1 }, @ticks(), 0)
+  @numerator.sign() > 0
+}
+
+// If `whole` is cut into equal parts, how many of them are nearest to this time.
+pub fn ExactTime.parts_of(self, whole: ExactTime, parts: Int) -> Int {
+  require whole.is_positive()
+  claim rounds_to(Fraction { numerator: parts * @ticks(), denominator: whole.ticks() }, result) by {
+    ratio_rounds_alike(@value(), whole.value(), @ticks(), whole.ticks(), parts, result)
+  }
+
+  nearest(@numerator.mul(whole.denominator).mul_int(parts), @denominator.mul(whole.numerator))
+}
+
 pub fn ExactTime.rounded(self) -> Int {
   claim rounds_to(@value(), result)
   claim ticks_round_to(@ticks(), result) by { ticks_round_alike(@value(), @ticks(), result) }
 
-  division = @numerator.mul_int(2).add(@denominator).div_rem_floor(@denominator.mul_int(2))
+  nearest(@numerator, @denominator)
+}
+
+fn nearest(numerator: Integer, denominator: Integer) -> Int {
+  claim if denominator.value() > 0 {
+    rounds_to(Fraction { numerator: numerator.value(), denominator: denominator.value() }, result)
+  }
+
+  division = numerator.mul_int(2).add(denominator).div_rem_floor(denominator.mul_int(2))
     else panic("the denominator is positive")
   division.quotient.to_int() else panic("no rally lasts that long")
 }
@@ -95,13 +137,7 @@ pub fn ExactTime.to_float(self) -> F64 {
   @numerator.divide_to_float(@denominator) else panic("no rally lasts that long")
 }
 
-pub fn later_of(a: ExactTime, b: ExactTime) -> ExactTime {
-  claim result.ticks() == max(a.ticks(), b.ticks())
-
-  proof ticks_keep_order(a.value(), b.value(), a.ticks(), b.ticks())
-  if a.numerator.mul(b.denominator).compare(b.numerator.mul(a.denominator)) > 0 { a } else { b }
-}
-
-expect later_of(ExactTime(0).plus(3, 4), ExactTime(0).plus(7, 10)).to_float() == 0.75
 expect ExactTime(7).plus(1, 3).plus(1, 6).rounded() == 8
 expect ExactTime(7).plus(499_999_999_999_999, 1_000_000_000_000_000).rounded() == 7
+expect ExactTime(1).minus(ExactTime(0).plus(1, 4)).to_float() == 0.75
+expect ExactTime(1).parts_of(ExactTime(4), 10) == 3

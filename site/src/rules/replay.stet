@@ -43,7 +43,7 @@ fn Replay.add_stop(edit self, activity: Activity, seconds: Int) {
 fn Replay.add_leg(edit self, leg: Leg, crew: Crew) {
   (start, stretch) = (@end(), leg.stretch)
   fastest = F64(stretch.fastest(crew.top_speed))
-  spare = crew.spare_seconds(stretch)
+  spare = leg.spare.to_float()
   var end = Waypoint {
     km: F64(stretch.to),
     crew_time: leg.arrives.to_float(),
@@ -55,8 +55,9 @@ fn Replay.add_leg(edit self, leg: Leg, crew: Crew) {
   if spare < 0.0 {
     end = Waypoint { ..end, activity: :held_back, speed: fastest }
   } else if crew.follows_advice and advice_for(leg, crew) is some(advice) {
-    if advice.seconds_regained < spare {
-      turn = between(start, end, advice.seconds_regained / spare)
+    regained = advice.regained.to_float()
+    if regained < spare {
+      turn = between(start, end, regained / spare)
       crew_time = start.crew_time + (turn.km - start.km) * 3600.0 / fastest
       @waypoints.push(Waypoint { ..turn, crew_time, activity: :catching_up, speed: fastest })
     } else {

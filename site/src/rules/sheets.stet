@@ -42,8 +42,8 @@ pub fn advice_sheet(plan: [Advice]) -> Sheet {
       "{advice.from} to {advice.to}",
       format.speed(advice.speed),
       format.speed(advice.limit),
-      "{advice.seconds_regained.to_fixed(1)} s",
-      "{advice.seconds_left.to_fixed(1)} s",
+      "{advice.regained.to_float().to_fixed(1)} s",
+      "{advice.left.to_float().to_fixed(1)} s",
     ])
   }
 

@@ -37,6 +37,7 @@ proof fn stops_add_up(route: Route, crew: Crew, at: Km) {
   spec paused = route.pauses.sum(stop => if stop.at == at { stop.seconds } else { 0 })
   spec delayed = crew.delays.sum(stop => if stop.at == at { stop.seconds } else { 0 })
   claim ticks_in(paused, 1) == ticks_stopped(route.pauses, at)
+  claim ticks_in(delayed, 1) == ticks_stopped(crew.delays, at)
   claim ticks_in(paused + delayed, 1)
     == ticks_stopped(route.pauses, at) + ticks_stopped(crew.delays, at)
 
@@ -45,3 +46,20 @@ proof fn stops_add_up(route: Route, crew: Crew, at: Km) {
 }
 
 spec fn end_of(stretches: [Stretch]) -> Km { stretches.last()?.to else 0 }
+
+spec fn ends_at_checkpoints(route: Route, stretches: [Stretch]) -> Bool {
+  every point in route.checkpoints {
+    if 0 < point.at <= route.length {
+      any stretch in stretches { stretch.to == point.at }
+    }
+  }
+}
+
+proof fn legs_end_at_checkpoints(route: Route, stretches: [Stretch], legs: [Leg]) {
+  require ends_at_checkpoints(route, stretches), legs.map(leg => leg.stretch) == stretches
+  claim every point in route.checkpoints {
+    if 0 < point.at <= route.length {
+      any leg in legs { leg.stretch.to == point.at }
+    }
+  }
+}

@@ -75,3 +75,49 @@ pub proof fn ticks_scale(count: Int, numerator: Int, denominator: Int) {
     denominator,
   )
 }
+
+proof fn ratio_rounds_alike(
+  a: Fraction,
+  b: Fraction,
+  a_ticks: Int,
+  b_ticks: Int,
+  parts: Int,
+  whole: Int,
+) {
+  require is_in_ticks(a, a_ticks), is_in_ticks(b, b_ticks), b_ticks > 0
+
+  spec ratio = Fraction {
+    numerator: a.numerator * b.denominator * parts,
+    denominator: a.denominator * b.numerator,
+  }
+
+  claim ratio.denominator > 0
+  claim rounds_to(ratio, whole)
+    == rounds_to(Fraction { numerator: parts * a_ticks, denominator: b_ticks }, whole)
+
+  ticks_keep_order(b, Fraction { numerator: 0, denominator: 1 }, b_ticks, 0)
+  multiples_keep_order(a, b, a_ticks, b_ticks, 2 * parts, 2 * whole - 1)
+  multiples_keep_order(a, b, a_ticks, b_ticks, 2 * parts, 2 * whole + 1)
+}
+
+proof fn multiples_keep_order(
+  a: Fraction,
+  b: Fraction,
+  a_ticks: Int,
+  b_ticks: Int,
+  m: Int,
+  n: Int,
+) {
+  require is_in_ticks(a, a_ticks), is_in_ticks(b, b_ticks)
+  claim (m * a_ticks < n * b_ticks)
+    == (m * a.numerator * b.denominator < n * b.numerator * a.denominator)
+
+  multiply_both_sides(a_ticks * a.denominator, a.numerator * ticks_per_second(), m)
+  multiply_both_sides(b_ticks * b.denominator, b.numerator * ticks_per_second(), n)
+  ticks_keep_order(
+    Fraction { ..b, numerator: n * b.numerator },
+    Fraction { ..a, numerator: m * a.numerator },
+    n * b_ticks,
+    m * a_ticks,
+  )
+}
