@@ -1,9 +1,12 @@
 // Where a late crew should hurry, and how fast, to be back on time as soon as they legally can.
-import ./crew { Crew, Leg, drive }
-import ./exact_time { ExactTime }
+import ./crew { Crew, Leg, along_stretch, drive, is_driven }
+import ./crew_model { late_arriving, late_leaving, spare_in_step, ticks_stopped }
+import ./exact_time { ExactTime, Fraction, rounds_to, ticks_per_second }
 import ./route { Route }
-import ./stretches { is_legal }
-import ./units { Km, Speed }
+import ./stretches { Stretch, is_legal }
+import ./units { Km, Speed, shortest_step }
+
+part proofs/rows
 
 pub data Advice {
   from: Km,
@@ -12,6 +15,51 @@ pub data Advice {
   limit: Speed,
   regained: ExactTime,
   left: ExactTime,
+}
+
+// Whether hurrying here would win a late crew any time.
+pub spec fn can_gain(route: Route, crew: Crew, at: Km) -> Bool {
+  late_leaving(route, crew, at) > 0 and spare_in_step(route, crew, at) > 0
+}
+
+// A row ends at the nearest ten meters, so it may stop with less than half a step's gain to go.
+pub spec fn reaches(route: Route, crew: Crew, advice: Advice, at: Km) -> Bool {
+  advice.from <= at < advice.to
+    or (at == advice.to and 2 * late_leaving(route, crew, at) < spare_in_step(route, crew, at))
+}
+
+pub spec fn covers(route: Route, crew: Crew, plan: [Advice], to: Km) -> Bool {
+  every at: Km {
+    if at < to and can_gain(route, crew, at) {
+      any advice in plan { reaches(route, crew, advice, at) }
+    }
+  }
+}
+
+// All along the row there's time to gain, and it gives the limit there and the fastest legal speed.
+pub spec fn is_needed(route: Route, crew: Crew, advice: Advice) -> Bool {
+  advice.from < advice.to <= route.length and every at: Km {
+    if advice.from <= at < advice.to {
+      can_gain(route, crew, at)
+        and advice.limit == route.limits.speed_at(at)
+        and advice.speed == min(advice.limit, crew.top_speed)
+    }
+  }
+}
+
+// What's left is how late the crew is at the row's end, or nothing if it stopped just short. What's
+// regained is the rest of what they had lost, counting any delay on the way.
+pub spec fn adds_up(route: Route, crew: Crew, advice: Advice) -> Bool {
+  late = late_arriving(route, crew, advice.to)
+  lost = late_arriving(route, crew, advice.from) + delayed_between(crew, advice.from, advice.to)
+  stops_short = late > 0 and 2 * late < spare_in_step(route, crew, advice.to)
+  (advice.left.ticks() == late or (advice.left.ticks() == 0 and stops_short))
+    and advice.regained.ticks() + advice.left.ticks() == lost
+}
+
+pub spec fn delayed_between(crew: Crew, from: Km, to: Km) -> Int {
+  crew.delays.sum(delay => if from <= delay.at < to { delay.seconds } else { 0 })
+    * ticks_per_second()
 }
 
 pub fn advise(route: Route, crew: Crew) -> List<Advice> {
@@ -25,12 +73,33 @@ pub fn advise(route: Route, crew: Crew) -> List<Advice> {
     }
   }
 
+  // They're told to hurry wherever that would win back time, and nowhere else.
+  spec follower = Crew { ..crew, follows_advice: true }
+  claim covers(route, follower, result, route.length)
+  claim every advice in result { is_needed(route, follower, advice) }
+  claim every advice in result { adds_up(route, follower, advice) }
+  claim every index in 1..result.size { result[index - 1].to <= result[index].from }
+
+  legs = drive(route, Crew { ..crew, follows_advice: true })
   var found = List<Advice>()
-  for leg in drive(route, Crew { ..crew, follows_advice: true }) {
+  for index, leg in legs {
+    invariant is_plan(
+      route,
+      follower,
+      found,
+      if index == 0 { 0 } else { legs[index - 1].stretch.to },
+    )
+    invariant every advice in found { is_legal(route.limits, advice.from, advice.to, advice.speed) }
+
+    spec before = found
+    proof no_advice(route, follower, leg, found)
     next = advice_for(leg, crew) else continue
+    proof leg_advice(route, follower, leg, next)
     if found.last() is some(last) and last.joined(next) is some(both) {
+      proof plan_joined(route, follower, leg.stretch, before, next, both)
       found[found.size - 1] = both
     } else {
+      proof plan_pushed(route, follower, leg.stretch, before, next)
       found.push(next)
     }
   }
@@ -40,6 +109,9 @@ pub fn advise(route: Route, crew: Crew) -> List<Advice> {
 
 // Returns none if the crew is on time, or if there's no room to go faster.
 pub fn advice_for(leg: Leg, crew: Crew) -> Advice? {
+  claim (result is none) == (leg.behind.ticks() <= 0 or leg.spare.ticks() <= 0)
+  claim if result is some(advice) { is_advice_for(leg, crew.top_speed, advice) }
+
   stretch = leg.stretch
   speed = stretch.fastest(crew.top_speed)
   spare = leg.spare
