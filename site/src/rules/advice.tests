@@ -32,6 +32,16 @@ test "a delay near the finish can't all be won back" {
   expect told(village_road(), crew) == ["7.00-8.00 at 90.0: 60 won, 40 left"]
 }
 
+test "a row ends at the nearest ten meters, and is never shorter than that" {
+  // Ten meters win back 0.4 seconds at 60 km/h, and 0.76 at 150.
+  crew = Crew { top_speed: 150, delays: stops_of([(0.5, 1)]) }
+  expect told(village_road(), crew) == ["0.50-0.53 at 60.0: 1 won, 0 left"]
+  open_road = Route { ..village_road(), limits: zones_of(150) }
+  expect told(open_road, crew) == ["0.50-0.51 at 150.0: 1 won, 0 left"]
+  expect told(Route { ..open_road, averages: zones_of(5) }, crew)
+    == ["0.50-0.51 at 150.0: 1 won, 0 left"]
+}
+
 test "following the advice wins just what it promises" (
   averages: List<(Km, Speed)>,
   limits: List<(Km, Speed)>,

@@ -41,6 +41,13 @@ test "a crew keeps to a limit that's below the average, and loses time" {
   expect times(route, Crew {}) == [100, 220, 310, 400]
 }
 
+test "a crew's time that's exactly on the half second rounds up" {
+  // This is 99/2 + 648/7 + 150/7 seconds, and the delay.
+  route = route_of(1.7, zones_of(40, [(0.55, 35), (1.45, 42)]))
+  crew = Crew { follows_advice: false, delays: stops_of([(1, 10)]) }
+  expect clocked_at(drive(route, crew), 1.7) == 174
+}
+
 test "a faultless crew is always on the ideal time" (
   first: Speed,
   others: List<(Km, Speed)>,
