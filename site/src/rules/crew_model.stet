@@ -1,9 +1,13 @@
 // What the trial crew's times should be, worked out ten meters at a time with nothing rounded. The
 // claims judge crew.stet and advice.stet by this, so it mustn't share their arithmetic.
 import ./crew { Crew }
-import ./exact_time { ticks_in, ticks_per_second }
+import ./exact_time { Fraction, is_in_ticks, ticks_add, ticks_in, ticks_per_second, ticks_scale }
 import ./route { Route, Stop }
+import ./timing { running_total, unrounded_time }
 import ./units { Km, shortest_step }
+import ./zones { Zone, Zones }
+
+part proofs/faultless
 
 // The time from the crew's start until they arrive at a point.
 pub spec fn crew_ticks(route: Route, crew: Crew, at: Km) -> Int {
@@ -50,6 +54,31 @@ pub spec fn step_flat_out(route: Route, crew: Crew, at: Km) -> Int {
 // This is negative where they can't even keep their pace.
 pub spec fn spare_in_step(route: Route, crew: Crew, at: Km) -> Int {
   step_at_pace(route, crew, at) - step_flat_out(route, crew, at)
+}
+
+// The next two check the model itself. Between stops, no crew beats the limit or their car.
+pub proof fn never_speeds(route: Route, crew: Crew, at: Km) {
+  require at < route.length
+
+  spec stopped = ticks_stopped(route.pauses, at) + ticks_stopped(crew.delays, at)
+  claim crew_ticks(route, crew, at + shortest_step) - crew_ticks(route, crew, at) - stopped
+    >= step_flat_out(route, crew, at)
+}
+
+// A crew that nothing delays, misleads or holds back is on exactly the ideal time.
+pub proof fn faultless_crew_is_on_time(route: Route, crew: Crew, to: Km) {
+  require crew.odometer_error == 0, crew.delays.is_empty()
+  require every at: Km {
+    if at < to {
+      route.averages.speed_at(at) <= min(route.limits.speed_at(at), crew.top_speed)
+    }
+  }
+
+  claim is_in_ticks(unrounded_time(route, to), crew_ticks(route, crew, to))
+
+  never_late(route, crew, to)
+  due_by_zones(route, crew, to)
+  total_in_ticks(paused_before(route, to), route.averages.entered_before(to), to)
 }
 
 // The crew's time at a point doesn't depend on any speed from there on.

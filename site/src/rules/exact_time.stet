@@ -51,6 +51,11 @@ pub spec fn ticks_in(numerator: Int, denominator: Int) -> Int {
 
 pub spec fn ExactTime.ticks(self) -> Int { ticks_of(@value()) }
 
+// Whether a fraction of seconds is exactly this many ticks.
+pub spec fn is_in_ticks(exact: Fraction, ticks: Int) -> Bool {
+  exact.denominator > 0 and ticks * exact.denominator == exact.numerator * ticks_per_second()
+}
+
 // Whether these ticks are within half a second of `whole`, counting a half as rounding up.
 pub spec fn ticks_round_to(ticks: Int, whole: Int) -> Bool {
   rounds_to(Fraction { numerator: ticks, denominator: ticks_per_second() }, whole)

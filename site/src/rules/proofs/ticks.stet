@@ -22,16 +22,12 @@ spec fn ticks_of(exact: Fraction) -> Int {
   if exact.denominator > 0 { exact.numerator * ticks_per_second() / exact.denominator } else { 0 }
 }
 
-spec fn is_in_ticks(exact: Fraction, ticks: Int) -> Bool {
-  exact.denominator > 0 and ticks * exact.denominator == exact.numerator * ticks_per_second()
-}
-
 proof fn has_ticks(exact: Fraction, ticks: Int) {
   require is_in_ticks(exact, ticks)
   claim ticks_of(exact) == ticks
 }
 
-proof fn ticks_add(a: Fraction, b: Fraction, a_ticks: Int, b_ticks: Int) {
+pub proof fn ticks_add(a: Fraction, b: Fraction, a_ticks: Int, b_ticks: Int) {
   require is_in_ticks(a, a_ticks), is_in_ticks(b, b_ticks)
   claim is_in_ticks(add(a, b), a_ticks + b_ticks) and ticks_of(add(a, b)) == a_ticks + b_ticks
 
