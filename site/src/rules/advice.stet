@@ -4,7 +4,7 @@ import ./crew_model { late_arriving, late_leaving, spare_in_step, ticks_stopped 
 import ./exact_time { ExactTime, Fraction, rounds_to, ticks_per_second }
 import ./route { Route }
 import ./stretches { Stretch, is_legal }
-import ./units { Km, Speed, shortest_step }
+import ./units { Km, Speed }
 
 part proofs/rows
 
@@ -13,6 +13,8 @@ pub data Advice {
   to: Km,
   speed: Speed,
   limit: Speed,
+
+  // The lost time that this row wins back, and what's still to win at its end.
   regained: ExactTime,
   left: ExactTime,
 }
@@ -28,6 +30,7 @@ pub spec fn reaches(route: Route, crew: Crew, advice: Advice, at: Km) -> Bool {
     or (at == advice.to and 2 * late_leaving(route, crew, at) < spare_in_step(route, crew, at))
 }
 
+// Whether the rows miss no chance to gain time before `to`.
 pub spec fn covers(route: Route, crew: Crew, plan: [Advice], to: Km) -> Bool {
   every at: Km {
     if at < to and can_gain(route, crew, at) {
@@ -89,7 +92,6 @@ pub fn advise(route: Route, crew: Crew) -> List<Advice> {
       found,
       if index == 0 { 0 } else { legs[index - 1].stretch.to },
     )
-    invariant every advice in found { is_legal(route.limits, advice.from, advice.to, advice.speed) }
 
     spec before = found
     proof no_advice(route, follower, leg, found)

@@ -35,10 +35,7 @@ pub fn controls_of(route: Route) -> List<Control> {
     controls.push(control_at(route, "CP {index + 1}", point.name, point.at))
   }
 
-  spec checkpoints = controls
-  prove every index in 0..count { controls[index].at == in_order[index].at }
   controls.push(control_at(route, "Finish", "", route.length))
-  prove controls[..count] == checkpoints
   controls
 }
 

@@ -5,10 +5,9 @@
 // or a speed limit has cost them, and that's the time that they can try to win back.
 import json { Json }
 import ./crew_model {
-  crew_ticks, late_arriving, late_leaving, spare_in_step, step_at_pace, step_flat_out, ticks_due,
-  ticks_stopped,
+  crew_ticks, late_arriving, late_leaving, spare_in_step, step_at_pace, ticks_due, ticks_stopped,
 }
-import ./exact_time { ExactTime, ticks_in, ticks_scale }
+import ./exact_time { ExactTime, ticks_in }
 import ./route { Route, Stop, seconds_stopped_at }
 import ./stretches { Stretch, is_legal, is_steady, stretches_of }
 import ./timing { seconds_per_step }
@@ -43,6 +42,13 @@ pub data Leg {
 
   // How much sooner they'd cover it by hurrying than by keeping their pace.
   spare: ExactTime,
+}
+
+// Nothing changes along the stretch, and nothing stops the crew once they're on it.
+pub spec fn is_clear(route: Route, crew: Crew, stretch: Stretch) -> Bool {
+  is_steady(route, stretch)
+    and (every pause in route.pauses { not stretch.from < pause.at < stretch.to })
+    and every delay in crew.delays { not stretch.from < delay.at < stretch.to }
 }
 
 // Whether a leg's times are the model's.
@@ -124,7 +130,6 @@ fn Crew.after_keeping_pace(self, start: ExactTime, stretch: Stretch) -> ExactTim
   spec step = ticks_in(360 * (1000 + @odometer_error.units), 1000 * stretch.average.units)
   claim result.ticks() == start.ticks() + stretch.steps() * step
 
-  proof ticks_scale(stretch.steps(), 360 * @meters_shown_per_km(), 1000 * stretch.average.units)
   start.plus(
     stretch.steps() * seconds_per_step * @meters_shown_per_km(),
     stretch.average.units * 1000,
@@ -135,7 +140,6 @@ fn Crew.after_hurrying(self, start: ExactTime, stretch: Stretch) -> ExactTime {
   spec step = ticks_in(360, min(stretch.limit, @top_speed).units)
   claim result.ticks() == start.ticks() + stretch.steps() * step
 
-  proof ticks_scale(stretch.steps(), 360, stretch.fastest(@top_speed).units)
   start.plus(stretch.steps() * seconds_per_step, stretch.fastest(@top_speed).units)
 }
 

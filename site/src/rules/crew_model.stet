@@ -1,7 +1,7 @@
 // What the trial crew's times should be, worked out ten meters at a time with nothing rounded. The
 // claims judge crew.stet and advice.stet by this, so it mustn't share their arithmetic.
 import ./crew { Crew }
-import ./exact_time { Fraction, is_in_ticks, ticks_add, ticks_in, ticks_per_second, ticks_scale }
+import ./exact_time { Fraction, is_in_ticks, ticks_add, ticks_in, ticks_per_second }
 import ./route { Route, Stop }
 import ./timing { running_total, unrounded_time }
 import ./units { Km, shortest_step }

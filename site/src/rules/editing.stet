@@ -80,6 +80,7 @@ fn edit_zones(edit route: Route, lane: Lane, change: ZoneEdit) -> ignorable Bool
   spec start =
     (if lane == :limits { old route.limits } else { old route.averages }).start_of_edit(change)
   claim keeps_earlier_crew_times(old route, route, lane, start) by {
+    // No speed before `start` has changed, and those are all that the crew has met by then.
     prove every crew: Crew {
       every at: Km {
         if at <= start {

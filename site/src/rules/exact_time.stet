@@ -8,7 +8,7 @@ pub type ExactTime { numerator: Integer, denominator: Integer }
   claim @denominator.value() > 0
   claim is_in_ticks(@value(), @ticks())
 
-// The claims here and in timing.stet are stated in ordinary fractions.
+// The claims about ideal times are stated in ordinary fractions.
 pub spec data Fraction { numerator: Int, denominator: Int }
 
 pub spec fn add(a: Fraction, b: Fraction) -> Fraction {
@@ -65,7 +65,6 @@ pub fn ExactTime.new(seconds: Int) -> ExactTime {
   claim result.value() == Fraction { numerator: seconds, denominator: 1 }
   claim result.ticks() == seconds * ticks_per_second()
 
-  proof has_ticks(Fraction { numerator: seconds, denominator: 1 }, seconds * ticks_per_second())
   ExactTime { numerator: Integer.from_int(seconds), denominator: Integer.from_int(1) }
 }
 
@@ -106,7 +105,6 @@ pub fn ExactTime.minus(self, other: ExactTime) -> ExactTime {
 pub fn ExactTime.is_positive(self) -> Bool {
   claim result == (@ticks() > 0)
 
-  proof ticks_keep_order(@value(), Fraction { numerator: 0, denominator: 1 }, @ticks(), 0)
   @numerator.sign() > 0
 }
 

@@ -20,7 +20,6 @@ proof fn total_in_ticks(paused: Int, zones: [Zone], to: Km) {
   if zones.last() is some(last) {
     (earlier, steps) = (zones[..zones.size - 1], to.units - last.from.units)
     total_in_ticks(paused, earlier, last.from)
-    ticks_scale(steps, 360, last.speed.units)
     ticks_add(
       running_total(paused, earlier, last.from),
       Fraction { numerator: steps * 360, denominator: last.speed.units },
@@ -35,8 +34,6 @@ proof fn true_pace(route: Route, crew: Crew, at: Km) {
 
   spec speed = route.averages.speed_at(at).units
   claim step_at_pace(route, crew, at) == ticks_in(360, speed)
-
-  scaling_keeps_order(step_at_pace(route, crew, at), ticks_in(360, speed), speed)
 }
 
 proof fn never_late(route: Route, crew: Crew, to: Km) {
@@ -51,21 +48,8 @@ proof fn never_late(route: Route, crew: Crew, to: Km) {
 
   if to > 0 {
     last: Km = to - shortest_step
-    (average, fastest) =
-      (route.averages.speed_at(last).units, min(route.limits.speed_at(last), crew.top_speed).units)
     never_late(route, crew, last)
-    true_pace(route, crew, last)
-    faster_is_sooner(average, fastest)
   }
-}
-
-proof fn faster_is_sooner(slow: Int, fast: Int) {
-  require 0 < slow <= fast <= Int.max_value()
-  claim ticks_in(360, fast) <= ticks_in(360, slow)
-
-  scaling_keeps_order(ticks_in(360, fast), 0, fast)
-  scaling_keeps_order(slow, fast, ticks_in(360, fast))
-  scaling_keeps_order(ticks_in(360, slow), ticks_in(360, fast), slow)
 }
 
 proof fn entered_are_first(zones: Zones, at: Km, count: Int) {

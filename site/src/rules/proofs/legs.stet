@@ -1,13 +1,6 @@
 // Why driving a whole stretch at once gives the same times as driving it a step at a time.
 part of crew
 
-// Nothing changes along the stretch, and nothing stops the crew once they're on it.
-pub spec fn is_clear(route: Route, crew: Crew, stretch: Stretch) -> Bool {
-  is_steady(route, stretch)
-    and (every pause in route.pauses { not stretch.from < pause.at < stretch.to })
-    and every delay in crew.delays { not stretch.from < delay.at < stretch.to }
-}
-
 pub proof fn along_stretch(route: Route, crew: Crew, stretch: Stretch, to: Km) {
   require is_clear(route, crew, stretch), stretch.from < to <= stretch.to
 
@@ -27,9 +20,7 @@ pub proof fn along_stretch(route: Route, crew: Crew, stretch: Stretch, to: Km) {
   if from < last {
     along_stretch(route, crew, stretch, last)
     prove ticks_stopped(route.pauses, last) == 0 and ticks_stopped(crew.delays, last) == 0
-    prove step_at_pace(route, crew, last) == step_at_pace(route, crew, from)
     prove spare_in_step(route, crew, last) == spare_in_step(route, crew, from)
-    scaling_keeps_order(spare_in_step(route, crew, from), 0, steps - 1)
   }
 }
 
@@ -42,7 +33,6 @@ proof fn stops_add_up(route: Route, crew: Crew, at: Km) {
     == ticks_stopped(route.pauses, at) + ticks_stopped(crew.delays, at)
 
   prove paused == route.pauses.filter(stop => stop.at == at).sum(stop => stop.seconds)
-  prove delayed == crew.delays.filter(stop => stop.at == at).sum(stop => stop.seconds)
 }
 
 spec fn end_of(stretches: [Stretch]) -> Km { stretches.last()?.to else 0 }

@@ -69,8 +69,6 @@ proof fn no_advice(route: Route, crew: Crew, leg: Leg, plan: [Advice]) {
       if leg.stretch.from <= at < leg.stretch.to { not can_gain(route, crew, at) }
     } by {
       within_leg(route, crew, leg, at)
-      scaling_keeps_order(spare_in_step(route, crew, at), 0, leg.stretch.steps())
-      scaling_keeps_order(spare_in_step(route, crew, at), 0, at.units - leg.stretch.from.units)
     }
   }
 }
@@ -89,11 +87,6 @@ proof fn steps_suffice(all: Int, gain: Int, spare: Int, behind: Int, steps: Int)
 
   claim (steps - 1) * gain < behind
   claim if steps < all { behind <= spare and 2 * (behind - steps * gain) < gain }
-
-  multiply_both_sides(spare, all * gain, steps)
-  scaling_keeps_order((2 * steps - 1) * gain, 2 * behind, all)
-  scaling_keeps_order((2 * steps + 1) * gain, 2 * behind, all)
-  scaling_keeps_order(gain, 2 * behind, all)
 }
 
 proof fn leg_advice(route: Route, crew: Crew, leg: Leg, advice: Advice) {
@@ -105,7 +98,6 @@ proof fn leg_advice(route: Route, crew: Crew, leg: Leg, advice: Advice) {
   gain = spare_in_step(route, crew, from)
   behind = leg.behind.ticks()
   steps = advice.to.units - from.units
-  scaling_keeps_order(gain, 0, leg.stretch.steps())
   steps_suffice(leg.stretch.steps(), gain, leg.spare.ticks(), behind, steps)
   prove every at: Km {
     if from <= at < advice.to { can_gain(route, crew, at) }
@@ -120,7 +112,6 @@ proof fn leg_advice(route: Route, crew: Crew, leg: Leg, advice: Advice) {
     }
   } by {
     within_leg(route, crew, leg, at)
-    scaling_keeps_order(steps, at.units - from.units, gain)
   }
 
   along_stretch(route, crew, leg.stretch, advice.to)
@@ -129,7 +120,6 @@ proof fn leg_advice(route: Route, crew: Crew, leg: Leg, advice: Advice) {
     == crew.delays.filter(stop => stop.at == from).sum(stop => stop.seconds)
   prove delayed_between(crew, from, advice.to) == ticks_stopped(crew.delays, from)
   prove is_needed(route, crew, advice)
-  prove adds_up(route, crew, advice)
 }
 
 proof fn plan_pushed(route: Route, crew: Crew, stretch: Stretch, plan: [Advice], next: Advice) {
@@ -164,7 +154,6 @@ proof fn plan_joined(
       + crew.delays.sum(delay => if next.from <= delay.at < next.to { delay.seconds } else { 0 })
   prove delayed_between(crew, last.from, next.to)
     == delayed_between(crew, last.from, last.to) + delayed_between(crew, next.from, next.to)
-  prove is_row(route, crew, both, stretch.to)
   prove every at: Km {
     if reaches(route, crew, last, at) or reaches(route, crew, next, at) {
       reaches(route, crew, both, at)
