@@ -41,6 +41,24 @@ test "a low limit holds the crew back" {
   expect describe(replay_of(route, Crew {}).crew_at(1.0)) == "1.00 held_back at 30, 20 late"
 }
 
+test "the replay shows the speed that the car is really doing, and that's legal" (
+  averages: List<(Km, Speed)>,
+  limits: List<(Km, Speed)>,
+  pauses: List<(Km, Seconds)>,
+  crew: Crew,
+) {
+  route = Route { ..route_of(300, zones_of(40, averages), pauses), limits: zones_of(80, limits) }
+  points = replay_of(route, crew).waypoints
+  for index in 1..points.size {
+    (before, after) = (points[index - 1], points[index])
+    driven = after.speed * (after.crew_time - before.crew_time) / 3600.0
+    expect (after.km - before.km - driven).abs() < 0.000001
+
+    middle = Km.units(((before.km + after.km) * 50.0).floor().to_int_clamped(0, 30_000))
+    expect after.speed <= F64(min(route.limits.speed_at(middle), crew.top_speed)) + 0.000001
+  }
+}
+
 test "an ideal car pauses, but isn't delayed" {
   replay = delayed_run()
   expect [130.0, 310.0, 370.0].map(seconds => replay.ideal_km_after(seconds).to_fixed(2))

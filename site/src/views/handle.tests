@@ -32,6 +32,15 @@ test "a zone can't be dragged past its neighbor" {
   expect tab.value("From (km)") == "2.99"
 }
 
+test "the advice keeps out of a low limit even while that's being dragged" {
+  tab = open_rally()
+  tab.click("Catch-up")
+  start_dragging(tab, "limits", 3.0, 4.0)
+  expect tab.texts(css("article:first-of-type tbody tr")).map(row => row.first_bytes(12))
+    == ["1.00 to 2.00", "4.00 to 7.00"]
+  tab.pointer_up()
+}
+
 test "a checkpoint is renumbered when it's dragged past another" {
   tab = open_rally()
   start_dragging(tab, "checkpoints", 6.0, 1.0)

@@ -26,6 +26,23 @@ test "the score counts seconds early as well as seconds late" {
   expect tab.is_visible("The trial crew loses 40 points")
 }
 
+test "each column is under its own heading" {
+  tab = open_rally()
+  for (report, headings) in [
+    ("Score", "Control | km | Ideal time | Trial crew | Error | Points"),
+    (
+      "Catch-up",
+      "km | Drive at | Limit | Wins back | Left to win | km | Average | Limit | Time to gain",
+    ),
+    ("Road book", "Instruction | Total km | Interval km | Ideal time"),
+    ("Timetable", "Car | Start | CP 1 | CP 2 | Finish"),
+    ("Pace table", "km | Ideal time | Trial odometer"),
+  ] {
+    tab.click(report)
+    expect tab.texts(css("thead th")).join(" | ") == headings
+  }
+}
+
 test "a route with no checkpoints is still timed at its finish" {
   expect rows(open_rally(Rally.blank())) == ["Finish | 10.00 | 13:20 | 13:20 | on time | 0"]
 }
@@ -52,6 +69,7 @@ test "the timetable gives each car's time of day at each control" {
     "2 | 09:01:00 | 09:04:20 | 09:10:00 | 09:12:00",
     "3 | 09:02:00 | 09:05:20 | 09:11:00 | 09:13:00",
   ]
+  expect tab.is_visible("CP 1 (Mill) at 2.00 km · CP 2 (Bridge) at 6.00 km · Finish at 8.00 km")
 }
 
 test "a timetable that's too wide for the paper goes on in a second one" {
