@@ -25,27 +25,48 @@ The browser keeps one rally, and Save and Open keep others as files. Help lists 
 
 ## The rules, and what's proved
 
-**Checkpoint times come from unrounded running totals, and are rounded once.** It's proved that each
-ideal time is the exact sum of the pauses and of each zone's length over its speed, rounded to the
-nearest second, with a half going up. The trial crew's times are also exact fractions that are
-rounded once, but that's only tested.
+**Checkpoint times come from unrounded running totals, and are rounded once.** It's proved that:
+
+- Each ideal time is the exact sum of the pauses and of each zone's length over its speed, rounded
+  to the nearest second, with a half going up.
+- Each of the trial crew's times is their exact time at that control, rounded in the same way. The
+  exact time is what rules/crew_model.stet gives by driving the road 10 m at a time. That crew never
+  beats the limit or their top speed, and is exactly on the ideal time if nothing delays them, holds
+  them back or is wrong with their odometer.
+- The controls are the route's checkpoints, each once and with its own name, numbered in road order,
+  and then the finish.
 
 **Editing a zone never changes an earlier checkpoint's time.** It's proved that adding, trimming or
-removing a zone, or changing its speed, leaves the place and the unrounded ideal time of every
-checkpoint at or before the zone's start. For a trim, that's the earlier of its old and new starts.
-It's also proved that editing a speed limit changes no checkpoint's ideal time. That an edit makes
-the change that was asked for is only tested.
+removing a zone or a speed limit, or changing its speed, leaves every checkpoint at or before its
+start in the same place, with the same unrounded times, both ideal and the trial crew's. For a trim,
+that's the earlier of its old and new starts. Editing a limit changes no checkpoint's ideal time.
 
-**Catch-up advice never exceeds the speed limit.** It's proved that each advised speed is within the
-limit at every point that the advice covers, and within the car's top speed. That a late crew does
-get advice, and that it wins back the time it promises, are only tested.
+**Catch-up advice never exceeds the speed limit.** It's proved that each advised speed is the lower
+of the car's top speed and the limit, at every point that the advice covers. It's also proved that
+the rows are in road order, and tell a late crew to hurry wherever that would win back time and
+nowhere else, to within 10 m at a row's end. "Left to win" is exactly how late they are there, or 0
+if less than half of what 10 m would gain remains, and "Wins back" is the rest of what they had lost.
+That a row's end is rounded to the nearest 10 m is only tested.
 
-It's proved too that zones cover the road in order, that nothing lies beyond the finish, and that an
-edit that's refused changes nothing. A saved rally that breaks the first two isn't opened.
+**An edit on the track does what was asked, or nothing.** It's proved when adding, moving or
+removing an item, or moving the finish, is refused, and that a refusal changes nothing. Otherwise
+those edits, and a new speed, name or length of stop, make that change and no other. The crew's
+settings and the start list are only tested.
 
-The proofs are about calls that return, and don't rule out a panic. The crew's run, the score, the
-replay and everything that the page draws or prints are only tested. The page tests read the figures
-back, and compare them with a rally that was worked out by hand in site/src/helpers.tests.
+**A rally is always well formed.** It's proved that every edit keeps the zones covering the road in
+order, everything short of the finish, and no two items of a kind at one place. A saved rally or a
+file is checked for those at run time, and isn't opened if it breaks one. A typed number is checked
+against its range at run time too.
+
+The proofs are about calls that return, and don't rule out a panic. They stop at the values that
+rules/ works out, so these are only tested:
+
+- That the page passes the open rally and the right edit to those functions, and undo and saving.
+- The points, each car's times of day, and the tables' text. The printed advice and the crew's
+  printed times are compared with a second, separate 10 m model in rules/sheets.tests.
+- The replay, the charts and the "Time to gain" column, which use floats.
+- All that the page draws or says. The page tests read the figures back, and compare them with a
+  rally that was worked out by hand in site/src/helpers.tests.
 
 ## Where the brief was silent
 
@@ -59,12 +80,14 @@ back, and compare them with a rally that was worked out by hand in site/src/help
   the error. The advice only wins back time that they know they've lost, as early as it can, and
   never shortens a pause. Its speeds are true speeds.
 - A route is up to 300 km in steps of 10 m, and speeds are 5 to 150 km/h in tenths. A stop or a start
-  interval is up to an hour, an odometer is up to 10% out, and there are up to 150 cars.
+  interval is up to an hour, an odometer is up to 10% out, and there are up to 150 cars. A number
+  that's out of range or has too many decimals is refused with the reason, and never rounded.
 
 ## The code
 
 In site/src, rules/ has the arithmetic and the claims, with no vars or views. state/ has the open
-rally, the selection and the replay, and views/ draws them.
+rally, the selection and the replay, and views/ draws them. In rules/, crew_model.stet and
+edit_model.stet say what the claims mean, and proofs/ has the lemmas. None of those ever runs.
 
 The page uses Stet's look, data table, undo, tabs, menus, dialog, toasts, tooltips, shortcuts, icons
 and file button. These parts might have fitted, and were left:
