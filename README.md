@@ -43,10 +43,10 @@ that's the earlier of its old and new starts. Editing a limit changes no checkpo
 
 **Catch-up advice never exceeds the speed limit.** It's proved that each advised speed is the lower
 of the car's top speed and the limit, at every point that the advice covers. It's also proved that
-the rows are in road order, and tell a late crew to hurry wherever that would win back time and
-nowhere else, to within 10 m at a row's end. "Left to win" is exactly how late they are there, or 0
-if less than half of what 10 m would gain remains, and "Wins back" is the rest of what they had lost.
-That a row's end is rounded to the nearest 10 m is only tested.
+the rows are in road order, and tell a crew that follows them to hurry wherever that would win back
+lost time and nowhere else, to within 10 m at a row's end. "Left to win" is exactly how late they are
+there, or 0 if less than half of what 10 m would gain remains, and "Wins back" is the rest of what
+they had lost. That a row's end is rounded to the nearest 10 m is only tested.
 
 **An edit on the track does what was asked, or nothing.** It's proved when adding, moving or
 removing an item, or moving the finish, is refused, and that a refusal changes nothing. Otherwise

@@ -34,7 +34,11 @@ pub fn Rally.places(self, lane: Lane) -> List<Km> {
 
 pub fn Rally.has(self, item: Item) -> Bool { item.index < @places(item.lane).size }
 
-pub fn Rally.place_of(self, item: Item) -> Km { @places(item.lane)[item.index] }
+pub fn Rally.place_of(self, item: Item) -> Km {
+  claim item.index < entries(self, item.lane).size and result == entry_of(self, item).at
+
+  @places(item.lane)[item.index]
+}
 
 // The nearest and the farthest places that an item can be moved to.
 pub fn Rally.range_of(self, item: Item) -> (Km, Km) {
