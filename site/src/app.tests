@@ -22,6 +22,13 @@ test "a saved rally that breaks the rules gives way to the sample, with a warnin
   expect ideal_times(tab).last() == "22:38"
 }
 
+test "a name that's still being typed outlasts a reload" {
+  tab = open_rally()
+  tab.type("Rally name", "Autumn Trial")
+  tab.reload()
+  expect tab.value("Rally name") == "Autumn Trial"
+}
+
 test "the page and each of its tables fit a phone" {
   tab = open_tab("/")
   tab.resize(390, 800)
