@@ -21,7 +21,9 @@ only been tried in Chromium.
 - **Try a crew.** Give them delays and an odometer error, and see what catching up saves them.
 - **Print** the score, the catch-up advice, the road book, each car's timetable or a pace table.
 
-The browser keeps one rally, and Save and Open keep others as files. Help lists the shortcuts.
+The browser keeps one rally, and Save and Open keep others as files. An entry is saved when you
+press Enter or leave its field or the page, and Escape drops one for the selected item. Help lists
+the shortcuts.
 
 ## The rules, and what's proved
 

@@ -5,6 +5,7 @@ import widgets/tooltips
 import ./rules/format
 import ./state/commands
 import ./state/document
+import ./state/leaving
 import ./views/dashboard { Dashboard }
 import ./views/inspector { Inspector }
 import ./views/masthead { Masthead }
@@ -13,7 +14,7 @@ import ./views/tables { Tables }
 import ./views/track { Track }
 
 view Page() {
-  <main on.keydown={commands.press(event)}>
+  <main on.keydown={commands.press(event)} on.mount={leaving.save_entry_on_leaving()}>
     <Masthead/>
     if document.is_unreadable {
       <p class="alert warning" role="alert">
