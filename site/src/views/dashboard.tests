@@ -60,6 +60,15 @@ test "at a control, the dashboard agrees with the score" {
   expect readings(tab)[..3] == ["09:02:15", "1", "1 s late"]
 }
 
+test "a crew that's delayed at a checkpoint gets later as it stands there" {
+  // They reach the mill on time, at 09:04:20, and then the sheep hold them up.
+  tab = open_rally()
+  tab.click("70 s delay at 1.00 km")
+  enter(tab, "At (km)", "2")
+  tab.type("Time", "320")
+  expect readings(tab) == ["09:05:20", "0", "60 s late", "Stopped by a delay"]
+}
+
 test "the replay runs until the last car is in, and then plays again from the start" {
   tab = open_rally()
   tab.set_frame_rate(10)
