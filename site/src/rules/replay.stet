@@ -1,8 +1,12 @@
 // The run as a list of moments, between which the cars move at a steady speed. The replay and the
 // charts are drawn from these, in floats. No checkpoint time comes from here.
 import ./advice { advice_for }
+import ./controls { Score }
 import ./crew { Crew, Leg }
+import ./format
 import ./route { Route, seconds_stopped_at }
+
+const float_noise = 1e-9
 
 pub type Activity = waiting | keeping_pace | catching_up | held_back | paused | delayed | finished
 
@@ -11,6 +15,20 @@ pub type Activity = waiting | keeping_pace | catching_up | held_back | paused | 
 pub data Waypoint { km: F64, crew_time: F64, ideal_time: F64, activity: Activity, speed: F64 = 0.0 }
 
 pub fn Waypoint.seconds_late(self) -> F64 { @crew_time - @ideal_time }
+
+// The scores of the controls that the crew has reached.
+pub fn Waypoint.scored(self, scores: [Score]) -> List<Score> {
+  scores.filter(score => F64(score.control.at) <= @km + float_noise)
+}
+
+// At a control this is the marshal's figure. That compares two rounded times, so it can be a second
+// away from the gap itself.
+pub fn Waypoint.lateness_to_show(self, scores: [Score]) -> Int {
+  match @scored(scores).last() {
+    some(score) if @km <= F64(score.control.at) + float_noise => score.seconds_late()
+    else => format.whole(@seconds_late())
+  }
+}
 
 pub type Replay { pub readonly waypoints: List<Waypoint> }
 

@@ -1,5 +1,7 @@
-import ./crew { drive }
+import ./controls { controls_of, scores_of }
+import ./crew { OdometerError, drive }
 import ./fixtures { route_of, stops_of }
+import ./route { Checkpoint }
 import ./units { Km, Seconds, Speed }
 import ./zones { zones_of }
 
@@ -73,4 +75,36 @@ test "scrubbing to a distance and to its time find the same place" (
 ) {
   replay = replay_of(route_of(300, zones_of(40, averages), pauses), crew)
   expect (replay.crew_after(replay.crew_at(F64(at)).crew_time).km - F64(at)).abs() < 0.000001
+}
+
+// There are few places, so that stops and checkpoints coincide.
+type Place = Int where 0 <= it < 4
+
+test "the lateness on show is always within a second of the gap, and the marshal's on arriving" (
+  average: Speed,
+  checkpoints: List<Place>,
+  pauses: List<(Place, Seconds)>,
+  delays: List<(Place, Seconds)>,
+  odometer_error: OdometerError,
+  follows_advice: Bool,
+) {
+  route = Route {
+    ..route_of(4, zones_of(average), pauses.map(((km, seconds)) => (Km(km), seconds))),
+    checkpoints: checkpoints.filter(km => km > 0).map(km => Checkpoint { at: Km(km) }),
+  }
+
+  stops = stops_of(delays.map(((km, seconds)) => (Km(km), seconds)))
+  crew = Crew { odometer_error, follows_advice, delays: stops }
+  replay = replay_of(route, crew)
+  scores = scores_of(controls_of(route), drive(route, crew))
+  for score in scores {
+    expect replay.crew_at(F64(score.control.at)).lateness_to_show(scores) == score.seconds_late()
+  }
+
+  for point in replay.waypoints {
+    for offset in [-1.0, -0.4, 0.0, 0.000_000_001, 0.4, 1.0] {
+      moment = replay.crew_after(point.crew_time + offset)
+      expect (F64(moment.lateness_to_show(scores)) - moment.seconds_late()).abs() <= 1.000001
+    }
+  }
 }

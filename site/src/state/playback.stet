@@ -3,8 +3,6 @@ import ../rules/format
 import ../rules/units { Km }
 import ./document
 
-const float_noise = 1e-9
-
 // The replay stays at whichever of the two was scrubbed last, while edits change the other. A time
 // is in seconds since the first car's start.
 pub type Cursor = time(F64) | distance(Km)
@@ -36,17 +34,9 @@ pub live now = match @cursor {
 // The nearest place to the crew at which something can be put.
 pub live place: Km = Km.units((@crew.km * 100.0).round().to_int_clamped(0, document.length.units))
 
-live scored = document.scores.filter(score => F64(score.control.at) <= @crew.km + float_noise)
-pub live points_so_far = @scored.sum(score => score.points())
-
+pub live points_so_far = @crew.scored(document.scores).sum(score => score.points())
+pub live seconds_late = @crew.lateness_to_show(document.scores)
 pub live second = format.whole(@now)
-
-// At a control this is the marshal's figure. That compares two rounded times, so it can be a second
-// away from the gap itself.
-pub live seconds_late = match @scored.last() {
-  some(score) if @crew.km <= F64(score.control.at) + float_noise => score.seconds_late()
-  else => format.whole(@crew.seconds_late())
-}
 
 pub fn go_to_time(seconds: F64) {
   @is_playing = false
