@@ -21,13 +21,17 @@ pub fn Waypoint.scored(self, scores: [Score]) -> List<Score> {
   scores.filter(score => F64(score.control.at) <= @km + float_noise)
 }
 
-// At a control this is the marshal's figure. That compares two rounded times, so it can be a second
-// away from the gap itself.
+// In the second that the crew arrives at a control, this is the marshal's figure. That compares two
+// rounded times, so it can be a second away from the gap itself.
 pub fn Waypoint.lateness_to_show(self, scores: [Score]) -> Int {
   match @scored(scores).last() {
-    some(score) if @km <= F64(score.control.at) + float_noise => score.seconds_late()
+    some(score) if @is_arriving(score) => score.seconds_late()
     else => format.whole(@seconds_late())
   }
+}
+
+fn Waypoint.is_arriving(self, score: Score) -> Bool {
+  @km <= F64(score.control.at) + float_noise and @crew_time <= F64(score.clocked) + 0.5
 }
 
 pub type Replay { pub readonly waypoints: List<Waypoint> }
