@@ -33,6 +33,10 @@ pub fn open_rally(rally: Rally = simple_rally()) -> BrowserTab {
   tab
 }
 
+pub fn saved_rally(tab: BrowserTab) -> Rally {
+  json.try_decode<Rally>(tab.stored(:local, "rally") else "") else panic("a rally is saved")
+}
+
 pub fn ideal_times(tab: BrowserTab) -> List<Text> { tab.texts(css(".checkpoints .marker span")) }
 
 // These two go by the ruler of the simple rally, which is 8 km long.
