@@ -30,7 +30,8 @@ pub view LaneItems(lane: Lane) {
       on.click={Window.focus("route-length")}
       on.dblclick={event.stop_propagation()}
     >
-      <b>{finish.label}</b><span>{format.duration(finish.ideal)}</span><Shift control={finish}/>
+      <b>{finish.label}</b><span>{format.duration(finish.ideal)}</span>
+      <Shift control={finish} was_at={document.route_before?.length}/>
     </button>
   }
 }
@@ -75,14 +76,23 @@ view CheckpointMarker(item: Item, at: Km) {
     aria-label="{control.label} at {at} km, due at {time}"
     style.left="{percent(F64(at))}%"
   >
-    <b>{control.label}</b><span>{time}</span><Shift control={control}/>
+    <b>{control.label}</b><span>{time}</span>
+    <Shift control={control} was_at={place_before(item.index, at)}/>
   </Handle>
 }
 
+// Where a checkpoint was before the latest change, unless that added it. It keeps its index through
+// every change but a removal, and that moves none of the others.
+fn place_before(index: Size, at: Km) -> Km? {
+  before = (try document.route_before).checkpoints
+  if before.size > document.rally.route.checkpoints.size { at } else { before.get(index)?.at }
+}
+
 // How far the latest change moved a control's time.
-view Shift(control: Control) {
+view Shift(control: Control, was_at: Km?) {
   before = document.route_before else return
-  seconds = control.ideal - ideal_seconds(before, control.at)
+  place = was_at else return
+  seconds = control.ideal - ideal_seconds(before, place)
 
   if seconds != 0 {
     <i class="shift">"{format.signed(seconds)} s"</i>
