@@ -1,5 +1,5 @@
 import test_tabs { BrowserTab, css }
-import ../helpers { ideal_times, open_rally, point_at_km }
+import ../helpers { ideal_times, open_rally, point_at_km, saved_rally }
 
 with test_tabs
 
@@ -95,4 +95,14 @@ test "removing an item as it's dragged leaves the others alone" {
   point_at_km(tab, "checkpoints", 4.0)
   tab.pointer_up()
   expect ideal_times(tab) == ["3:20", "11:00"]
+}
+
+test "a zone that's added in the middle of a drag isn't dragged in place of the one that's held" {
+  tab = open_rally()
+  tab.type("Distance", "1")
+  start_dragging(tab, "averages", 4.0, 4.5)
+  tab.press("a")
+  point_at_km(tab, "averages", 3.5)
+  tab.pointer_up()
+  expect saved_rally(tab).places(:averages) == [0, 1, 4.5]
 }
