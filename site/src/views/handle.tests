@@ -1,5 +1,6 @@
 import test_tabs { BrowserTab, css }
 import ../helpers { ideal_times, open_rally, point_at_km, saved_rally }
+import ../rules/rally { Rally }
 
 with test_tabs
 
@@ -105,4 +106,32 @@ test "a zone that's added in the middle of a drag isn't dragged in place of the 
   point_at_km(tab, "averages", 3.5)
   tab.pointer_up()
   expect saved_rally(tab).places(:averages) == [0, 1, 4.5]
+}
+
+test "whatever key is pressed while an item is held, the pointer moves no other" {
+  set_time_limit(120s)
+  (lane, add_key) = each((Lane.averages, "a"), (Lane.checkpoints, "c"))
+  key = each(add_key, "delete", "ctrl+z", "right")
+  has_moved = each(false, true)
+
+  var rally = Rally.blank()
+  rally.move_finish(8)
+  for km in [2, 4, 6] { _ = rally.add(lane, Km(km)) }
+
+  // This leaves a step to undo, and another item selected, which both come before the one at 4 km.
+  tab = open_rally(rally)
+  tab.type("Distance", "1")
+  tab.press(add_key)
+  tab.type("Distance", "0.5")
+  point_at_km(tab, lane.name, 2.0)
+  tab.pointer_down()
+  tab.pointer_up()
+
+  start_dragging(tab, lane.name, 4.0, if has_moved { 4.5 } else { 4.0 })
+  tab.press(key)
+  others = saved_rally(tab).places(lane).filter(at => not 4 <= at < 5)
+  point_at_km(tab, lane.name, 3.5)
+  tab.pointer_up()
+  places = saved_rally(tab).places(lane)
+  expect others.filter(at => places.has(at)) == others
 }
