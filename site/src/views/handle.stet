@@ -9,7 +9,8 @@ import ./scale { distance_across }
 const slop_pixels = 3.0
 const snap_pixels = 5.0
 
-data Grab { client_x: F64, at: Km, has_moved: Bool = false }
+// The item was picked up at `from`, and has been dragged to `at`.
+data Grab { client_x: F64, from: Km, at: Km, has_moved: Bool = false }
 
 pub view Handle(item: Item, children: view(), ...button) {
   var grab: Grab? = none
@@ -19,20 +20,25 @@ pub view Handle(item: Item, children: view(), ...button) {
 
     // A finger doesn't take the focus, and a field only saves its entry when the focus leaves.
     Window.focus("handle-{item.lane.name}-{item.index}")
-    @grab = Grab { client_x: event.client_x, at: document.rally.place_of(item) }
+    at = document.rally.place_of(item)
+    @grab = Grab { client_x: event.client_x, from: at, at }
   }
 
   fn follow(event: PointerEvent) {
     held = @grab else return
+
+    // An edit made meanwhile can give this index to another item, which is then at another place.
+    if document.rally.places(item.lane).get(item.index) != held.at { return }
+
     pixels = event.client_x - held.client_x
     if not held.has_moved {
       if pixels.abs() < slop_pixels { return }
       editor.select(item)
-      @grab = Grab { ..held, has_moved: true }
     }
 
     if editor.selected == item {
-      editor.drag(item, snapped(item, held.at + distance_across(pixels)))
+      editor.drag(item, snapped(item, held.from + distance_across(pixels)))
+      @grab = Grab { ..held, at: document.rally.place_of(item), has_moved: true }
     }
   }
 
