@@ -123,3 +123,13 @@ test "a crew with nothing to win back gets no advice" {
   tab.click("Catch-up")
   expect tab.has_text(css(".tables"), "has no lost time that it can win back")
 }
+
+const long_name = "The Forty-Second International Winter Regularity Trial of the Alps, Day Two"
+
+test "a printout has the whole of a long name" {
+  tab = open_rally()
+  enter(tab, "Rally name", long_name)
+  tab.resize(700, 1000)
+  tab.set_printing(true)
+  expect not tab.overflows_horizontally(css(".masthead .title > :last-child"))
+}
