@@ -133,3 +133,22 @@ test "a printout has the whole of a long name" {
   tab.set_printing(true)
   expect not tab.overflows_horizontally(css(".masthead .title > :last-child"))
 }
+
+test "nothing on any printout is cut off, however long the names are" {
+  name = each(long_name, long_name.replace(" ", "_").repeat(2))
+  var rally = Rally.blank()
+  rally.name = name
+  rally.rename(rally.add(:pauses, 1), name)
+  for km in 1..=8 { rally.rename(rally.add(:checkpoints, Km(km)), name) }
+  _ = rally.add(:delays, 1)
+
+  // This is the width of A4 inside its margins.
+  tab = open_rally(rally)
+  tab.resize(700, 1000)
+  for report in Report.all {
+    tab.click(report.title)
+    tab.set_printing(true)
+    expect not tab.overflows_horizontally(css("html, .masthead *, article, .figures, td, td *"))
+    tab.set_printing(false)
+  }
+}
