@@ -11,6 +11,8 @@ h1 {
   text-transform: uppercase;
 }
 
+input, .printed-name { font: 700 1.75rem/1.25 var(--font-heading); }
+
 input {
   width: 100%;
   height: auto;
@@ -18,8 +20,14 @@ input {
   padding: 0 0.3rem;
   background: none;
   box-shadow: none;
-  font: 700 1.75rem/1.25 var(--font-heading);
   text-overflow: ellipsis;
 }
 
 input:not(:hover, :focus) { border-color: transparent; }
+
+/* A field has one line, so on paper it would cut a long name short. */
+.printed-name { margin: 0; overflow-wrap: anywhere; }
+
+@media screen {
+  .printed-name { display: none; }
+}

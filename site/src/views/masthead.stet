@@ -14,11 +14,13 @@ pub view Masthead() {
     <div class="title">
       <h1>"Regularity Rally Route Timer"</h1>
       <input
+        class="screen-only"
         aria-label="Rally name"
         placeholder="Name this rally"
         value={document.rally.name}
         on.change={document.change(rally => { rally.name = value.trim() })}
       />
+      <p class="printed-name">{document.rally.name}</p>
     </div>
     <Summary/>
     <div class="row screen-only">

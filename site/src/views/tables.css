@@ -32,6 +32,11 @@ p { margin: 0.15rem 0 0.7rem; font-size: 0.85rem; }
 @media print {
   .tables { padding: 0; border: 0; box-shadow: none; }
   .sheets { display: block; }
+
+  /* Paper can't be scrolled, so nothing may reach past its edge. */
+  .figures { margin-inline: 0; padding-inline: 0; }
+  .figures :global(td.wrap) { min-width: 2.75rem; overflow-wrap: anywhere; }
+
   article + article { margin-top: 2rem; }
   h2, p { break-after: avoid; }
 }

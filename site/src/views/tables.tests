@@ -96,7 +96,7 @@ test "a printout has the rally's name and every row, and none of the editor" {
   tab.type("Distance between rows", "Every 0.10 km")
   expect tab.is_visible("Play") and tab.is_visible(css(".track"))
   tab.set_printing(true)
-  expect rows(tab).size == 80 and tab.is_visible("Rally name")
+  expect rows(tab).size == 80 and tab.texts(css(".printed-name")) == ["Spring Trial"]
   expect not tab.is_visible("Play") and not tab.is_visible(css(".track"))
 }
 
