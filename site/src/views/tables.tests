@@ -152,3 +152,22 @@ test "nothing on any printout is cut off, however long the names are" {
     tab.set_printing(false)
   }
 }
+
+fn is_at_top(tab: BrowserTab) -> Bool {
+  tab.bounding_boxes(css(".figures table"))[0].y >= tab.bounding_boxes(css(".figures"))[0].y
+}
+
+test "each table opens at its first row, however far the last one was scrolled" {
+  var rally = Rally.blank()
+  rally.move_finish(60)
+  rally.starts.set_cars(60)
+  for km in 1..60 { _ = rally.add(:checkpoints, Km(km)) }
+
+  tab = open_rally(rally)
+  for report in ["Road book", "Timetable", "Pace table", "Score"] {
+    tab.scroll_by(css("article:first-of-type .figures"), 0.0, 5000.0)
+    expect not is_at_top(tab)
+    tab.click(report)
+    expect is_at_top(tab)
+  }
+}
