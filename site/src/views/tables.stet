@@ -46,7 +46,7 @@ pub view Tables() {
       <Tools/>
     </header>
     <tabs.Panel id="reports" class="sheets">
-      for index, sheet in @shown key index { <SheetTable sheet={sheet}/> }
+      for index, sheet in @shown key (@report, index) { <SheetTable sheet={sheet}/> }
     </tabs.Panel>
   </section>
 }
