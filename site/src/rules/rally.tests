@@ -1,6 +1,10 @@
 import json
+import ./advice { advise }
 import ./controls { controls_of, scores_of }
 import ./crew { drive }
+import ./replay { Replay }
+import ./sample { sample_rally }
+import ./sheets { advice_sheet, road_book, score_sheet, timetables }
 import ./timing { ideal_seconds }
 
 // Ten kilometers at 80 seconds each, with a second zone from 4 km and checkpoints at 2, 4 and 6.
@@ -93,4 +97,56 @@ test "a saved rally can't have anything at its finish, or a checkpoint at its st
   from: Km = each(4, 3, 5, 6, 7)
   expect opens_after_moving(from, 7.99) and not opens_after_moving(from, 8)
   expect opens_after_moving(6, 0.01) and not opens_after_moving(6, 0)
+}
+
+// Works out the tables and the replay, as the page does when it opens a rally.
+fn expect_to_open(rally: Rally) {
+  (route, crew) = (rally.route, rally.crew)
+  (controls, legs) = (controls_of(route), drive(route, crew))
+  expect score_sheet(scores_of(controls, legs)).rows.size == route.checkpoints.size + 1
+  expect road_book(route, controls).rows.last()?.get(1) == "{route.length}"
+  expect Replay(route, crew, legs).crew_at(F64(route.length)).activity == :finished
+  expect timetables(rally.starts, controls)[0].rows.size == rally.starts.cars
+  for row in advice_sheet(advise(route, crew)).rows {
+    expect row[1].to_float() is some(speed) and row[2].to_float() is some(limit) and speed <= limit
+  }
+}
+
+type Edit = add(Km) | move(Km) | remove | move_finish(Km) | fill_in(Speed, Seconds, Text)
+
+fn make_edit(edit rally: Rally, lane: Lane, choice: u8, change: Edit) {
+  item = Item { lane, index: Int(choice) % max(rally.places(lane).size, 1) }
+  match change {
+    :add(at) => _ = rally.add(lane, at)
+    :move_finish(to) => rally.move_finish(to)
+    _ if not rally.has(item) => {}
+    :move(to) => rally.move(item, to)
+    :remove => rally.remove(item)
+    :fill_in(speed, _, _) if lane is :averages | :limits => rally.set_speed(item, speed)
+    :fill_in(_, seconds, name) => {
+      rally.rename(item, name)
+      if lane != :checkpoints { rally.set_seconds(item, seconds) }
+    }
+  }
+}
+
+test "any rally that can be made in the page opens again as it was" (
+  name: Text,
+  starts: StartList,
+  odometer_error: OdometerError,
+  top_speed: Speed,
+  edits: List<(Lane, u8, Edit)>,
+) {
+  var rally = sample_rally()
+  rally.name = name
+  rally.starts = starts
+  rally.set_odometer_error(odometer_error)
+  rally.set_top_speed(top_speed)
+  rally.move_finish(300)
+  for (lane, choice, change) in edits {
+    make_edit(edit rally, lane, choice, change) catch _ {}
+  }
+
+  expect json.try_decode<Rally>(json.encode(rally)) == rally
+  expect_to_open(rally)
 }
