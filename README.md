@@ -12,11 +12,34 @@ only been tried in Chromium.
     stet prove          # proves the claims
     stet release        # writes the site to site/dist
 
+## Questions for the owner
+
+The brief doesn't settle these, and every claim allows them. Please answer the first two before a
+release.
+
+1. **Should advice ever cost points?** It goes by how late the crew believes they are, and they
+   never notice their odometer's error. On an empty rally with a -5% odometer and a 30 s delay at
+   5 km, they lose 40 points by following it and 10 by ignoring it. With an odometer that reads
+   long, a row can "win back" time where the next table says there's none to gain. The alternative
+   is to advise from their true lateness, which a real crew wouldn't know.
+2. **May a trim cross a checkpoint?** If a zone's start is dragged back over one, that checkpoint is
+   then inside the zone and not earlier than it, so its time changes and it gets a blue tag. The
+   alternative is to stop the start at the checkpoint.
+3. **Should a row of advice be allowed to overshoot?** It ends at the nearest 10 m, and is never
+   shorter than that. At worst that's several seconds: a crew that's 1 s late in a 5 km/h zone is
+   told to do 10 m at 80, which gains nearly 7 s, though the row says 1. The alternative is to round
+   down, and leave a little unwon.
+4. **Should a saved rally that can't be read be offered as a file?** The page warns and shows the
+   sample. The first edit then moves the old text to the browser's storage key "rally.unread", where
+   the page never looks. No edit in the page is known to make such a rally, but an older version
+   would open and keep a hand-edited file with two items at one place.
+5. **Should a time of day say which day?** The clock and the timetable wrap at midnight with no mark.
+
 ## Using it
 
 - **Lay out the route.** Drag a brass grip to trim a zone, or a marker to move it. The arrow keys
   move either by 10 m, or 100 m with Shift. Click something to type exact values, and double-click a
-  lane to add to it. Blue tags show which times an edit moved.
+  lane to add to it. Blue tags show which ideal times an edit moved.
 - **Replay it.** Press play, or scrub with the Time slider, the Distance slider or the ruler.
 - **Try a crew.** Give them delays and an odometer error, and see what catching up saves them.
 - **Print** the score, the catch-up advice, the road book, each car's timetable or a pace table.
@@ -46,9 +69,11 @@ that's the earlier of its old and new starts. Editing a limit changes no checkpo
 **Catch-up advice never exceeds the speed limit.** It's proved that each advised speed is the lower
 of the car's top speed and the limit, at every point that the advice covers. It's also proved that
 the rows are in road order, and tell a crew that follows them to hurry wherever that would win back
-lost time and nowhere else, to within 10 m at a row's end. "Left to win" is exactly how late they are
-there, or 0 if less than half of what 10 m would gain remains, and "Wins back" is the rest of what
-they had lost. That a row's end is rounded to the nearest 10 m is only tested.
+time that they believe they've lost, and nowhere else, to within 10 m at a row's end. "Left to win"
+is exactly how late they believe they are there, or 0 if less than half of what 10 m would gain
+remains, and "Wins back" is the rest of what they had lost. Both leave out the odometer's error, so
+nothing says that the advice lowers their score. That a row's end is rounded to the nearest 10 m is
+only tested.
 
 **An edit on the track does what was asked, or nothing.** It's proved when adding, moving or
 removing an item, or moving the finish, is refused, and that a refusal changes nothing. Otherwise
@@ -63,17 +88,16 @@ against its range at run time too.
 The proofs are about calls that return, and don't rule out a panic. They stop at the values that
 rules/ works out, so these are only tested:
 
-- That the page passes the open rally and the right edit to those functions, and undo and saving.
+- That the page passes the open rally and the right edit to those functions, and undo and saving,
+  including that a rally that's saved can be read back.
 - The points, each car's times of day, and the tables' text. The printed advice and the crew's
   printed times are compared with a second, separate 10 m model in rules/sheets.tests.
-- The replay, the charts and the "Time to gain" column, which use floats.
+- The replay, the dashboard, the charts and the "Time to gain" column, which use floats.
 - All that the page draws or says. The page tests read the figures back, and compare them with a
   rally that was worked out by hand in site/src/helpers.tests.
 
 ## Where the brief was silent
 
-- If a zone's start is dragged back over a checkpoint, that checkpoint is then inside the zone and
-  not earlier than it, so its time does change.
 - A car is timed as it arrives, so a pause or a delay at a checkpoint counts toward the next one.
 - The finish is timed like a checkpoint. Each second early or late costs a point, with no cap.
 - Speed limits have their own zones. An average above the limit is allowed, with a warning. The

@@ -50,8 +50,8 @@ pub spec fn is_needed(route: Route, crew: Crew, advice: Advice) -> Bool {
   }
 }
 
-// What's left is how late the crew is at the row's end, or nothing if it stopped just short. What's
-// regained is the rest of what they had lost, counting any delay on the way.
+// What's left is how late the crew believes they are at the row's end, or nothing if it stopped
+// just short. What's regained is the rest of what they had lost, counting any delay on the way.
 pub spec fn adds_up(route: Route, crew: Crew, advice: Advice) -> Bool {
   late = late_arriving(route, crew, advice.to)
   lost = late_arriving(route, crew, advice.from) + delayed_between(crew, advice.from, advice.to)
