@@ -150,3 +150,18 @@ test "any rally that can be made in the page opens again as it was" (
   expect json.try_decode<Rally>(json.encode(rally)) == rally
   expect_to_open(rally)
 }
+
+type Damage = Int where 0 <= it < 13
+
+test "a file whose numbers are damaged is either refused or can be used" (
+  first: (u16, Damage),
+  second: (u16, Damage)?,
+) {
+  var bytes = json.encode(sample_rally()).into_bytes()
+  digits = List.filled_by(bytes.size, at => at).filter(at => bytes[at].is_digit())
+  for (choice, damage) in [first, second else first] {
+    bytes[digits[Int(choice) % digits.size]] = "0123456789-e "[damage]
+  }
+
+  if json.try_decode<Rally>(bytes.utf8_lossy()) is some(rally) { expect_to_open(rally) }
+}
