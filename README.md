@@ -12,29 +12,6 @@ only been tried in Chromium.
     stet prove          # proves the claims
     stet release        # writes the site to site/dist
 
-## Questions for the owner
-
-The brief doesn't settle these, and every claim allows them. Please answer the first two before a
-release.
-
-1. **Should advice ever cost points?** It goes by how late the crew believes they are, and they
-   never notice their odometer's error. On an empty rally with a -5% odometer and a 30 s delay at
-   5 km, they lose 40 points by following it and 10 by ignoring it. With an odometer that reads
-   long, a row can "win back" time where the next table says there's none to gain. The alternative
-   is to advise from their true lateness, which a real crew wouldn't know.
-2. **May a trim cross a checkpoint?** If a zone's start is dragged back over one, that checkpoint is
-   then inside the zone and not earlier than it, so its time changes and it gets a blue tag. The
-   alternative is to stop the start at the checkpoint.
-3. **Should a row of advice be allowed to overshoot?** It ends at the nearest 10 m, and is never
-   shorter than that. At worst that's several seconds: a crew that's 1 s late in a 5 km/h zone is
-   told to do 10 m at 80, which gains nearly 7 s, though the row says 1. The alternative is to round
-   down, and leave a little unwon.
-4. **Should a saved rally that can't be read be offered as a file?** The page warns and shows the
-   sample. The first edit then moves the old text to the browser's storage key "rally.unread", where
-   the page never looks. No edit in the page is known to make such a rally, but an older version
-   would open and keep a hand-edited file with two items at one place.
-5. **Should a time of day say which day?** The clock and the timetable wrap at midnight with no mark.
-
 ## Using it
 
 - **Lay out the route.** Drag a brass grip to trim a zone, or a marker to move it. The arrow keys
@@ -100,11 +77,20 @@ rules/ works out, so these are only tested:
 
 - A car is timed as it arrives, so a pause or a delay at a checkpoint counts toward the next one.
 - The finish is timed like a checkpoint. Each second early or late costs a point, with no cap.
+- A trim may cross a checkpoint, which is then inside the zone, so its time can change.
 - Speed limits have their own zones. An average above the limit is allowed, with a warning. The
   ideal cars hold the average there, and the trial crew keeps to the limit and loses time.
 - The crew changes speed at the right places, but paces itself by its odometer and never notices
   the error. The advice only wins back time that they know they've lost, as early as it can, and
   never shortens a pause. Its speeds are true speeds.
+- So the advice may cost points. The Catch-up report, on screen and on paper, gives the crew's total
+  both following it and ignoring it, whichever way the switch is set. Only where following costs
+  more does it add that the odometer's error is the cause.
+- A row of advice is at least 10 m long, and ends at the nearest 10 m. **A known limit** is that it
+  can therefore overshoot, at worst by several seconds: a crew that's 1 s late in a 5 km/h zone is
+  told to do 10 m at 80, which gains nearly 7 s, though the row says 1.
+- On the rally clock and in the timetable, a time on a later day than the first start is followed by
+  " +1d", " +2d" and so on.
 - A route is up to 300 km in steps of 10 m, and speeds are 5 to 150 km/h in tenths. A stop or a start
   interval is up to an hour, an odometer is up to 10% out, and there are up to 150 cars. A number
   that's out of range or has too many decimals is refused with the reason, and never rounded.
