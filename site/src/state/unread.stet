@@ -1,0 +1,1 @@
+// The rallies that were kept in this browser and couldn't be read.
