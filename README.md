@@ -25,6 +25,10 @@ The browser keeps one rally, and Save and Open keep others as files. An entry is
 press Enter or leave its field or the page, and Escape drops one for the selected item. Help lists
 the shortcuts.
 
+If the kept rally can't be read, the page shows the sample, and a warning that offers the text as a
+file, exactly as it was kept. The warning stays through edits and reloads until you dismiss it, which
+deletes the text. If there are several such texts, each has its own warning.
+
 ## The rules, and what's proved
 
 **Checkpoint times come from unrounded running totals, and are rounded once.** It's proved that:
@@ -66,7 +70,7 @@ The proofs are about calls that return, and don't rule out a panic. They stop at
 rules/ works out, so these are only tested:
 
 - That the page passes the open rally and the right edit to those functions, and undo and saving,
-  including that a rally that's saved can be read back.
+  including that a rally that's saved can be read back, and that one that can't is kept.
 - The points, each car's times of day, and the tables' text. The printed advice and the crew's
   printed times are compared with a second, separate 10 m model in rules/sheets.tests.
 - The replay, the dashboard, the charts and the "Time to gain" column, which use floats.

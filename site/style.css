@@ -37,6 +37,8 @@ main {
 h2 { font-family: var(--font-heading); }
 
 .alert { margin: 0; }
+.unread { display: flex; flex-wrap: wrap; align-items: center; gap: 0.4rem 0.6rem; }
+.unread p { flex: 1 1 20rem; margin: 0; }
 
 .panel {
   border: 1px solid var(--border);

@@ -6,6 +6,7 @@ import ./rules/format
 import ./state/commands
 import ./state/document
 import ./state/leaving
+import ./state/unread
 import ./views/dashboard { Dashboard }
 import ./views/inspector { Inspector }
 import ./views/masthead { Masthead }
@@ -16,11 +17,7 @@ import ./views/track { Track }
 view Page() {
   <main on.keydown={commands.press(event)} on.mount={leaving.save_entry_on_leaving()}>
     <Masthead/>
-    if document.is_unreadable {
-      <p class="alert warning" role="alert">
-        "The rally that was saved in this browser couldn't be read, so this is the sample."
-      </p>
-    }
+    for text in unread.texts { <UnreadWarning text={text}/> }
     <Dashboard/>
     <div class="workbench screen-only">
       <Track/>
@@ -36,6 +33,16 @@ view Page() {
     <toasts.ToastList/>
     <tooltips.Tooltips/>
   </main>
+}
+
+view UnreadWarning(text: Text) {
+  <div class="alert warning unread screen-only" role="alert">
+    <p>
+      "A rally that was kept in this browser couldn't be read, so the sample took its place. Download it before you dismiss this warning, which deletes it."
+    </p>
+    <button class="small" on.click={unread.download(text)}>"Download it"</button>
+    <button class="ghost small" on.click={unread.dismiss(text)}>"Dismiss"</button>
+  </div>
 }
 
 // This goes below the track, so that it can't move the track in the middle of a drag.

@@ -10,8 +10,11 @@ import ../rules/route { Route }
 import ../rules/sample { sample_rally }
 import ../rules/stretches { stretches_of }
 import ./editor
+import ./unread
 
-live saved = storage.slot("rally", sample_rally(), on.outside_change: follow_other_tab())
+pub const rally_key = "rally"
+
+live saved = storage.slot(rally_key, sample_rally(), on.outside_change: follow_other_tab())
 
 // A change that's shown but not yet saved, as during a drag.
 var draft: Rally? = none
@@ -23,7 +26,6 @@ pub var route_before: Route? = none
 pub live rally = @draft else @saved.value
 pub live can_undo = @history.can_undo()
 pub live can_redo = @history.can_redo()
-pub live is_unreadable = @saved.is_unreadable
 pub live is_first_visit = @saved.found is none
 
 pub live length = @rally.route.length
@@ -62,7 +64,12 @@ fn save(take edited: Rally) {
   if edited == @saved.value { return }
   @route_before = @saved.value.route
   @history.record(@saved.value)
-  @saved.set(edited)
+  store(edited)
+}
+
+fn store(latest: Rally) {
+  @saved.set(latest)
+  unread.refresh()
 }
 
 pub type Direction = back | forward
@@ -74,7 +81,7 @@ pub fn retrace(direction: Direction) {
   before = @saved.value
   var after = copy before
   if direction == :back { @history.undo(edit after) } else { @history.redo(edit after) }
-  @saved.set(after)
+  store(after)
   editor.keep_selection_from(before)
 }
 
