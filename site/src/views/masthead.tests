@@ -1,6 +1,6 @@
 import json
-import test_tabs { css, open_tab }
-import ../helpers { enter, ideal_times, open_rally, simple_rally }
+import test_tabs { BrowserTab, css, open_tab }
+import ../helpers { enter, ideal_times, open_rally, saved_rally, simple_rally }
 
 with test_tabs
 
@@ -33,6 +33,36 @@ test "a file with two checkpoints at one place isn't opened" {
   tab.type(css("input[type=file]"), "doubled.json")
   expect tab.is_visible("That file isn't a rally that this page can read.")
   expect tab.value("Rally name") == "Col des Chèvres Classic"
+}
+
+fn saved_sample() -> Text {
+  tab = open_tab("/", browser: "laptop")
+  tab.click("Save")
+  tab.downloads()[0].text()
+}
+
+fn open_text(tab: BrowserTab, text: Str) {
+  tab.add_file("edited.json", "application/json", text.bytes)
+  tab.type(css("input[type=file]"), "edited.json")
+}
+
+test "a file with a misspelled name is refused, and the page says which" {
+  (right, wrong, name) =
+    each((`"pauses"`, `"pause"`, `"pause"`), (`"name":"Chapel"`, `"nmae":"Chapel"`, `"nmae"`))
+
+  tab = open_rally()
+  open_text(tab, saved_sample().replace(right, wrong))
+  expect not tab.is_visible("Replace this rally?") and tab.has_text(css(".toast"), name)
+  expect saved_rally(tab) == simple_rally() and tab.is_disabled("Undo")
+}
+
+test "a file that leaves out its pauses opens" {
+  pauses = `"pauses":[{"at":4.50,"seconds":15,"name":"Main road junction"},`
+    + `{"at":11.60,"seconds":30,"name":"Level crossing"}],`
+
+  tab = open_tab("/")
+  open_text(tab, saved_sample().replace(pauses, ""))
+  expect ideal_times(tab).last() == "21:53"
 }
 
 test "a new rally asks before it replaces someone's work, and can be undone" {
