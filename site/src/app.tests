@@ -22,6 +22,13 @@ test "a saved rally that breaks the rules gives way to the sample, with a warnin
   expect ideal_times(tab).last() == "22:38"
 }
 
+test "a saved rally with a name that the page doesn't know isn't opened without that part" {
+  tab = open_tab("/")
+  tab.store(:local, "rally", json.encode(simple_rally()).replace(`"pauses"`, `"pause"`))
+  tab.reload()
+  expect ideal_times(tab).last() == "22:38" and tab.has_text(css(".alert"), "couldn't be read")
+}
+
 test "a name that's still being typed outlasts a reload" {
   tab = open_rally()
   tab.type("Rally name", "Autumn Trial")

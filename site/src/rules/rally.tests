@@ -2,6 +2,7 @@ import json
 import ./advice { advise }
 import ./controls { controls_of, scores_of }
 import ./crew { drive }
+import ./reading { read_rally }
 import ./replay { Replay }
 import ./sample { sample_rally }
 import ./sheets { advice_sheet, road_book, score_sheet, timetables }
@@ -147,7 +148,7 @@ test "any rally that can be made in the page opens again as it was" (
     make_edit(edit rally, lane, choice, change) catch _ {}
   }
 
-  expect json.try_decode<Rally>(json.encode(rally)) == rally
+  expect read_rally(json.encode(rally)) == rally
   expect_to_open(rally)
 }
 

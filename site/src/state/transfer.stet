@@ -4,6 +4,7 @@ import json
 import widgets/dialog
 import widgets/toasts
 import ../rules/rally { Rally }
+import ../rules/reading { Unreadable, read_rally }
 import ../rules/sample { sample_rally }
 import ./document
 import ./editor
@@ -28,11 +29,18 @@ pub action replace_rally(replacement: Rally) {
 pub action open_file(file: File) {
   queue if running
 
-  if await Files.read_text(file) is some(text) and json.try_decode<Rally>(text) is some(opened) {
-    replace_rally(opened)
-  } else {
-    toasts.show("That file isn't a rally that this page can read.", kind: :error)
+  text = await Files.read_text(file) else return refuse(:not_a_rally)
+  opened = read_rally(text) catch reason { return refuse(reason) }
+  replace_rally(opened)
+}
+
+fn refuse(reason: Unreadable) {
+  message = match reason {
+    :unknown_name(name) => "That file wasn't opened, because this page doesn't know the name \"{name}\" in it."
+    :not_a_rally => "That file isn't a rally that this page can read."
   }
+
+  toasts.show(message, kind: :error)
 }
 
 pub fn save_rally() {

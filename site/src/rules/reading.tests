@@ -1,0 +1,34 @@
+import ./sample { sample_rally }
+
+fn sample_cut_at(separator: Str) -> List<Text> {
+  json.encode(sample_rally()).split_text(separator).list().map(part => "{part}")
+}
+
+test "whichever name in a file is misspelled, it's refused by that name" {
+  var parts = sample_cut_at(`":`)
+  index = each(0..parts.size - 1)
+  parts[index] += "x"
+  name = parts[index].cut_last('"').1 else panic("a name is in quotes")
+  expect read_rally(parts.join(`":`)) fails Unreadable.unknown_name(name)
+}
+
+// The sample leaves nothing out, so the member is a stranger there or else is given twice.
+test "a file with one more member, anywhere, is refused" (choice: u8, drawn_name: Text) {
+  name = each(drawn_name, "name", "seconds", "speed", "pauses", "list")
+  value = each("null", "20", `"Gate"`, `[{"at":1.00,"seconds":20}]`)
+  var parts = sample_cut_at("\{")
+  index = 1 + Int(choice) % (parts.size - 1)
+  parts[index] = "{json.quote(name)}:{value},{parts[index]}"
+  expect read_rally(parts.join("\{")) fails _
+}
+
+test "a file needs only a name, a length and its zones" {
+  zones = `"averages":{"list":[{"from":0,"speed":45}]},"limits":{"list":[{"from":0,"speed":80}]}`
+  expect read_rally(`{"name":"New rally","route":{"length":10,` + zones + "}}") == Rally.blank()
+}
+
+test "a file may have null for what's empty, and a point in a whole number" {
+  text = json.encode(Rally.blank())
+  (plain, loose) = each((`"pauses":[]`, `"pauses":null`), (`"interval":60`, `"interval":60.0`))
+  expect text.contains(plain) and read_rally(text.replace(plain, loose)) == Rally.blank()
+}
