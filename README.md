@@ -71,6 +71,7 @@ rules/ works out, so these are only tested:
 
 - That the page passes the open rally and the right edit to those functions, and undo and saving,
   including that a rally that's saved can be read back, and that one that can't is kept.
+- That a file with an unknown name is refused.
 - The points, each car's times of day, and the tables' text. The printed advice and the crew's
   printed times are compared with a second, separate 10 m model in rules/sheets.tests.
 - The replay, the dashboard, the charts and the "Time to gain" column, which use floats.
@@ -79,6 +80,9 @@ rules/ works out, so these are only tested:
 
 ## Where the brief was silent
 
+- A file opens with everything that's in it, or is refused and changes nothing. One that has a name
+  the page doesn't know, at any depth, is refused with that name. The kept rally is read in the same
+  way. A part that has a default, such as "pauses", may be left out.
 - A car is timed as it arrives, so a pause or a delay at a checkpoint counts toward the next one.
 - The finish is timed like a checkpoint. Each second early or late costs a point, with no cap.
 - A trim may cross a checkpoint, which is then inside the zone, so its time can change.

@@ -5,6 +5,7 @@ import ../rules/advice { advise }
 import ../rules/controls { controls_of, scores_of }
 import ../rules/crew { drive }
 import ../rules/rally { Rally }
+import ../rules/reading { try_read_rally }
 import ../rules/replay { Replay }
 import ../rules/route { Route }
 import ../rules/sample { sample_rally }
@@ -14,7 +15,7 @@ import ./unread
 
 pub const rally_key = "rally"
 
-live saved = storage.slot(rally_key, sample_rally(), on.outside_change: follow_other_tab())
+live saved = storage.slot(rally_key, sample_rally(), from_text: try_read_rally, on.outside_change: follow_other_tab())
 
 // A change that's shown but not yet saved, as during a drag.
 var draft: Rally? = none

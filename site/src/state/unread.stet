@@ -3,10 +3,9 @@
 // Such a text is at the rally's own key until the next save. The slot then copies it to
 // "rally.unread", and won't save if it can't.
 import browser
-import json
 import page
 import storage
-import ../rules/rally { Rally }
+import ../rules/reading { try_read_rally }
 import ./document { rally_key }
 
 const copy_key = "{rally_key}.unread"
@@ -43,7 +42,7 @@ fn find_unread() -> Map<Text, Text> {
   var found = Map<Text, Text>()
   for key in Storage.keys(:local) {
     text = Storage.get(:local, key) else continue
-    if key.starts_with(copy_key) or (key == rally_key and json.try_decode<Rally>(text) is none) {
+    if key.starts_with(copy_key) or (key == rally_key and try_read_rally(text) is none) {
       found[key] = text
     }
   }
