@@ -5,6 +5,7 @@ import ./rules/crew { Crew }
 import ./rules/rally { Rally }
 import ./rules/route { Checkpoint, Route, Stop }
 import ./rules/starts { StartList }
+import ./rules/units { Km }
 import ./rules/zones { zones_of }
 
 // A kilometer takes 100 seconds up to 4 km and 60 after that, so with the pause the controls are
@@ -23,6 +24,19 @@ pub fn simple_rally() -> Rally {
 
   var rally = Rally("Spring Trial", route, crew: crew)
   rally.starts = StartList { interval: 60, cars: 3, trial_car: 2 }
+  rally
+}
+
+pub const crowded_places: List<Km> =
+  [2.1, 4.55, 5.2, 8.8, 12.1, 14.9, 15.6, 20.3, 24, 24.75, 29.8, 33.1, 37, 40.5]
+
+// At 42 km, several of its checkpoints are nearer each other than a marker is wide.
+pub fn crowded_rally() -> Rally {
+  var rally = Rally.blank()
+  rally.move_finish(42)
+  rally.starts.set_cars(60)
+  rally.set_odometer_error(-3)
+  for at in crowded_places { _ = rally.add(:checkpoints, at) }
   rally
 }
 
@@ -54,4 +68,12 @@ pub fn point_at_km(tab: BrowserTab, lane: Str, km: F64) {
 pub fn enter(tab: BrowserTab, field: Str, text: Str) {
   tab.type(field, text)
   tab.press("enter")
+}
+
+// How many pairs of the matching elements overlap.
+pub fn overlaps(tab: BrowserTab, selector: Str) -> Int {
+  boxes = tab.bounding_boxes(css(selector))
+  var count = 0
+  for index, box in boxes { count += boxes[..index].count(other => other.overlaps(box)) }
+  count
 }

@@ -1,5 +1,7 @@
 import test_tabs { BrowserTab, css }
-import ../helpers { enter, open_rally, point_at_km, saved_rally }
+import ../helpers {
+  crowded_places, crowded_rally, enter, open_rally, overlaps, point_at_km, saved_rally,
+}
 import ../rules/controls { controls_of }
 
 with test_tabs
@@ -58,4 +60,13 @@ test "after any edit, the controls whose times moved have tags, and no others" {
   expect_tags(tab, () => tab.click("Add a {lane.noun}"))
   tab.press_in(handle, "enter")
   expect_tags(tab, () => tab.click("Remove"))
+}
+
+test "each of 14 checkpoints in 42 km can be read and clicked" {
+  tab = open_rally(crowded_rally())
+  expect overlaps(tab, ".marker") == 0 and overlaps(tab, ".score b") == 0
+  for index, at in crowded_places {
+    tab.click(css("#handle-checkpoints-{index}"))
+    expect tab.value("At (km)") == "{at}"
+  }
 }
