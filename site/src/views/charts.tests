@@ -1,5 +1,5 @@
 import test_tabs { BrowserTab, css }
-import ../helpers { enter, open_rally, ruler_reading }
+import ../helpers { crowded_rally, enter, open_rally, ruler_reading }
 
 with test_tabs
 
@@ -36,6 +36,15 @@ test "the lateness chart climbs at the delay and comes down where there's room" 
   // The dot of a control that's reached on time sits on the ideal time's line.
   line = tab.bounding_box(css(".gap"))
   expect dots[1].y < line.y + line.height < dots[1].y + dots[1].height
+}
+
+test "a figure that has no room is left out until the track is zoomed in" {
+  // The crew gains 2.4 seconds in each kilometer. The figures for 4.55, 14.9, 24 and 40.5 km go.
+  tab = open_rally(crowded_rally())
+  expect tab.count(css(".score")) == 15
+  expect tab.texts(css(".score b")).join(" ") == "−5 −12 −21 −29 −37 −49 −59 −72 −79 −89 −101"
+  for _ in 0..2 { tab.click("Zoom in") }
+  expect tab.count(css(".score b")) == 15
 }
 
 test "an average above the limit is pointed out" {

@@ -1,8 +1,11 @@
+import random
 import test_tabs { BrowserTab, css }
 import ../helpers {
   crowded_places, crowded_rally, enter, open_rally, overlaps, point_at_km, saved_rally,
 }
 import ../rules/controls { controls_of }
+import ../rules/crew { Percent }
+import ../rules/rally { Rally }
 
 with test_tabs
 
@@ -67,6 +70,59 @@ test "each of 14 checkpoints in 42 km can be read and clicked" {
   expect overlaps(tab, ".marker") == 0 and overlaps(tab, ".score b") == 0
   for index, at in crowded_places {
     tab.click(css("#handle-checkpoints-{index}"))
+    expect tab.value("At (km)") == "{at}"
+  }
+}
+
+// The markers come in bunches, of any kind and out of order, on a road of any length.
+fn drawn_rally(seed: u64) -> Rally {
+  var rng = random.new(seed), rally = Rally.blank()
+  rally.move_finish([Km(2), Km(42), Km(300)][rng.below(3)])
+  rally.set_speed(Item { lane: :averages, index: 0 }, if rng.below(2) == 0 { 5 } else { 45 })
+  rally.set_odometer_error(Percent.units(rng.below(201) - 100))
+  steps = rally.route.length.units
+  bunches = [0, steps, rng.below(steps), rng.below(steps)]
+  for _ in 0..40 {
+    at = (bunches[rng.below(4)] + rng.below(steps / 5) - steps / 10).clamp(1, steps - 1)
+    lane = [Lane.checkpoints, Lane.checkpoints, Lane.pauses, Lane.delays][rng.below(4)]
+    item = rally.add(lane, Km.units(at)) catch _ { continue }
+    if lane != :checkpoints { rally.set_seconds(item, [5, 45, 120, 3600][rng.below(4)]) }
+  }
+
+  rally
+}
+
+// A tag overlaps the edge of its own marker, but not the text.
+fn expect_nothing_covered(tab: BrowserTab) {
+  expect overlaps(tab, ".marker") == 0
+  expect overlaps(tab, ".checkpoints .marker > *, .score b, .lane-title") == 0
+}
+
+test "no marker, tag or figure covers another, on any road, in any window and at any zoom" {
+  set_time_limit(120s)
+  tab = open_rally(drawn_rally(u64(each(0..8))))
+  expect_nothing_covered(tab)
+
+  // This gives every control a tag.
+  tab.press_in(css(".averages .zone"), "enter")
+  enter(tab, "Average speed (km/h)", "44")
+  for width in [390, 1600, 1000] {
+    tab.resize(width, 800)
+    expect_nothing_covered(tab)
+  }
+
+  tab.click("Zoom in")
+  expect_nothing_covered(tab)
+}
+
+test "markers half a kilometer apart in 42 km each take a click" {
+  lane = each(Lane.checkpoints, Lane.pauses, Lane.delays)
+  var rally = Rally.blank()
+  rally.move_finish(42)
+  for count in 0..12 { _ = rally.add(lane, 41.5 - Km(0.5) * count) }
+  tab = open_rally(rally)
+  for index, at in rally.places(lane) {
+    tab.click(css("#handle-{lane.name}-{index}"))
     expect tab.value("At (km)") == "{at}"
   }
 }
