@@ -16,7 +16,9 @@ only been tried in Chromium.
 
 - **Lay out the route.** Drag a brass grip to trim a zone, or a marker to move it. The arrow keys
   move either by 10 m, or 100 m with Shift. Click something to type exact values, and double-click a
-  lane to add to it. Blue tags show which ideal times an edit moved.
+  lane to add to it. Blue tags show which ideal times an edit moved. A marker that has no room moves
+  to another row, and on "Seconds late" the smaller of two crowded figures is left out until you
+  zoom in.
 - **Replay it.** Press play, or scrub with the Time slider, the Distance slider or the ruler.
 - **Try a crew.** Give them delays and an odometer error, and see what catching up saves them.
 - **Print** the score, the catch-up advice, the road book, each car's timetable or a pace table.
@@ -65,6 +67,10 @@ settings and the start list are only tested.
 order, everything short of the finish, and no two items of a kind at one place. A saved rally or a
 file is checked for those at run time, and isn't opened if it breaks one. A typed number is checked
 against its range at run time too.
+
+**No marker hides another.** It's proved that two markers or figures never share a row if the widths
+reckoned for them overlap, and that one leaves the first row only if another is in its way. That
+those widths are enough for the text is only tested.
 
 The proofs are about calls that return, and don't rule out a panic. They stop at the values that
 rules/ works out, so these are only tested:

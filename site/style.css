@@ -21,7 +21,7 @@
 
   /* Every lane leaves the same room at its ends, so that their distances line up. */
   --lane-title: 8.75rem;
-  --lane-margin: 1.9rem;
+  --lane-margin: 2.25rem;
 }
 
 main {

@@ -38,6 +38,9 @@ b { color: var(--crew); font-size: 0.72rem; line-height: 1.1rem; }
   background: #f6d777;
 }
 
+/* No other dot may cover a figure. */
+.score:has(b) { z-index: 3; }
+
 .score b {
   position: absolute;
   bottom: 0.55rem;

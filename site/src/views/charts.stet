@@ -1,9 +1,12 @@
 // The two charts under the lanes. Each is drawn in its own units, and stretched to fit its lane.
+import ../rules/controls { Score }
 import ../rules/format
+import ../rules/stacking { Span, rows_for }
 import ../rules/stretches { Stretch }
 import ../rules/units { Km, Speed }
 import ../state/document
 import ./scale { percent }
+import ./spacing { span_around, text_width }
 
 data Axis { low: F64, high: F64 }
 
@@ -82,7 +85,24 @@ fn steps(speed_of: fn(Stretch) -> Speed) -> Text {
   document.stretches.map(stretch => level(stretch.from, stretch.to, speed_of(stretch))).join(" ")
 }
 
+// The sizes here are those in charts.css.
+fn figure_span(score: Score) -> Span {
+  span_around(score.control.at, text_width(format.signed(score.seconds_late()), 0.72) + 0.5)
+}
+
+// There's one row of figures. The largest go in first, and those that don't fit are left out.
+fn places_with_figures(scores: [Score]) -> Set<Km> {
+  largest_first = scores.sorted_by(score => -score.points())
+  var places = Set<Km>()
+  for index, row in rows_for(largest_first.map(figure_span)) {
+    if row == 0 { places.add(largest_first[index].control.at) }
+  }
+
+  places
+}
+
 pub view LatenessChart() {
+  live figured = places_with_figures(document.scores)
   live waypoints = document.run.waypoints
   live axis = Axis.around(@waypoints.map(point => point.seconds_late()))
   live line =
@@ -107,7 +127,7 @@ pub view LatenessChart() {
           style.left="{percent(F64(score.control.at))}%"
           style.bottom="{@axis.percent(F64(late))}%"
         >
-          <b>{format.signed(late)}</b>
+          if @figured.has(score.control.at) { <b>{format.signed(late)}</b> }
         </span>
       }
     </div>

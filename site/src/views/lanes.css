@@ -37,13 +37,15 @@
   font-size: 0.68rem;
 }
 
+/* lanes.stet chooses each marker's row by its width, so it has these sizes too, and the tag's. */
 .marker {
-  position: absolute;
-  top: 50%;
+  position: relative;
+  grid-column: 1;
+  place-self: center start;
   z-index: 2;
   display: flex;
   align-items: center;
-  translate: -50% -50%;
+  translate: -50%;
   padding: 0.2rem 0.45rem;
   border: 1px solid;
   border-radius: 0.3rem;
@@ -78,7 +80,8 @@
 .shift {
   position: absolute;
   top: -0.65rem;
-  left: calc(100% - 1.3rem);
+  left: 50%;
+  translate: -50%;
   padding-inline: 0.3rem;
   border-radius: 1rem;
   background: #2c5a8c;
@@ -87,5 +90,3 @@
   font-style: normal;
   font-weight: 700;
 }
-
-.finish .shift { right: -0.3rem; left: auto; }

@@ -5,6 +5,15 @@
 .ruler { --lane-height: 1.75rem; }
 .checkpoints { --lane-height: 3.1rem; }
 .averages { --lane-height: 3rem; }
+.pauses, .delays { --lane-height: 2.3rem; }
+
+/* A lane of markers has as many rows as they need. */
+:is(.checkpoints, .pauses, .delays) .lane-body {
+  display: grid;
+  grid-template: var(--lane-height) / 100%;
+  grid-auto-rows: var(--lane-height);
+  height: auto;
+}
 
 .tick {
   position: absolute;

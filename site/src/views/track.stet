@@ -1,4 +1,5 @@
 // The distance track: a stack of lanes that share one scale.
+import browser
 import icons { Icon }
 import ../rules/rally { Lane }
 import ../rules/units { Km }
@@ -9,6 +10,7 @@ import ./charts { LatenessChart, SpeedChart }
 import ./lanes { LaneItems }
 import ./scale { km_under, percent, round_step }
 import ./scene { Scene }
+import ./spacing
 import ./zoom { ZoomButtons }
 
 pub view Track() {
@@ -49,6 +51,7 @@ view Ruler() {
     <div
       class="lane-body"
       id="ruler"
+      on.mount={spacing.watch_ruler(element)}
       on.pointerdown={
         @is_held = event.button == 0
         scrub(event)
