@@ -1,4 +1,4 @@
-import test_tabs { css }
+import test_tabs { css, open_tab }
 import ../helpers { ideal_times, open_rally }
 
 with test_tabs
@@ -32,4 +32,12 @@ test "the help lists the shortcuts" {
   expect tab.is_visible("Play or pause")
   tab.click("Close")
   expect not tab.is_visible("Play or pause")
+}
+
+test "Backspace removes nothing while the New menu is open" {
+  tab = open_tab("/")
+  tab.click("CP 2 at 7.10 km, due at 10:02")
+  tab.click("New")
+  tab.press("backspace")
+  expect tab.count(css(".marker.checkpoint")) == 4
 }
