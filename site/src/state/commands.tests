@@ -1,5 +1,5 @@
-import test_tabs { css, open_tab }
-import ../helpers { ideal_times, open_rally }
+import test_tabs { css, open_tab, role }
+import ../helpers { ideal_times, open_rally, saved_rally }
 
 with test_tabs
 
@@ -40,4 +40,39 @@ test "Backspace removes nothing while the New menu is open" {
   tab.click("New")
   tab.press("backspace")
   expect tab.count(css(".marker.checkpoint")) == 4
+}
+
+test "no key edits the track while a menu or a dialog is open, wherever the focus is" {
+  set_time_limit(120s)
+  (buttons, popup) = each(
+    (["New"][..], role(:menu)),
+    (["Help"][..], role(:dialog)),
+    (["New", "Empty rally"][..], css("dialog.confirm")),
+  )
+
+  // This leaves a step to undo, one to redo, a marker selected and room to add anything.
+  tab = open_rally()
+  marker = css("#handle-checkpoints-0")
+  for key in ["right", "right", "ctrl+z"] { tab.press_in(marker, key) }
+  tab.type("Distance", "7")
+  before = saved_rally(tab)
+
+  for button in buttons { tab.click(button) }
+  shortcut_keys = all.map(command => command.keys.replace("mod", "ctrl"))
+  for key in shortcut_keys.filter(key => key != "escape") + ["backspace", "right"] {
+    tab.press(key)
+    expect tab.is_visible(popup) and saved_rally(tab) == before
+  }
+
+  // A screen reader can take the focus out of a menu, though not out of a dialog.
+  if popup == role(:menu) {
+    tab.press_in(marker, each("right", "delete"))
+    expect tab.is_visible(popup) and saved_rally(tab) == before
+    tab.focus("Empty rally")
+  }
+
+  tab.press("escape")
+  tab.press_in(marker, "enter")
+  tab.press("backspace")
+  expect tab.count(css(".marker.checkpoint")) == 1
 }
