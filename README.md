@@ -25,7 +25,7 @@ only been tried in Chromium.
 
 The browser keeps one rally, and Save and Open keep others as files. An entry is saved when you
 press Enter or leave its field or the page, and Escape drops one for the selected item. Help lists
-the shortcuts.
+the shortcuts. While a menu or a dialog is open, no key edits the track.
 
 If the kept rally can't be read, the page shows the sample, and a warning that offers the text as a
 file, exactly as it was kept. The warning stays through edits and reloads until you dismiss it, which

@@ -1,4 +1,5 @@
 // The keyboard shortcuts.
+import page
 import widgets/shortcuts { Command }
 import ../rules/rally { Lane }
 import ./document
@@ -32,7 +33,12 @@ pub const all: List<Command<Action>> = [
 
 var listener = shortcuts.Listener()
 
+// While one is open the keys are its own, and mustn't change what's behind it.
+pub fn is_popup_open() -> Bool { page.exists("[role=menu], dialog[open]") }
+
 pub fn press(event: KeyEvent) {
+  if is_popup_open() { return }
+
   // The key that a Mac calls Delete is Backspace to the browser.
   pressed = if event.key == "Backspace" { KeyEvent { ..event, key: "Delete" } } else { event }
   chosen = @listener.press(pressed, all) else return

@@ -1,6 +1,7 @@
 // A button on the track that selects an item, and moves it when it's dragged or by the arrow keys.
 import ../rules/rally { Item, Lane }
 import ../rules/units { Distance, Km, shortest_step }
+import ../state/commands
 import ../state/document
 import ../state/editor
 import ./scale { distance_across }
@@ -81,6 +82,7 @@ fn nudge(item: Item, event: KeyEvent) {
     else => return
   }
 
+  if commands.is_popup_open() { return }
   event.prevent_default()
   editor.select(item)
   editor.nudge(item, shortest_step * direction * if event.shift { 10 } else { 1 })
