@@ -1,4 +1,4 @@
-import test_tabs { css, open_tab }
+import test_tabs { BrowserTab, css, open_tab }
 import ../helpers { ruler_reading, open_rally, point_at_km }
 
 with test_tabs
@@ -48,4 +48,22 @@ test "a zoomed track keeps the replay in view" {
   tab.type("Distance", "1")
   expect tab.bounding_box(css(".playhead")).overlaps(frame)
   expect ruler_reading(tab, tab.bounding_box(css(".playhead")).x) == "1.0"
+}
+
+// Whether what has the focus is between the lane titles and the far edge. A zone that's wider than
+// that has to fill it.
+fn is_focus_in_sight(tab: BrowserTab) -> Bool {
+  (item, frame) = (tab.bounding_box(css(".lane-body :focus")), tab.bounding_box(css("#scroller")))
+  titles = tab.bounding_box(css("#ruler-title"))
+  (left, right) = (titles.x + titles.width, frame.x + frame.width)
+  min(item.x + item.width, right) - max(item.x, left) > min(item.width, right - left) - 1.0
+}
+
+test "the track scrolls after a marker that the arrow keys move" {
+  set_time_limit(120s)
+  tab = open_tab("/")
+  for _ in 0..3 { tab.click("Zoom in") }
+  tab.click("CP 1 at 3.35 km, due at 4:43")
+  for _ in 0..30 { tab.press("shift+right") }
+  expect tab.value("At (km)") == "6.35" and is_focus_in_sight(tab)
 }
