@@ -1,5 +1,5 @@
 import test_tabs { BrowserTab, css, open_tab }
-import ../helpers { ruler_reading, open_rally, point_at_km }
+import ../helpers { enter, ruler_reading, open_rally, point_at_km }
 
 with test_tabs
 
@@ -66,4 +66,75 @@ test "the track scrolls after a marker that the arrow keys move" {
   tab.click("CP 1 at 3.35 km, due at 4:43")
   for _ in 0..30 { tab.press("shift+right") }
   expect tab.value("At (km)") == "6.35" and is_focus_in_sight(tab)
+}
+
+fn zoomed_rally() -> BrowserTab {
+  tab = open_rally()
+  for _ in 0..5 { tab.click("Zoom in") }
+  tab
+}
+
+test "whichever item a key moves, and whichever way, it stays in sight" {
+  set_time_limit(120s)
+  tab = zoomed_rally()
+  for handle in ["checkpoints-0", "averages-1", "limits-1", "pauses-0", "delays-0"] {
+    tab.focus(css("#handle-{handle}"))
+    for key in ["shift+left", "shift+right", "ctrl+z", "ctrl+shift+z"] {
+      for _ in 0..3 {
+        tab.press(key)
+        expect is_focus_in_sight(tab)
+      }
+    }
+  }
+}
+
+test "whatever Tab reaches on a zoomed track is in sight" {
+  set_time_limit(120s)
+  tab = zoomed_rally()
+  tab.focus("Add a checkpoint")
+  var seen = 0
+  for key in ["tab", "shift+tab"] {
+    for _ in 0..17 {
+      tab.press(key)
+      if tab.count(css(".lane-body :focus")) == 0 { continue }
+      expect is_focus_in_sight(tab)
+      seen += 1
+    }
+  }
+
+  expect seen == 25
+}
+
+test "an arrow key brings back a marker that was scrolled away, even if it can't move" {
+  tab = zoomed_rally()
+  tab.click("70 s delay at 1.00 km")
+  enter(tab, "At (km)", "0")
+  tab.focus(css("#handle-delays-0"))
+  tab.scroll_by(css("#scroller"), 3000.0, 0.0)
+  expect not is_focus_in_sight(tab)
+  tab.press("left")
+  expect is_focus_in_sight(tab)
+}
+
+fn point_without_scrolling(tab: BrowserTab, lane: Str, km: F64) {
+  (body, frame) = (tab.bounding_box(css(".{lane} .lane-body")), tab.bounding_box(css("#scroller")))
+  (x, y) = (body.x + body.width * km / 8.0, body.y + body.height / 2.0)
+  tab.point_at(css("#scroller"), x - frame.x, y - frame.y)
+}
+
+test "the track doesn't scroll under a pointer that presses or drags something" {
+  tab = open_rally()
+  tab.click("Zoom in")
+  start = tab.bounding_box(css("#ruler")).x
+
+  // This zone runs on past the edge, and the marker is dragged there.
+  point_without_scrolling(tab, "limits", 3.3)
+  tab.pointer_down()
+  tab.pointer_up()
+  point_without_scrolling(tab, "checkpoints", 2.0)
+  tab.pointer_down()
+  point_without_scrolling(tab, "checkpoints", 4.2)
+  expect tab.bounding_box(css("#ruler")).x == start and not is_focus_in_sight(tab)
+  tab.pointer_up()
+  expect tab.value("At (km)") == "4.20" and is_focus_in_sight(tab)
 }
