@@ -18,7 +18,8 @@ only been tried in Chromium.
   move either by 10 m, or 100 m with Shift. Click something to type exact values, and double-click a
   lane to add to it. Blue tags show which ideal times an edit moved. A marker that has no room moves
   to another row, and on "Seconds late" the smaller of two crowded figures is left out until you
-  zoom in.
+  zoom in. A zoomed track scrolls to keep the item that has the keyboard's focus in sight, except
+  that it follows the replay while that's moving.
 - **Replay it.** Press play, or scrub with the Time slider, the Distance slider or the ruler.
 - **Try a crew.** Give them delays and an odometer error, and see what catching up saves them.
 - **Print** the score, the catch-up advice, the road book, each car's timetable or a pace table.

@@ -25,6 +25,7 @@ var history = undo.History<Rally>.new()
 pub var route_before: Route? = none
 
 pub live rally = @draft else @saved.value
+pub live is_previewing = @draft is not none
 pub live can_undo = @history.can_undo()
 pub live can_redo = @history.can_redo()
 pub live is_first_visit = @saved.found is none

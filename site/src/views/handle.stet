@@ -5,6 +5,7 @@ import ../state/commands
 import ../state/document
 import ../state/editor
 import ./scale { distance_across }
+import ./zoom
 
 // A hand that moves less than this is clicking.
 const slop_pixels = 3.0
@@ -86,4 +87,5 @@ fn nudge(item: Item, event: KeyEvent) {
   event.prevent_default()
   editor.select(item)
   editor.nudge(item, shortest_step * direction * if event.shift { 10 } else { 1 })
+  zoom.show_focus()
 }

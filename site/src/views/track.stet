@@ -16,7 +16,7 @@ import ./zoom { ZoomButtons }
 pub view Track() {
   <section class="track panel" aria-label="Distance track">
     <div class="scroller" id="scroller">
-      <div class="lanes" id="lanes" style.--zoom={zoom.factor}>
+      <div class="lanes" id="lanes" style.--zoom={zoom.factor} on.focusin={zoom.show_focus()}>
         <Overlay/>
         <Scene/>
         <Ruler/>
