@@ -15,7 +15,12 @@ import ./unread
 
 pub const rally_key = "rally"
 
-live saved = storage.slot(rally_key, sample_rally(), from_text: try_read_rally, on.outside_change: follow_other_tab())
+live saved = storage.slot(
+  rally_key,
+  sample_rally(),
+  from_text: try_read_rally,
+  on.outside_change: follow_other_tab(),
+)
 
 // A change that's shown but not yet saved, as during a drag.
 var draft: Rally? = none

@@ -36,7 +36,8 @@ pub action open_file(file: File) {
 
 fn refuse(reason: Unreadable) {
   message = match reason {
-    :unknown_name(name) => "That file wasn't opened, because this page doesn't know the name \"{name}\" in it."
+    :unknown_name(name) =>
+      "That file wasn't opened, because this page doesn't know the name \"{name}\" in it."
     :not_a_rally => "That file isn't a rally that this page can read."
   }
 

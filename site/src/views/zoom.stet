@@ -97,5 +97,7 @@ fn visible_edges() -> (F64, F64)? {
 fn scroll_by(pixels: F64) {
   frame = page.rect("#scroller") else return
   lanes = page.rect("#lanes") else return
-  if pixels != 0.0 { Window.scroll("scroller", format.whole(frame.x - lanes.x + pixels), 0) }
+  if pixels != 0.0 {
+    Window.scroll("scroller", format.whole(frame.x - lanes.x + pixels), 0)
+  }
 }
