@@ -1,6 +1,7 @@
 // A rally whose numbers are easy to work out by hand, for the page tests.
 import json
 import test_tabs { BrowserTab, css, open_tab }
+import time { TimeOfDay }
 import ./rules/crew { Crew }
 import ./rules/rally { Rally }
 import ./rules/route { Checkpoint, Route, Stop }
@@ -27,8 +28,9 @@ pub fn simple_rally() -> Rally {
   rally
 }
 
-pub const crowded_places: List<Km> =
-  [2.1, 4.55, 5.2, 8.8, 12.1, 14.9, 15.6, 20.3, 24, 24.75, 29.8, 33.1, 37, 40.5]
+pub const crowded_places: List<Km> = [
+  2.1, 4.55, 5.2, 8.8, 12.1, 14.9, 15.6, 20.3, 24, 24.75, 29.8, 33.1, 37, 40.5,
+]
 
 // At 42 km, several of its checkpoints are nearer each other than a marker is wide.
 pub fn crowded_rally() -> Rally {
@@ -37,6 +39,14 @@ pub fn crowded_rally() -> Rally {
   rally.starts.set_cars(60)
   rally.set_odometer_error(-3)
   for at in crowded_places { _ = rally.add(:checkpoints, at) }
+  rally
+}
+
+// Car 1 finishes after midnight, and car 6 starts just then.
+pub fn night_rally() -> Rally {
+  var rally = Rally.blank()
+  first_start = TimeOfDay { hour: 23, minute: 50, second: 0, ms: 0 }
+  rally.starts = StartList { first_start, interval: 120, cars: 6 }
   rally
 }
 

@@ -44,6 +44,9 @@ label, dt {
 .instruments > div { display: grid; justify-items: center; gap: 0.15rem; }
 dd { display: flex; align-items: center; height: 2.2rem; margin: 0; font-size: 1.45rem; font-weight: 700; }
 
+/* This keeps room for the day, so that the sliders don't shift under a hand at midnight. */
+.overnight { justify-content: center; min-width: 12ch; }
+
 .verdict { display: flex; align-items: center; gap: 0.9rem; }
 .verdict p { display: grid; width: 9.5rem; margin: 0; font-size: 0.8rem; }
 .verdict b { font: 700 1.5rem/1.2 var(--font-heading); }

@@ -57,9 +57,11 @@ view Transport() {
 
 view Instruments() {
   live crew = playback.crew
+  live is_overnight =
+    format.days_later(document.rally.starts.first_start, format.whole(playback.end)) > 0
 
   <dl class="instruments">
-    <div><dt>"Rally clock"</dt><dd id="clock">{@clock}</dd></div>
+    <div><dt>"Rally clock"</dt><dd id="clock" class.overnight={@is_overnight}>{@clock}</dd></div>
     <div><dt>"Road km"</dt><dd id="road-km"><Drums km={@crew.km}/></dd></div>
     <div>
       <dt>"Odometer"</dt>

@@ -1,5 +1,5 @@
 import test_tabs { BrowserTab, css, wait }
-import ../helpers { enter, open_rally, simple_rally }
+import ../helpers { enter, night_rally, open_rally, simple_rally }
 import ../rules/rally { Rally }
 import ../rules/route { Checkpoint, Route }
 import ../rules/zones { zones_of }
@@ -106,4 +106,15 @@ test "the replay waits for a crew that's behind the last ideal car" {
   enter(tab, "Trial car", "3")
   tab.click("Follows the catch-up advice")
   expect tab.attribute("Time", "max") == "850"
+}
+
+test "the clock says which day it is after midnight, and the sliders stay where they are" {
+  tab = open_rally(night_rally())
+  tab.resize(each(1280, 390), 800)
+  tab.type("Time", "599")
+  slider = tab.bounding_box("Time")
+  expect readings(tab)[0] == "23:59:59"
+  tab.type("Time", "600")
+  expect readings(tab)[0] == "00:00:00 +1d"
+  expect tab.bounding_box("Time") == slider and not tab.overflows_horizontally(css("html"))
 }

@@ -21,7 +21,7 @@ test "the start list decides when the trial crew sets off" {
   enter(tab, "First start", "23:58")
   enter(tab, "Interval (s)", "90")
   enter(tab, "Trial car", "3")
-  expect tab.texts(css("#clock")) == ["00:01:50"]
+  expect tab.texts(css("#clock")) == ["00:01:50 +1d"]
 }
 
 test "the trial car is always one of the cars" {

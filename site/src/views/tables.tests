@@ -1,5 +1,5 @@
 import test_tabs { BrowserTab, css }
-import ../helpers { enter, open_rally, simple_rally }
+import ../helpers { enter, night_rally, open_rally, simple_rally }
 import ../rules/rally { Rally }
 
 with test_tabs
@@ -70,6 +70,23 @@ test "the timetable gives each car's time of day at each control" {
     "3 | 09:02:00 | 09:05:20 | 09:11:00 | 09:13:00",
   ]
   expect tab.is_visible("CP 1 (Mill) at 2.00 km · CP 2 (Bridge) at 6.00 km · Finish at 8.00 km")
+}
+
+test "a night rally's timetable says which day each time is on" {
+  tab = open_rally(night_rally())
+  tab.click("Timetable")
+  expect rows(tab)[0] == "1 | 23:50:00 | 00:03:20 +1d"
+  expect rows(tab)[4..] == ["5 | 23:58:00 | 00:11:20 +1d", "6 | 00:00:00 +1d | 00:13:20 +1d"]
+}
+
+test "a start list can run on for days" {
+  var rally = Rally.blank()
+  rally.starts.set_cars(40)
+  rally.starts.interval = 3600
+  tab = open_rally(rally)
+  tab.click("Timetable")
+  expect rows(tab)[14] == "15 | 23:00:00 | 23:13:20"
+  expect rows(tab)[38..] == ["39 | 23:00:00 +1d | 23:13:20 +1d", "40 | 00:00:00 +2d | 00:13:20 +2d"]
 }
 
 test "a timetable that's too wide for the paper goes on in a second one" {
