@@ -1,5 +1,5 @@
 import test_tabs { BrowserTab, css }
-import ../helpers { enter, night_rally, open_rally, simple_rally }
+import ../helpers { crowded_rally, enter, night_rally, open_rally, simple_rally }
 import ../rules/rally { Rally }
 
 with test_tabs
@@ -187,4 +187,10 @@ test "each table opens at its first row, however far the last one was scrolled" 
     tab.click(report)
     expect is_at_top(tab)
   }
+}
+
+test "no timetable of 60 cars and 14 checkpoints scrolls sideways" {
+  tab = open_rally(crowded_rally())
+  tab.click("Timetable")
+  expect tab.count(css(".figures")) == 3 and not tab.overflows_horizontally(css(".figures"))
 }
