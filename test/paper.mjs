@@ -77,7 +77,7 @@ async function open(length, places) {
 
 async function showReport(title) {
   await inPage((wanted) => {
-    [...document.querySelectorAll("[role=tab]")].find((tab) => tab.innerText === wanted).click();
+    [...document.querySelectorAll("[role=tab]")].find((tab) => tab.textContent === wanted).click();
   }, title);
 }
 
@@ -97,11 +97,33 @@ async function countPages() {
   return Buffer.from(data, "base64").toString("latin1").match(/\/Type \/Page\b/g).length;
 }
 
+function smallestType() {
+  const hasText = (element) => [...element.childNodes].some((node) => node instanceof Text);
+  const shown = [...document.querySelectorAll("main *")].filter((each) => each.checkVisibility());
+  const pixels = shown.filter(hasText).map((each) => parseFloat(getComputedStyle(each).fontSize));
+  return Math.min(...pixels) * 0.75;
+}
+
 try {
   await open(42, [2.1, 4.55, 5.2, 8.8, 12.1, 14.9, 15.6, 20.3, 24, 24.75, 29.8, 33.1, 37, 40.5]);
   await showFinestPaceTable(420);
   const pages = await countPages();
   assert(pages <= 10, `420 rows take ${pages} pages`);
+
+  await send("Emulation.setEmulatedMedia", { media: "print" });
+  for (const title of ["Score", "Catch-up", "Road book", "Timetable", "Pace table"]) {
+    await showReport(title);
+    const points = await inPage(smallestType);
+    assert(points >= 9, `${title} has ${points} point type`);
+  }
+
+  // Even the first page, with its headings, holds 45 rows. So does each of the longest table's.
+  for (const rows of [45, 3000]) {
+    await open(rows / 10, []);
+    await showFinestPaceTable(rows);
+    const sheets = await countPages();
+    assert(sheets <= rows / 45, `${rows} rows take ${sheets} pages`);
+  }
 } finally {
   browser.kill();
   await closed;

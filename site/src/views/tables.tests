@@ -1,6 +1,7 @@
 import test_tabs { BrowserTab, css }
 import ../helpers { crowded_rally, enter, night_rally, open_rally, simple_rally }
 import ../rules/rally { Rally }
+import ../rules/starts { StartList }
 
 with test_tabs
 
@@ -193,4 +194,38 @@ test "no timetable of 60 cars and 14 checkpoints scrolls sideways" {
   tab = open_rally(crowded_rally())
   tab.click("Timetable")
   expect tab.count(css(".figures")) == 3 and not tab.overflows_horizontally(css(".figures"))
+}
+
+// Every time in its timetables has a day after it.
+fn widest_rally() -> Rally {
+  var rally = crowded_rally()
+  rally.starts = StartList { ..night_rally().starts, cars: 60, interval: 3600 }
+  rally
+}
+
+test "no table scrolls sideways or breaks a line, in a window that has room for it" {
+  set_time_limit(120s)
+  tab = open_rally(if each(false, true) { widest_rally() } else { crowded_rally() })
+  for report in Report.all {
+    tab.click(report.title)
+    for width in [1100, 1280, 1440, 1920] {
+      tab.resize(width, 800)
+      expect not tab.overflows_horizontally(css("html, .figures"))
+      expect tab.bounding_boxes(css("tbody tr")).all(row => row.height < 40.0)
+    }
+  }
+}
+
+// A4 has about 700 by 970 pixels inside margins of 2 cm above and below.
+test "45 rows of any table fit a sheet of A4 under their headings" {
+  set_time_limit(120s)
+  tab = open_rally(widest_rally())
+  tab.resize(700, 1000)
+  for report in Report.all {
+    tab.click(report.title)
+    tab.set_printing(true)
+    expect not tab.overflows_horizontally(css("html, .figures"))
+    expect tab.bounding_boxes(css("tr:has(td + td, th)")).all(row => row.height * 46.0 <= 970.0)
+    tab.set_printing(false)
+  }
 }
