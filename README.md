@@ -9,6 +9,7 @@ only been tried in Chromium.
 
     stet run --watch    # serves it on port 8080, and needs Node 22.15 or later
     stet test           # runs the tests, some of which need Chromium
+    stet test --scripts # also has Chromium print the page, and counts the sheets
     stet prove          # proves the claims
     stet release        # writes the site to site/dist
 
@@ -23,6 +24,7 @@ only been tried in Chromium.
 - **Replay it.** Press play, or scrub with the Time slider, the Distance slider or the ruler.
 - **Try a crew.** Give them delays and an odometer error, and see what catching up saves them.
 - **Print** the score, the catch-up advice, the road book, each car's timetable or a pace table.
+  A page of A4 holds at least 45 one-line rows, in 9 point type.
 
 The browser keeps one rally, and Save and Open keep others as files. An entry is saved when you
 press Enter or leave its field or the page, and Escape drops one for the selected item. Help lists

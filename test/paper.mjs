@@ -118,11 +118,12 @@ try {
   }
 
   // Even the first page, with its headings, holds 45 rows. So does each of the longest table's.
+  // No page could hold 90, so fewer pages than that would mean that rows were left out.
   for (const rows of [45, 3000]) {
     await open(rows / 10, []);
     await showFinestPaceTable(rows);
     const sheets = await countPages();
-    assert(sheets <= rows / 45, `${rows} rows take ${sheets} pages`);
+    assert(rows / 90 <= sheets && sheets <= rows / 45, `${rows} rows take ${sheets} pages`);
   }
 } finally {
   browser.kill();

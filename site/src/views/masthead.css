@@ -28,6 +28,10 @@ input:not(:hover, :focus) { border-color: transparent; }
 /* A field has one line, so on paper it would cut a long name short. */
 .printed-name { margin: 0; overflow-wrap: anywhere; }
 
+@media print {
+  h1 { font-size: 9pt; }
+}
+
 @media screen {
   .printed-name { display: none; }
 }

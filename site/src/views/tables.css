@@ -2,14 +2,19 @@
 header { display: flex; flex-wrap: wrap; align-items: center; justify-content: space-between; gap: 0.6rem; }
 select { width: auto; }
 
-.sheets {
-  display: grid;
-  grid-template-columns: repeat(auto-fit, minmax(min(34rem, 100%), 1fr));
-  gap: 1.5rem 2rem;
-  padding-top: 1rem;
+.sheets { display: flex; flex-wrap: wrap; gap: 1.5rem 2rem; padding-top: 1rem; }
+
+/* Tables stand side by side only if each has the width that it needs. That's reckoned from all of
+   its text, since only the rows in view are drawn. */
+article {
+  --needed: calc(var(--characters) * 1ch + var(--columns) * 1.6rem);
+  display: block;
+  flex: 1 1 max(34rem, var(--needed));
+  min-width: 0;
+  max-width: max(50rem, var(--needed));
+  margin-inline: auto;
 }
 
-article { display: block; width: 100%; max-width: 50rem; margin-inline: auto; }
 h2 { margin: 0; font-size: 1.35rem; }
 p { margin: 0.15rem 0 0.7rem; font-size: 0.85rem; }
 
@@ -36,6 +41,13 @@ p { margin: 0.15rem 0 0.7rem; font-size: 0.85rem; }
   /* Paper can't be scrolled, so nothing may reach past its edge. */
   .figures { margin-inline: 0; padding-inline: 0; }
   .figures :global(td.wrap) { min-width: 2.75rem; overflow-wrap: anywhere; }
+
+  /* A sheet of A4 holds over 45 rows. */
+  .figures :global(:is(th, td)) { height: auto; padding: 1pt 0; font-size: 9pt; line-height: 11pt; }
+  .figures :global(:is(th, td):not(:first-child)) { padding-left: 5pt; }
+
+  /* Only a timetable has this many columns. In a wide font, a day may have to go under its time. */
+  .figures :global(tr:has(> :nth-child(8)) td) { white-space: normal; }
 
   article + article { margin-top: 2rem; }
   h2, p { break-after: avoid; }

@@ -65,6 +65,18 @@ view Tools() {
 data Line { number: Int }
 Line is fields.Fields
 
+// How many characters wide its columns are. The first can wrap, so only its heading counts.
+fn characters_across(sheet: Sheet) -> Int {
+  var widths = sheet.headings.map(heading => heading.char_count())
+  for row in sheet.rows {
+    for column in 1..row.size {
+      widths[column] = max(widths[column], row[column].char_count())
+    }
+  }
+
+  widths.sum()
+}
+
 // The first column says what each row is about, and the others are figures.
 view SheetTable(sheet: Sheet) {
   live columns = sheet.headings.map(heading => {
@@ -81,7 +93,7 @@ view SheetTable(sheet: Sheet) {
   live lines = List.filled_by(sheet.rows.size, number => Line { number })
   live table = data_table.table(@lines, line => "{line.number}", @columns, is_paged: false)
 
-  <article>
+  <article style.--characters={characters_across(sheet)} style.--columns={sheet.headings.size}>
     <h2>{sheet.title}</h2>
     <p class="muted">{sheet.note}</p>
     <data_table.Table
