@@ -61,6 +61,12 @@ remains, and "Wins back" is the rest of what they had lost. Both leave out the o
 nothing says that the advice lowers their score. That a row's end is rounded to the nearest 10 m is
 only tested.
 
+**The Catch-up report's two totals are the scores with the switch on and off.** It's proved that each
+is the sum of the crew's seconds early or late at the controls, with the switch set that way. It's
+also proved that with a true odometer, following the advice leaves the crew's exact time no earlier
+than the ideal one, and no later than ignoring it would. The sentence that gives the totals and
+blames the odometer is only tested.
+
 **An edit on the track does what was asked, or nothing.** It's proved when adding, moving or
 removing an item, or moving the finish, is refused, and that a refusal changes nothing. Otherwise
 those edits, and a new speed, name or length of stop, make that change and no other. The crew's
@@ -81,7 +87,7 @@ rules/ works out, so these are only tested:
 - That the page passes the open rally and the right edit to those functions, and undo and saving,
   including that a rally that's saved can be read back, and that one that can't is kept.
 - That a file with an unknown name is refused.
-- The points, each car's times of day, and the tables' text. The printed advice and the crew's
+- The Score report's points, each car's times of day, and the tables' text. The printed advice and the crew's
   printed times are compared with a second, separate 10 m model in rules/sheets.tests.
 - The replay, the dashboard, the charts and the "Time to gain" column, which use floats.
 - All that the page draws or says. The page tests read the figures back, and compare them with a

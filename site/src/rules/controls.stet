@@ -78,3 +78,31 @@ pub fn Score.seconds_late(self) -> Int { @clocked - @control.ideal }
 
 // Each second costs a point, whether it's early or late.
 pub fn Score.points(self) -> Int { @seconds_late().abs() }
+
+pub fn total_points(scores: [Score]) -> Int { scores.sum(score => score.points()) }
+
+// What the crew would lose in all, if they followed the catch-up advice and if they ignored it.
+pub data Totals { following: Int, ignoring: Int }
+
+pub fn totals_of(route: Route, crew: Crew) -> Totals {
+  controls = controls_of(route)
+  Totals {
+    following: points_if(route, crew, controls, true),
+    ignoring: points_if(route, crew, controls, false),
+  }
+}
+
+fn points_if(route: Route, crew: Crew, controls: [Control], follows_advice: Bool) -> Int {
+  total_points(scores_of(controls, drive(route, Crew { ..crew, follows_advice })))
+}
+
+// However the switch is set now, setting it gives the score that the totals said it would.
+pub proof fn totals_are_scores(route: Route, crew: Crew, follows_advice: Bool) {
+  claim if totals_of(route, crew) returns totals
+      and controls_of(route) returns controls
+      and drive(route, Crew { ..crew, follows_advice }) returns legs
+      and scores_of(controls, legs) returns scores {
+    scores.sum(score => (score.clocked - score.control.ideal).abs())
+      == if follows_advice { totals.following } else { totals.ignoring }
+  }
+}

@@ -81,6 +81,30 @@ pub proof fn faultless_crew_is_on_time(route: Route, crew: Crew, to: Km) {
   total_in_ticks(paused_before(route, to), route.averages.entered_before(to), to)
 }
 
+// With a true odometer, the advice leaves a crew no earlier than the ideal time, and no later than
+// if they'd ignored it. So only the odometer can make the advice cost points.
+pub proof fn advice_never_hurts_a_true_crew(route: Route, crew: Crew, to: Km) {
+  require crew.odometer_error == 0
+
+  spec following = crew_ticks(route, Crew { ..crew, follows_advice: true }, to)
+  spec ignoring = crew_ticks(route, Crew { ..crew, follows_advice: false }, to)
+  claim is_in_ticks(unrounded_time(route, to), ticks_due(route, crew, to))
+  claim ticks_due(route, crew, to) <= following <= ignoring
+
+  due_by_zones(route, crew, to)
+  total_in_ticks(paused_before(route, to), route.averages.entered_before(to), to)
+  if to > 0 {
+    advice_never_hurts_a_true_crew(route, crew, to - shortest_step)
+  }
+
+  due_by_zones(route, Crew { ..crew, follows_advice: true }, to)
+  due_by_zones(route, Crew { ..crew, follows_advice: false }, to)
+  if to > 0 {
+    due_by_zones(route, Crew { ..crew, follows_advice: true }, to - shortest_step)
+    due_by_zones(route, Crew { ..crew, follows_advice: false }, to - shortest_step)
+  }
+}
+
 // The crew's time at a point doesn't depend on any speed from there on.
 pub proof fn later_speeds_are_ignored(a: Route, b: Route, crew: Crew, to: Km) {
   require a.pauses == b.pauses

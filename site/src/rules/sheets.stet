@@ -1,6 +1,6 @@
 // The timing tables, as rows of text that can be shown, printed or saved.
 import ./advice { Advice }
-import ./controls { Control, Score }
+import ./controls { Control, Score, Totals, total_points }
 import ./crew { Crew }
 import ./format
 import ./route { Route }
@@ -28,11 +28,19 @@ pub fn score_sheet(scores: [Score]) -> Sheet {
   }
 
   Sheet {
-    title: "The trial crew loses {scores.sum(score => score.points()).with_noun("point", "points")}",
+    title: "The trial crew loses {total_points(scores).with_noun("point", "points")}",
     headings: ["Control", "km", "Ideal time", "Trial crew", "Error", "Points"],
     rows,
     note: "Each second early or late costs a point. Times run from the car's own start.",
   }
+}
+
+pub fn totals_text(totals: Totals) -> Text {
+  (following, ignoring) =
+    (totals.following.with_noun("point", "points"), totals.ignoring.with_commas())
+  both = "The trial crew loses {following} following the advice, and {ignoring} ignoring it."
+  if totals.following <= totals.ignoring { return both }
+  "{both} The odometer's error is the cause: the crew hurries when they're less late than they believe."
 }
 
 pub fn advice_sheet(plan: [Advice]) -> Sheet {

@@ -1,7 +1,7 @@
 // Compares the printed score and advice with a crew that's driven ten meters at a time. This shares
 // no arithmetic with the code, or with the model that the proofs use.
 import ./advice { advise }
-import ./controls { controls_of, scores_of }
+import ./controls { controls_of, scores_of, totals_of }
 import ./crew { OdometerError, drive }
 import ./fixtures { stops_of }
 import ./route { Checkpoint, Stop }
@@ -67,6 +67,8 @@ fn run_by_steps(route: Route, crew: Crew) -> Run {
   run
 }
 
+fn to_second(beats: Int) -> Int { (beats + beats_per_second / 2) / beats_per_second }
+
 fn in_seconds(beats: Int) -> Text { "{(F64(beats) / F64(beats_per_second)).to_fixed(1)} s" }
 
 fn zones_from(first: Speed, others: [(Step, Choice)]) -> Zones {
@@ -77,7 +79,7 @@ fn stops_from(stops: [(Step, Brief)]) -> List<Stop> {
   stops_of(stops.map(((step, seconds)) => (Km.units(step), seconds)))
 }
 
-test "each row of the advice and each of the crew's times agree with driving step by step" (
+test "the advice, the crew's times and their two totals agree with driving step by step" (
   averages: List<(Step, Choice)>,
   limits: List<(Step, Choice)>,
   pauses: List<(Step, Brief)>,
@@ -110,7 +112,17 @@ test "each row of the advice and each of the crew's times agree with driving ste
   arrivals = run_by_steps(route, crew).arrivals
   controls = controls_of(route)
   expect score_sheet(scores_of(controls, drive(route, crew))).rows.map(row => row[3])
-    == controls.map(control => {
-      format.duration((arrivals[control.at.units] + beats_per_second / 2) / beats_per_second)
-    })
+    == controls.map(control => { format.duration(to_second(arrivals[control.at.units])) })
+
+  points = [true, false].map(follows => {
+    times = run_by_steps(route, Crew { ..crew, follows_advice: follows }).arrivals
+    controls.sum(control => (to_second(times[control.at.units]) - control.ideal).abs())
+  })
+
+  totals = totals_of(route, crew)
+  expect totals == Totals { following: points[0], ignoring: points[1] }
+
+  // The odometer is never blamed if it's true.
+  true_totals = totals_of(route, Crew { ..crew, odometer_error: 0 })
+  expect not totals_text(true_totals).contains("odometer")
 }

@@ -18,6 +18,8 @@ article {
 h2 { margin: 0; font-size: 1.35rem; }
 p { margin: 0.15rem 0 0.7rem; font-size: 0.85rem; }
 
+.totals { flex-basis: 100%; margin: 0; font-size: 1rem; font-weight: 600; }
+
 /* The columns take just the width that their figures need. */
 .figures :global(table) { min-width: 0 !important; table-layout: auto; }
 .figures :global(:is(th, td)) { min-width: 0; }
@@ -50,5 +52,6 @@ p { margin: 0.15rem 0 0.7rem; font-size: 0.85rem; }
   .figures :global(tr:has(> :nth-child(8)) td) { white-space: normal; }
 
   article + article { margin-top: 2rem; }
+  .totals { margin-bottom: 1rem; }
   h2, p { break-after: avoid; }
 }

@@ -3,6 +3,7 @@ import fields
 import icons { Icon }
 import extra/data_table
 import widgets/tabs
+import ../rules/controls { totals_of }
 import ../rules/sheets { Sheet }
 import ../rules/units { Km }
 import ../state/document
@@ -46,6 +47,11 @@ pub view Tables() {
       <Tools/>
     </header>
     <tabs.Panel id="reports" class="sheets">
+      if @report == :catch_up {
+        <p class="totals">
+          {sheets.totals_text(totals_of(document.rally.route, document.rally.crew))}
+        </p>
+      }
       for index, sheet in @shown key (@report, index) { <SheetTable sheet={sheet}/> }
     </tabs.Panel>
   </section>

@@ -1,4 +1,4 @@
-import test_tabs { BrowserTab, css }
+import test_tabs { BrowserTab, css, open_tab }
 import ../helpers { crowded_rally, enter, night_rally, open_rally, simple_rally }
 import ../rules/rally { Rally }
 import ../rules/starts { StartList }
@@ -140,6 +140,41 @@ test "a crew with nothing to win back gets no advice" {
   tab = open_rally(Rally.blank())
   tab.click("Catch-up")
   expect tab.has_text(css(".tables"), "has no lost time that it can win back")
+}
+
+fn totals(tab: BrowserTab) -> Text { tab.texts(css(".totals")).join(" ") }
+
+test "the catch-up report gives the score both ways, on paper too, however the switch is set" {
+  both = "The trial crew loses 61 points following the advice, and 301 ignoring it."
+  tab = open_tab("/")
+  for points in [61, 301] {
+    tab.click("Score")
+    expect tab.is_visible("The trial crew loses {points} points")
+    tab.click("Catch-up")
+    expect totals(tab) == both
+    tab.click("Follows the catch-up advice")
+  }
+
+  tab.set_printing(true)
+  expect totals(tab) == both
+}
+
+test "the odometer is blamed only where following the advice costs more" {
+  var rally = Rally.blank()
+  rally.set_odometer_error(-5)
+  _ = rally.add(:delays, 5)
+  tab = open_rally(rally)
+  tab.click("Catch-up")
+  expect totals(tab).starts_with(
+    "The trial crew loses 40 points following the advice, and 10 ignoring it. The odometer's error is the cause"
+  )
+
+  enter(tab, "Odometer error (%)", "0")
+  expect totals(tab) == "The trial crew loses 0 points following the advice, and 30 ignoring it."
+  enter(tab, "Odometer error (%)", "-5")
+  tab.click("30 s delay at 5.00 km")
+  tab.click("Remove")
+  expect totals(tab) == "The trial crew loses 40 points following the advice, and 40 ignoring it."
 }
 
 const long_name = "The Forty-Second International Winter Regularity Trial of the Alps, Day Two"
