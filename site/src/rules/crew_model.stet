@@ -91,7 +91,6 @@ pub proof fn advice_never_hurts_a_true_crew(route: Route, crew: Crew, to: Km) {
   claim is_in_ticks(unrounded_time(route, to), ticks_due(route, crew, to))
   claim ticks_due(route, crew, to) <= following <= ignoring
 
-  due_by_zones(route, crew, to)
   total_in_ticks(paused_before(route, to), route.averages.entered_before(to), to)
   if to > 0 {
     advice_never_hurts_a_true_crew(route, crew, to - shortest_step)
@@ -99,10 +98,6 @@ pub proof fn advice_never_hurts_a_true_crew(route: Route, crew: Crew, to: Km) {
 
   due_by_zones(route, Crew { ..crew, follows_advice: true }, to)
   due_by_zones(route, Crew { ..crew, follows_advice: false }, to)
-  if to > 0 {
-    due_by_zones(route, Crew { ..crew, follows_advice: true }, to - shortest_step)
-    due_by_zones(route, Crew { ..crew, follows_advice: false }, to - shortest_step)
-  }
 }
 
 // The crew's time at a point doesn't depend on any speed from there on.

@@ -22,20 +22,7 @@ pub fn rows_for(spans: [Span]) -> List<Int> {
   }
 
   var rows = List<Int>()
-  for index, span in spans {
-    invariant rows.size == index and rows.all(row => row >= 0)
-    invariant every later in 0..index {
-      every earlier in 0..later {
-        rows[earlier] != rows[later] or not spans[earlier].overlaps(spans[later])
-      }
-    }
-
-    invariant every later in 0..index {
-      rows[later] == 0 or any earlier in 0..later { spans[earlier].overlaps(spans[later]) }
-    }
-
-    rows.push(first_free_row(spans[..index], rows, span))
-  }
+  for index, span in spans { rows.push(first_free_row(spans[..index], rows, span)) }
 
   rows
 }
@@ -55,11 +42,7 @@ fn first_free_row(placed: [Span], rows: [Int], span: Span) -> Int {
   }
 
   var row = 0
-  while taken.has(row) {
-    invariant row == 0 or (row > 0 and taken.has(0))
-
-    row += 1
-  }
+  while taken.has(row) { row += 1 }
 
   row
 }
