@@ -17,10 +17,10 @@ only been tried in Chromium.
 
 - **Lay out the route.** Drag a brass grip to trim a zone, or a marker to move it. The arrow keys
   move either by 10 m, or 100 m with Shift. Click something to type exact values, and double-click a
-  lane to add to it. Blue tags show which ideal times an edit moved. A marker that has no room moves
-  to another row, and on "Seconds late" the smaller of two crowded figures is left out until you
-  zoom in. A zoomed track scrolls to keep the item that has the keyboard's focus in sight, except
-  that it follows the replay while that's moving.
+  lane to add to it. Blue tags show which ideal times an edit moved.
+- **Zoom in** on a crowded route. Until you do, a marker that has no room moves to another row, and
+  on "Seconds late" the smaller of two crowded figures is left out. A zoomed track scrolls to keep
+  the item that has the keyboard's focus in sight, but follows the replay while that's moving.
 - **Replay it.** Press play, or scrub with the Time slider, the Distance slider or the ruler.
 - **Try a crew.** Give them delays and an odometer error, and see what catching up saves them.
 - **Print** the score, the catch-up advice, the road book, each car's timetable or a pace table.
@@ -87,13 +87,15 @@ rules/ works out, so these are only tested:
 - That the page passes the open rally and the right edit to those functions, and undo and saving,
   including that a rally that's saved can be read back, and that one that can't is kept.
 - That a file with an unknown name is refused.
-- The Score report's points, each car's times of day, and the tables' text. The printed advice and the crew's
-  printed times are compared with a second, separate 10 m model in rules/sheets.tests.
+- The Score report's points, each car's times of day, and the tables' text. The printed advice, its
+  totals and the crew's printed times are compared with a second, separate 10 m model in
+  rules/sheets.tests.
+- The tables' widths, and the rows to a page, which test/paper.mjs checks in a PDF.
 - The replay, the dashboard, the charts and the "Time to gain" column, which use floats.
 - All that the page draws or says. The page tests read the figures back, and compare them with a
   rally that was worked out by hand in site/src/helpers.tests.
 
-## Where the brief was silent
+## The other rules
 
 - A file opens with everything that's in it, or is refused and changes nothing. One that has a name
   the page doesn't know, at any depth, is refused with that name. The kept rally is read in the same
