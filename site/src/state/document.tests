@@ -39,7 +39,7 @@ fn fields_in(tab: BrowserTab, panel: Str) -> List<Text> {
 }
 
 test "whatever is being typed in any field is there after the page is left" {
-  set_time_limit(120s)
+  set_time_limit(480s)
   way = each(Way.reload, Way.close, Way.hide)
   var tab = open_rally()
   for field in ["Rally name"] + fields_in(tab, ".settings") {

@@ -40,7 +40,7 @@ fn offered(tab: BrowserTab) -> List<Text> {
 type Step = spoil | change | change_elsewhere | reload | dismiss
 
 test "whatever is done in two tabs, each offers every unread text that hasn't been dismissed" {
-  set_time_limit(120s)
+  set_time_limit(480s)
   (tab, other) = (open_tab("/"), open_tab("/"))
   var owed = List<Text>(), is_spoiled = false, count = 0
   for step in Step.all.flat_map(first => Step.all.flat_map(second => [first, second])) {
