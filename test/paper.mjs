@@ -24,8 +24,12 @@ const profile = fs.mkdtempSync(path.join(os.tmpdir(), "paper-"));
 const browser = spawn(
   process.env.CHROME_PATH ?? "chromium",
   ["--headless", ...sandbox, "--remote-debugging-pipe", `--user-data-dir=${profile}`],
-  { stdio: ["ignore", "ignore", "ignore", "pipe", "pipe"], timeout: 240_000 },
+  { stdio: ["ignore", "ignore", "pipe", "pipe", "pipe"], timeout: 240_000 },
 );
+
+// Its helpers can outlast it and go on writing to the profile. They all hold its stderr open, so
+// this waits for them too.
+browser.stderr.resume();
 const closed = once(browser, "close");
 
 const replies = new Map();
@@ -129,5 +133,5 @@ try {
   browser.kill();
   await closed;
   server.close();
-  fs.rmSync(profile, { recursive: true, force: true, maxRetries: 5 });
+  fs.rmSync(profile, { recursive: true, force: true });
 }
