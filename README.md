@@ -101,7 +101,7 @@ rules/ works out, so these are only tested:
   the page doesn't know, at any depth, is refused with that name. The kept rally is read in the same
   way. A part that has a default, such as "pauses", may be left out.
 - A car is timed as it arrives, so a pause or a delay at a checkpoint counts toward the next one.
-- The finish is timed like a checkpoint. Each second early or late costs a point, with no cap.
+- The finish is timed like a checkpoint. A control is either of them.
 - A trim may cross a checkpoint, which is then inside the zone, so its time can change.
 - Speed limits have their own zones. An average above the limit is allowed, with a warning. The
   ideal cars hold the average there, and the trial crew keeps to the limit and loses time.
@@ -119,6 +119,30 @@ rules/ works out, so these are only tested:
 - A route is up to 300 km in steps of 10 m, and speeds are 5 to 150 km/h in tenths. A stop or a start
   interval is up to an hour, an odometer is up to 10% out, and there are up to 150 cars. A number
   that's out of range or has too many decimals is refused with the reason, and never rounded.
+
+## The rules for the real crews
+
+- Each car may have a crew's name and an actual start, and may be retired. It's scored from its
+  actual start, or else its planned one. The Timetable and the replay keep the planned starts.
+- A time is written 09:04:45 or 090445. At a control it may also be "missed", in capitals or not.
+  Spaces around it are ignored, and anything else is refused with the reason.
+- A time means the one nearest to when the car is due, and is late if it's exactly 12 hours off.
+- Each line of a pasted list has a car's number and its time or "missed", separated by spaces, a tab
+  or a comma. It replaces those cars' entries, as one step of Undo. A bad line, an unknown car or a
+  car given twice refuses the whole list. Blank lines are skipped, but count in a line's number.
+- Each second early or late costs a point, up to the cap at each control, which is 1 to 9999 or none.
+  A missed control costs 1 to 9999, and never less than the cap.
+- A cancelled control counts for nothing, even in ties, keeps its times, and is marked wherever points
+  are shown. The cap and cancelling apply to the trial crew too, who are never in the results.
+- The lowest total wins. Ties go to the car with more controls at zero, and then to the one with
+  fewer points at the first control where they differ. Cars still equal share a place (1, 1, 3).
+- A car that lacks an entry at a control that counts has no place, and makes the results provisional,
+  unless it's retired. Such cars follow the placed ones, and retired cars come last, each by number.
+- Entries and cancelling stay with their control when it's moved, renamed or renumbered. A checkpoint
+  that has an entry can't be removed, even if it's cancelled. Nor can a car be cut off that has an
+  entry, a crew's name or an actual start, or is retired.
+- Each marshal's sheet begins a new page, and nothing that's printed with it gives an ideal time.
+- A file from before there were entries opens with nothing entered.
 
 ## The code
 
