@@ -52,7 +52,7 @@ test "the longest route, crowded with zones and checkpoints, can be edited" {
   // Every 5 km there's a checkpoint, and the average changes between 36 and 60.
   var rally = Rally.blank()
   rally.move_finish(300)
-  rally.starts.set_cars(150)
+  rally.set_cars(150)
   for count in 1..60 {
     at = Km(count * 5)
     zone = rally.add(:averages, at)

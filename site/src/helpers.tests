@@ -23,9 +23,11 @@ pub fn simple_rally() -> Rally {
 
   crew = Crew { top_speed: 72, delays: [Stop { at: 1, seconds: 70, name: "Sheep" }] }
 
-  var rally = Rally("Spring Trial", route, crew: crew)
-  rally.starts = StartList { interval: 60, cars: 3, trial_car: 2 }
-  rally
+  Rally("Spring Trial", route, crew: crew, starts: StartList {
+    interval: 60,
+    cars: 3,
+    trial_car: 2,
+  })
 }
 
 pub const crowded_places: List<Km> = [
@@ -36,7 +38,7 @@ pub const crowded_places: List<Km> = [
 pub fn crowded_rally() -> Rally {
   var rally = Rally.blank()
   rally.move_finish(42)
-  rally.starts.set_cars(60)
+  rally.set_cars(60)
   rally.set_odometer_error(-3)
   for at in crowded_places { _ = rally.add(:checkpoints, at) }
   rally
@@ -46,7 +48,7 @@ pub fn crowded_rally() -> Rally {
 pub fn night_rally() -> Rally {
   var rally = Rally.blank()
   first_start = TimeOfDay { hour: 23, minute: 50, second: 0, ms: 0 }
-  rally.starts = StartList { first_start, interval: 120, cars: 6 }
+  rally.set_starts(StartList { first_start, interval: 120, cars: 6 })
   rally
 }
 

@@ -1,24 +1,29 @@
-// The whole document: a route, who starts when, and the trial crew.
+// The whole document: a route, who starts when, the trial crew, and what's entered on the day.
 import json { Json }
 import ./crew { Crew, OdometerError }
 import ./crew_model { crew_ticks, later_speeds_are_ignored }
 import ./edit_model { Entry, can_move, changes_only, entries, entry_of, has_room, replaces }
 import ./route { Checkpoint, Route, Stop }
-import ./starts { StartList }
+import ./starts { CarNumber, Entrant, StartList }
 import ./timing { unrounded_time }
 import ./units { Km, Seconds, Speed, longest_route, shortest_step }
 import ./zones { Zone, ZoneEdit, Zones }
 
 part editing
+part entering
 
 pub type Rally {
   pub name: Text,
-  pub starts: StartList = StartList {},
+  pub readonly starts: StartList = StartList {},
   pub readonly route: Route,
   pub readonly crew: Crew = Crew {},
+
+  // A car is only here if something has been entered for it.
+  pub readonly entrants: Map<CarNumber, Entrant> = Map(),
 }
   claim is_on_the_road(@route, @crew)
   claim shares_no_place(@route, @crew)
+  claim every car, _ in @entrants { car <= @starts.cars }
 
 pub Rally is Json
 
@@ -43,10 +48,15 @@ fn are_apart(places: [Km]) -> Bool {
   }
 }
 
-pub fn Rally.new(name: Str, route: Route, crew: Crew = Crew {}) -> Rally {
+pub fn Rally.new(
+  name: Str,
+  route: Route,
+  crew: Crew = Crew {},
+  starts: StartList = StartList {},
+) -> Rally {
   require is_on_the_road(route, crew), shares_no_place(route, crew)
 
-  Rally { name, route, crew }
+  Rally { name, starts, route, crew }
 }
 
 pub fn Rally.blank() -> Rally {

@@ -140,7 +140,7 @@ test "any rally that can be made in the page opens again as it was" (
 ) {
   var rally = sample_rally()
   rally.name = name
-  rally.starts = starts
+  rally.set_starts(starts)
   rally.set_odometer_error(odometer_error)
   rally.set_top_speed(top_speed)
   rally.move_finish(300)

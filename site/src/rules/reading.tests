@@ -1,7 +1,8 @@
+import ./clock_time { read_time }
 import ./sample { sample_rally }
 
 fn sample_cut_at(separator: Str) -> List<Text> {
-  json.encode(sample_rally()).split_text(separator).list().map(part => "{part}")
+  json.encode(entered_sample()).split_text(separator).list().map(part => "{part}")
 }
 
 test "whichever name in a file is misspelled, it's refused by that name" {
@@ -31,4 +32,21 @@ test "a file may have null for what's empty, and a point in a whole number" {
   text = json.encode(Rally.blank())
   (plain, loose) = each((`"pauses":[]`, `"pauses":null`), (`"interval":60`, `"interval":60.0`))
   expect text.contains(plain) and read_rally(text.replace(plain, loose)) == Rally.blank()
+}
+
+// Nothing is left out of the last car's entrant, which comes after one that has no start.
+fn entered_sample() -> Rally {
+  var rally = sample_rally()
+  rally.set_entrant(1, Entrant { crew: "Moss" })
+  rally.set_entrant(6, Entrant { crew: "Hill", start: read_time("091030"), is_retired: true })
+  rally
+}
+
+test "what's entered reads back" {
+  expect read_rally(json.encode(entered_sample())) == entered_sample()
+}
+
+test "a file can't have anything entered for a car that isn't in the start list" {
+  text = json.encode(entered_sample())
+  expect read_rally(text.replace(`"cars":6`, `"cars":5`)) fails Unreadable.not_a_rally
 }

@@ -27,12 +27,6 @@ pub fn sample_rally() -> Rally {
     Stop { at: 8.9, seconds: 35, name: "Stalled on a hairpin" },
   ]
 
-  var rally = Rally("Col des Chèvres Classic", route, crew: Crew {
-    odometer_error: -0.8,
-    top_speed: 65,
-    delays,
-  })
-
-  rally.starts = StartList { interval: 120 }
-  rally
+  crew = Crew { odometer_error: -0.8, top_speed: 65, delays }
+  Rally("Col des Chèvres Classic", route, crew: crew, starts: StartList { interval: 120 })
 }

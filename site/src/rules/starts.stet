@@ -1,6 +1,7 @@
 // Who sets off when.
 import json { Json }
 import time { TimeOfDay }
+import ./clock_time { ClockTime }
 import ./units { Seconds }
 
 pub type CarNumber = Int where 1 <= it <= 150
@@ -18,6 +19,9 @@ pub data StartList is Json {
 // The seconds from the first car's start to this one's.
 pub fn StartList.start_of(self, car: Int) -> Int { (car - 1) * @interval }
 
-pub fn StartList.set_cars(edit self, cars: CarNumber) {
-  self = StartList { ..self, cars, trial_car: min(@trial_car, cars) }
+pub fn StartList.with_cars(self, cars: CarNumber) -> StartList {
+  StartList { ..self, cars, trial_car: min(@trial_car, cars) }
 }
+
+// What's entered for a car, apart from its times. `start` is when it actually set off.
+pub data Entrant is Json { crew: Text = "", start: ClockTime? = none, is_retired: Bool = false }

@@ -1,6 +1,7 @@
 // What's selected on the track, and the edits that can be refused.
 import widgets/toasts
 import ../rules/rally { Item, Lane, Rally, Refusal }
+import ../rules/starts { StartList }
 import ../rules/units { Distance, Km }
 import ./document
 
@@ -29,6 +30,12 @@ pub fn move(item: Item, to: Km) {
 
 pub fn move_finish(to: Km) {
   document.change(rally => rally.move_finish(to)) catch refusal { explain(refusal) }
+}
+
+pub fn set_starts(starts: StartList) {
+  document.change(rally => rally.set_starts(starts)) catch in_use {
+    toasts.show("Car {in_use.car} has something entered, so it can't be cut off.", kind: :warning)
+  }
 }
 
 pub fn remove(item: Item) {

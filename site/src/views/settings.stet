@@ -1,6 +1,6 @@
 // The fields for the trial crew, and for the event as a whole.
 import widgets/toasts
-import ../rules/starts { CarNumber }
+import ../rules/starts { CarNumber, StartList }
 import ../state/document
 import ../state/editor
 import ./number_inputs { CarInput, KmInput, OdometerInput, SecondsInput, SpeedInput }
@@ -54,7 +54,7 @@ pub view EventSettings() {
         <input
           type="time"
           value={@starts.first_start}
-          on.change={document.change(rally => { rally.starts.first_start = value })}
+          on.change={editor.set_starts(StartList { ..document.rally.starts, first_start: value })}
         />
       </label>
     </div>
@@ -63,14 +63,14 @@ pub view EventSettings() {
         "Cars"
         <CarInput
           car={@starts.cars}
-          on.enter={document.change(rally => rally.starts.set_cars(value))}
+          on.enter={editor.set_starts(document.rally.starts.with_cars(value))}
         />
       </label>
       <label>
         "Interval (s)"
         <SecondsInput
           seconds={@starts.interval}
-          on.enter={document.change(rally => { rally.starts.interval = value })}
+          on.enter={editor.set_starts(StartList { ..document.rally.starts, interval: value })}
         />
       </label>
       <label>
@@ -87,5 +87,5 @@ fn choose_trial_car(number: CarNumber) {
     return toasts.show("The last car is number {last}.", kind: :warning)
   }
 
-  document.change(rally => { rally.starts.trial_car = number })
+  editor.set_starts(StartList { ..document.rally.starts, trial_car: number })
 }

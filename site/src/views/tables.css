@@ -1,5 +1,6 @@
 .tables { padding: 0.7rem 1.1rem 1.1rem; }
 header { display: flex; flex-wrap: wrap; align-items: center; justify-content: space-between; gap: 0.6rem; }
+header :global([role=tablist]) { flex-wrap: wrap; }
 select { width: auto; }
 
 .sheets { display: flex; flex-wrap: wrap; gap: 1.5rem 2rem; padding-top: 1rem; }
@@ -27,6 +28,8 @@ p { margin: 0.15rem 0 0.7rem; font-size: 0.85rem; }
 .figures, .figures :global(th) { background: var(--card); }
 .figures :global(tr:not(:hover)) { --row-background: var(--card); }
 
+.cars { flex: 1 1 34rem; max-width: 50rem; }
+
 @media (width < 36rem) {
   .tables { padding-inline: 0.6rem; }
   .figures :global(:is(th, td)) { padding-inline: 0.2rem; font-size: 0.72rem; }
@@ -34,6 +37,7 @@ p { margin: 0.15rem 0 0.7rem; font-size: 0.85rem; }
 
 @media screen {
   .figures { max-height: 38rem; }
+  .cars .figures :global(td) { padding-block: 0.15rem; }
 }
 
 @media print {
@@ -50,6 +54,8 @@ p { margin: 0.15rem 0 0.7rem; font-size: 0.85rem; }
 
   /* Only a timetable has this many columns. In a wide font, a day may have to go under its time. */
   .figures :global(tr:has(> :nth-child(8)) td) { white-space: normal; }
+
+  .figures :global([type=checkbox]) { display: block; width: 9pt; height: 9pt; margin: 0; }
 
   article + article { margin-top: 2rem; }
   .totals { margin-bottom: 1rem; }

@@ -5,8 +5,10 @@ import extra/data_table
 import widgets/tabs
 import ../rules/controls { totals_of }
 import ../rules/sheets { Sheet }
+import ../rules/starts { CarNumber }
 import ../rules/units { Km }
 import ../state/document
+import ./crews { Crews }
 
 table Report | title: Str {
   score      | "Score"
@@ -14,6 +16,7 @@ table Report | title: Str {
   road_book  | "Road book"
   timetable  | "Timetable"
   pace       | "Pace table"
+  crews      | "Crews"
 }
 
 const pace_steps: List<Km> = [0.1, 0.25, 0.5, 1, 5]
@@ -30,6 +33,7 @@ live shown: List<Sheet> = match @report {
   :road_book => [sheets.road_book(document.rally.route, document.controls)]
   :timetable => sheets.timetables(document.rally.starts, document.controls)
   :pace => [sheets.pace_table(document.rally.route, document.rally.crew, @pace_step)]
+  :crews => []
 }
 
 pub view Tables() {
@@ -52,6 +56,7 @@ pub view Tables() {
           {sheets.totals_text(totals_of(document.rally.route, document.rally.crew))}
         </p>
       }
+      if @report == :crews { <Crews/> }
       for index, sheet in @shown key (@report, index) { <SheetTable sheet={sheet}/> }
     </tabs.Panel>
   </section>
@@ -113,6 +118,29 @@ view SheetTable(sheet: Sheet) {
         row = sheet.rows.get(line.number) else return
         column = sheet.headings.find(heading) else return
         {row[column]}
+      }
+    </data_table.Table>
+  </article>
+}
+
+// A row for each car, with fields to fill in.
+pub view CarTable(title: Str, note: Str, headings: List<Text>, cell: view(CarNumber, Text)) {
+  live columns = headings.map(heading => data_table.column(heading, heading, has_data: false))
+  live lines = List.filled_by(document.rally.starts.cars, number => Line { number })
+  live table = data_table.table(@lines, line => "{line.number}", @columns, is_paged: false)
+
+  <article class="cars">
+    <h2>{title}</h2>
+    <p class="muted">{note}</p>
+    <data_table.Table table={@table} label={title} cards={false} class="figures">
+      // Every row is drawn, in view or not, so that the next field is there for the very next key.
+      view body() {
+        for position in @table.shown key position {
+          row = @table.row_at(position) else continue
+          <data_table.TableRow table={@table} index={position} row={row}>
+            view cell(line, heading) { cell(line.number + 1, heading) }
+          </data_table.TableRow>
+        }
       }
     </data_table.Table>
   </article>

@@ -82,8 +82,8 @@ test "a night rally's timetable says which day each time is on" {
 
 test "a start list can run on for days" {
   var rally = Rally.blank()
-  rally.starts.set_cars(40)
-  rally.starts.interval = 3600
+  rally.set_cars(40)
+  rally.set_starts(StartList { ..rally.starts, interval: 3600 })
   tab = open_rally(rally)
   tab.click("Timetable")
   expect rows(tab)[14] == "15 | 23:00:00 | 23:13:20"
@@ -213,7 +213,7 @@ fn is_at_top(tab: BrowserTab) -> Bool {
 test "each table opens at its first row, however far the last one was scrolled" {
   var rally = Rally.blank()
   rally.move_finish(60)
-  rally.starts.set_cars(60)
+  rally.set_cars(60)
   for km in 1..60 { _ = rally.add(:checkpoints, Km(km)) }
 
   tab = open_rally(rally)
@@ -234,7 +234,7 @@ test "no timetable of 60 cars and 14 checkpoints scrolls sideways" {
 // Every time in its timetables has a day after it.
 fn widest_rally() -> Rally {
   var rally = crowded_rally()
-  rally.starts = StartList { ..night_rally().starts, cars: 60, interval: 3600 }
+  rally.set_starts(StartList { ..night_rally().starts, cars: 60, interval: 3600 })
   rally
 }
 

@@ -1,0 +1,44 @@
+// Entering what happens on the day.
+import widgets/toasts
+import ../rules/clock_time { read_time }
+import ../rules/starts { CarNumber, Entrant }
+import ./document
+
+// What can be typed for each car.
+pub type Column = crew | start
+
+pub fn text_in(column: Column, car: CarNumber) -> Text {
+  match column {
+    :crew => document.rally.entrant(car).crew
+    :start => document.rally.entrant(car).start.map(time => "{time}") else ""
+  }
+}
+
+// Returns false if the text is refused. A blank one clears what's there.
+pub fn enter(column: Column, car: CarNumber, typed: Str) -> Bool {
+  save_text(column, car, typed.trim()) catch bad {
+    toasts.show("Car {car}: \"{typed}\" wasn't entered. {bad.reason}", kind: :warning)
+    return false
+  }
+
+  true
+}
+
+fn save_text(column: Column, car: CarNumber, text: Str) {
+  entrant = document.rally.entrant(car)
+  match column {
+    :crew => set_entrant(car, Entrant { ..entrant, crew: text })
+    :start => {
+      start = if text.is_empty() { none } else { some(read_time(text)) }
+      set_entrant(car, Entrant { ..entrant, start })
+    }
+  }
+}
+
+pub fn set_retired(car: CarNumber, is_retired: Bool) {
+  set_entrant(car, Entrant { ..document.rally.entrant(car), is_retired })
+}
+
+fn set_entrant(car: CarNumber, entrant: Entrant) {
+  document.change(rally => rally.set_entrant(car, entrant))
+}

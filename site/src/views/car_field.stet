@@ -1,0 +1,66 @@
+// One of a column of fields, one for each car, which Enter and the arrow keys move among.
+import browser
+import ../rules/starts { CarNumber }
+import ../state/commands
+import ../state/race_day { Column }
+
+pub view CarField(column: Column, car: CarNumber, ...input) {
+  // What's been typed and not yet entered. A refused text stays, with the focus, so that the times
+  // that are typed straight after it are refused too, and don't each land a car too early.
+  var draft: Text? = none
+
+  fn enter() -> Bool {
+    if @draft is some(text) and not race_day.enter(column, car, text) { return false }
+    @draft = none
+    true
+  }
+
+  fn press(event: KeyEvent) {
+    step = match event.key {
+      "Enter" => if event.shift { -1 } else { 1 }
+      "ArrowDown" => 1
+      "ArrowUp" => -1
+      else => return undo_or_redo(event)
+    }
+
+    event.prevent_default()
+    if enter() { go_to(field_id(column, car + step)) }
+  }
+
+  // The browser's own Undo would put old text back in whichever field was last typed in.
+  fn undo_or_redo(event: KeyEvent) {
+    if @draft is none and (event.ctrl or event.meta) {
+      commands.press(KeyEvent { ..event, in_text_field: false })
+    }
+  }
+
+  <input
+    id={field_id(column, car)}
+    class.time={column != :crew}
+    autocomplete="off"
+    value={@draft else race_day.text_in(column, car)}
+    on.input={@draft = value}
+    on.keydown={press(event)}
+    on.keydown.escape={@draft = none}
+    on.blur={
+      _ = enter()
+      @draft = none
+    }
+    ...
+  />
+  <span>{race_day.text_in(column, car)}</span>
+}
+
+fn field_id(column: Column, car: Int) -> HtmlName {
+  match column {
+    :crew => "crew-{car}"
+    :start => "start-{car}"
+  }
+}
+
+// Its text is selected, so that what's typed takes its place. There's no field past either end.
+fn go_to(id: Str) {
+  field = browser.document.get_element_by_id(id)?.as<HTMLInputElement>() else return
+  field.focus()
+  field.select()
+}
