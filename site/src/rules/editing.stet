@@ -13,7 +13,7 @@ pub table Lane | title: Str      | noun: Str {
 
 pub data Item { lane: Lane, index: Size }
 
-pub type Refusal = out_of_range(low: Km, high: Km) | taken(lane: Lane) | only_zone
+pub type Refusal = out_of_range(low: Km, high: Km) | taken(lane: Lane) | only_zone | has_entries
 
 pub fn Rally.zones(self, lane: Lane) -> read Zones {
   if lane == :limits { @route.limits } else { @route.averages }
@@ -151,7 +151,10 @@ pub fn Rally.move(edit self, item: Item, to: Km) {
   }
 
   match item.lane {
-    :checkpoints => @route.checkpoints[item.index].at = to
+    :checkpoints => {
+      move_marks(edit @marks, @route.checkpoints[item.index].at, to)
+      @route.checkpoints[item.index].at = to
+    }
     :averages | :limits => edit_zones(edit @route, item.lane, :move_start(item.index, to))
     :pauses => @route.pauses[item.index].at = to
     :delays => @crew.delays[item.index].at = to
@@ -162,7 +165,9 @@ pub fn Rally.remove(edit self, item: Item) {
   require @has(item)
   spec is_zone = item.lane is :averages | :limits
   spec others = entries(old self, item.lane).without(item.index)
-  claim fails == (is_zone and others.size == 0)
+  spec has_entries = item.lane == :checkpoints
+    and any car: CarNumber { old @mark(@place_of(item), car) is not none }
+  claim fails == (has_entries or (is_zone and others.size == 0))
   claim if fails { identical(self, old self) }
   claim changes_only(old self, self, item.lane)
   claim if succeeds {
@@ -174,7 +179,12 @@ pub fn Rally.remove(edit self, item: Item) {
   claim keeps_earlier_crew_times(old @route, @route, item.lane, old @place_of(item))
 
   match item.lane {
-    :checkpoints => _ = @route.checkpoints.remove(item.index)
+    :checkpoints => {
+      at = @place_of(item)
+      if @has_marks(at) { fail Refusal.has_entries }
+      @marks.swap_remove(at)
+      _ = @route.checkpoints.remove(item.index)
+    }
     :averages | :limits => if not edit_zones(edit @route, item.lane, :remove(item.index)) {
       fail Refusal.only_zone
     }
@@ -228,6 +238,7 @@ pub fn Rally.move_finish(edit self, to: Km) {
   }
 
   check_range(to, @last_place() + shortest_step, longest_route)
+  move_marks(edit @marks, @route.length, to)
   @route.length = to
 }
 

@@ -12,8 +12,38 @@ pub fn Rally.set_entrant(edit self, car: CarNumber, entrant: Entrant) {
   if entrant == Entrant {} { @entrants.swap_remove(car) } else { @entrants[car] = entrant }
 }
 
+pub fn Rally.mark(self, at: Km, car: CarNumber) -> Mark? { (try @marks.get(at)).get(car) }
+
+// Replaces the entries of these cars only.
+pub fn Rally.enter_marks(edit self, at: Km, marks: Marks) {
+  require @route.has_control(at), marks.all((car, _) => car <= @starts.cars)
+
+  for car, mark in marks { @marks.get_or_insert(at, Map())[car] = mark }
+}
+
+pub fn Rally.clear_mark(edit self, at: Km, car: CarNumber) {
+  if edit @marks.get(at) is some(marks) {
+    marks.swap_remove(car)
+    if marks.is_empty() { @marks.swap_remove(at) }
+  }
+}
+
+fn Rally.has_marks(self, at: Km) -> Bool { @marks.get(at) is some(marks) and not marks.is_empty() }
+
+// Takes a control's entries along to its new place.
+fn move_marks(edit marks: Map<Km, Marks>, from: Km, to: Km) {
+  if marks.swap_remove(from) is some(moved) { marks[to] = moved }
+}
+
+fn Rally.is_in_use(self, car: CarNumber) -> Bool {
+  @entrants.has(car) or @marks.any((_, marks) => marks.has(car))
+}
+
 pub fn Rally.set_starts(edit self, starts: StartList) {
-  if @entrants.keys().max() is some(car) and car > starts.cars { fail CarInUse { car } }
+  for car in reverse starts.cars + 1..=@starts.cars {
+    if @is_in_use(car) { fail CarInUse { car } }
+  }
+
   @starts = starts
 }
 

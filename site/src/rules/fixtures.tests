@@ -1,4 +1,6 @@
 // Short ways for tests to write a route.
+import time { TimeOfDay }
+import ./marks { Mark }
 import ./route { Route, Stop }
 import ./units { Km, Seconds }
 import ./zones { Zones }
@@ -9,4 +11,9 @@ pub fn stops_of(stops: [(Km, Seconds)]) -> List<Stop> {
 
 pub fn route_of(length: Km, averages: Zones, pauses: [(Km, Seconds)] = []) -> Route {
   Route { length, averages, limits: Zones(150), pauses: stops_of(pauses) }
+}
+
+// The time that's some seconds after a midnight.
+pub fn mark_at(seconds: Int) -> Mark {
+  :time(TimeOfDay.from_ms_since_midnight(seconds.floor_mod(86_400) * 1000))
 }

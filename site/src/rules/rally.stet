@@ -3,6 +3,7 @@ import json { Json }
 import ./crew { Crew, OdometerError }
 import ./crew_model { crew_ticks, later_speeds_are_ignored }
 import ./edit_model { Entry, can_move, changes_only, entries, entry_of, has_room, replaces }
+import ./marks { Mark, Marks }
 import ./route { Checkpoint, Route, Stop }
 import ./starts { CarNumber, Entrant, StartList }
 import ./timing { unrounded_time }
@@ -20,10 +21,16 @@ pub type Rally {
 
   // A car is only here if something has been entered for it.
   pub readonly entrants: Map<CarNumber, Entrant> = Map(),
+
+  // The marshals' entries, by the place of their control. One that has none isn't here.
+  pub readonly marks: Map<Km, Marks> = Map(),
 }
   claim is_on_the_road(@route, @crew)
   claim shares_no_place(@route, @crew)
   claim every car, _ in @entrants { car <= @starts.cars }
+  claim every at, marks in @marks {
+    @route.has_control(at) and every car, _ in marks { car <= @starts.cars }
+  }
 
 pub Rally is Json
 

@@ -2,6 +2,7 @@ import json
 import ./advice { advise }
 import ./controls { controls_of, scores_of }
 import ./crew { drive }
+import ./fixtures { mark_at }
 import ./reading { read_rally }
 import ./replay { Replay }
 import ./sample { sample_rally }
@@ -165,4 +166,53 @@ test "a file whose numbers are damaged is either refused or can be used" (
   }
 
   if json.try_decode<Rally>(bytes.utf8_lossy()) is some(rally) { expect_to_open(rally) }
+}
+
+// Each control's marks, in an order that no edit changes: by the checkpoint's name, which is its
+// own in the sample, and then the finish.
+fn marks_by_name(rally: Rally) -> List<(Text, Marks)> {
+  finish = Checkpoint { at: rally.route.length, name: "The finish" }
+  controls = rally.route.checkpoints.sorted_by(point => point.name) + [finish]
+  controls.filter_map(point => rally.marks.get(point.at).map(marks => (point.name, marks)))
+}
+
+type SampleCar = Int where 1 <= it <= 6
+
+test "no edit to the route or the start list loses an entry or gives it to another" (
+  entered: List<(u8, SampleCar, u16)>,
+  edits: List<(Lane, u8, Edit, SampleCar)>,
+) {
+  var rally = sample_rally()
+  for (choice, car, seconds) in entered {
+    mark = mark_at(seconds)
+    rally.enter_marks(controls_of(rally.route)[Int(choice) % 5].at, Map.of_pairs([(car, mark)]))
+  }
+
+  before = marks_by_name(rally)
+  rally.move_finish(300)
+  for (lane, choice, change, cars) in edits {
+    if change is not :fill_in(_, _, _) {
+      for edited in [lane, :checkpoints] {
+        make_edit(edit rally, edited, choice, change) catch _ {}
+      }
+    }
+
+    rally.set_cars(cars) catch _ {}
+    expect marks_by_name(rally) == before
+    expect entered.all(((_, car, _)) => car <= rally.starts.cars)
+  }
+
+  expect read_rally(json.encode(rally)) == rally
+}
+
+test "a checkpoint or a car can go once its last entry is cleared" {
+  var rally = two_zones()
+  (untouched, first) = (rally, Item { lane: :checkpoints, index: 0 })
+  rally.enter_marks(2, Map.of_pairs([(6, :missed)]))
+  expect rally.remove(first) fails Refusal.has_entries
+  expect rally.set_cars(4) fails CarInUse { car: 6 }
+  rally.clear_mark(2, 6)
+  expect rally == untouched
+  rally.remove(first)
+  rally.set_cars(4)
 }

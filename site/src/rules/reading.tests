@@ -39,6 +39,7 @@ fn entered_sample() -> Rally {
   var rally = sample_rally()
   rally.set_entrant(1, Entrant { crew: "Moss" })
   rally.set_entrant(6, Entrant { crew: "Hill", start: read_time("091030"), is_retired: true })
+  rally.enter_marks(7.1, Map.of_pairs([(2, :missed), (5, :time(read_time("091802")))]))
   rally
 }
 
@@ -46,7 +47,25 @@ test "what's entered reads back" {
   expect read_rally(json.encode(entered_sample())) == entered_sample()
 }
 
-test "a file can't have anything entered for a car that isn't in the start list" {
+test "a file can't have an entry that belongs to no car or control, or two for one" {
+  (sound, broken) = each(
+    (`"cars":6`, `"cars":5`),
+    (`[5,{`, `[7,{`),
+    (`[5,{`, `[2,{`),
+    (`[7.10,`, `[7.11,`),
+    (`[7.10,`, `[7.10,[]],[7.1,`),
+    ("09:18:02", "09:18:02.5"),
+  )
+
   text = json.encode(entered_sample())
-  expect read_rally(text.replace(`"cars":6`, `"cars":5`)) fails Unreadable.not_a_rally
+  expect text.contains(sound)
+    and read_rally(text.replace(sound, broken)) fails Unreadable.not_a_rally
+}
+
+// The names inside it wouldn't be checked.
+test "a file can't have an object in place of a list of pairs" {
+  text = json.encode(Rally.blank())
+  pairs = `"entrants":[]`
+  expect text.contains(pairs)
+  expect read_rally(text.replace(pairs, `"entrants":{"1":{"crw":"Moss"}}`)) fails _
 }

@@ -21,3 +21,8 @@ pub data Route is Json {
   pauses: List<Stop> = [],
   checkpoints: List<Checkpoint> = [],
 }
+
+// Whether cars are timed at this place.
+pub fn Route.has_control(self, at: Km) -> Bool {
+  at == @length or @checkpoints.any(point => point.at == at)
+}

@@ -70,6 +70,7 @@ fn explain(refusal: Refusal, hint: Str = "") {
     :taken(lane) if lane is :averages | :limits => "A {lane.noun} already begins there."
     :taken(lane) => "There's already a {lane.noun} there."
     :only_zone => "The road needs at least one of these."
+    :has_entries => "That checkpoint has entries, so it can't be removed. Cancel it, or clear them."
   }
 
   toasts.show(message + hint, kind: :warning)
