@@ -4,6 +4,7 @@ import ./crew_model { crew_ticks }
 import ./exact_time { rounds_to, ticks_round_to }
 import ./rally { Rally }
 import ./route { Checkpoint, Route }
+import ./scoring { Scoring }
 import ./timing { ideal_seconds, unrounded_time }
 import ./units { Km }
 
@@ -56,6 +57,10 @@ fn control_at(route: Route, label: Str, name: Str, at: Km) -> Control {
   Control { label, name, at, ideal: ideal_seconds(route, at) }
 }
 
+pub fn cancelled_labels(controls: [Control], scoring: Scoring) -> List<Text> {
+  controls.filter(control => not scoring.counts(control.at)).map(control => control.label)
+}
+
 // How the trial crew did at a control.
 pub data Score { control: Control, clocked: Int }
 
@@ -76,33 +81,47 @@ pub proof fn crew_times_are_rounded_once(route: Route, crew: Crew, controls: [Co
 
 pub fn Score.seconds_late(self) -> Int { @clocked - @control.ideal }
 
-// Each second costs a point, whether it's early or late.
-pub fn Score.points(self) -> Int { @seconds_late().abs() }
+pub fn Score.points(self, scoring: Scoring) -> Int {
+  if scoring.counts(@control.at) { scoring.points_for(@seconds_late()) } else { 0 }
+}
 
-pub fn total_points(scores: [Score]) -> Int { scores.sum(score => score.points()) }
+pub fn total_points(scores: [Score], scoring: Scoring) -> Int {
+  scores.sum(score => score.points(scoring))
+}
 
 // What the crew would lose in all, if they followed the catch-up advice and if they ignored it.
 pub data Totals { following: Int, ignoring: Int }
 
-pub fn totals_of(route: Route, crew: Crew) -> Totals {
+pub fn totals_of(route: Route, crew: Crew, scoring: Scoring) -> Totals {
   controls = controls_of(route)
   Totals {
-    following: points_if(route, crew, controls, true),
-    ignoring: points_if(route, crew, controls, false),
+    following: points_if(route, crew, scoring, controls, true),
+    ignoring: points_if(route, crew, scoring, controls, false),
   }
 }
 
-fn points_if(route: Route, crew: Crew, controls: [Control], follows_advice: Bool) -> Int {
-  total_points(scores_of(controls, drive(route, Crew { ..crew, follows_advice })))
+fn points_if(
+  route: Route,
+  crew: Crew,
+  scoring: Scoring,
+  controls: [Control],
+  follows_advice: Bool,
+) -> Int {
+  total_points(scores_of(controls, drive(route, Crew { ..crew, follows_advice })), scoring)
+}
+
+spec fn points_lost(score: Score, scoring: Scoring) -> Int {
+  off = (score.clocked - score.control.ideal).abs()
+  if scoring.cancelled.has(score.control.at) { 0 } else { min(off, scoring.cap else off) }
 }
 
 // However the switch is set now, setting it gives the score that the totals said it would.
-pub proof fn totals_are_scores(route: Route, crew: Crew, follows_advice: Bool) {
-  claim if totals_of(route, crew) returns totals
+pub proof fn totals_are_scores(route: Route, crew: Crew, scoring: Scoring, follows_advice: Bool) {
+  claim if totals_of(route, crew, scoring) returns totals
       and controls_of(route) returns controls
       and drive(route, Crew { ..crew, follows_advice }) returns legs
       and scores_of(controls, legs) returns scores {
-    scores.sum(score => (score.clocked - score.control.ideal).abs())
+    scores.sum(score => points_lost(score, scoring))
       == if follows_advice { totals.following } else { totals.ignoring }
   }
 }

@@ -152,7 +152,7 @@ pub fn Rally.move(edit self, item: Item, to: Km) {
 
   match item.lane {
     :checkpoints => {
-      move_marks(edit @marks, @route.checkpoints[item.index].at, to)
+      move_control(edit @marks, edit @scoring.cancelled, @route.checkpoints[item.index].at, to)
       @route.checkpoints[item.index].at = to
     }
     :averages | :limits => edit_zones(edit @route, item.lane, :move_start(item.index, to))
@@ -183,6 +183,7 @@ pub fn Rally.remove(edit self, item: Item) {
       at = @place_of(item)
       if @has_marks(at) { fail Refusal.has_entries }
       @marks.swap_remove(at)
+      @scoring.cancelled.swap_remove(at)
       _ = @route.checkpoints.remove(item.index)
     }
     :averages | :limits => if not edit_zones(edit @route, item.lane, :remove(item.index)) {
@@ -238,7 +239,7 @@ pub fn Rally.move_finish(edit self, to: Km) {
   }
 
   check_range(to, @last_place() + shortest_step, longest_route)
-  move_marks(edit @marks, @route.length, to)
+  move_control(edit @marks, edit @scoring.cancelled, @route.length, to)
   @route.length = to
 }
 

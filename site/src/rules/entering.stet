@@ -4,6 +4,19 @@ part of rally
 // A car that can't be cut from the start list, because something has been entered for it.
 pub data CarInUse { car: CarNumber }
 
+pub data CapAboveMissedCost {}
+
+pub fn Rally.set_costs(edit self, cap: Points?, missed_cost: Points) {
+  if cap is some(most) and most > missed_cost { fail CapAboveMissedCost {} }
+  @scoring = Scoring { ..@scoring, cap, missed_cost }
+}
+
+pub fn Rally.set_cancelled(edit self, at: Km, is_cancelled: Bool) {
+  require @route.has_control(at)
+
+  if is_cancelled { @scoring.cancelled.add(at) } else { @scoring.cancelled.swap_remove(at) }
+}
+
 pub fn Rally.entrant(self, car: CarNumber) -> Entrant { @entrants.get(car) else Entrant {} }
 
 pub fn Rally.set_entrant(edit self, car: CarNumber, entrant: Entrant) {
@@ -30,8 +43,9 @@ pub fn Rally.clear_mark(edit self, at: Km, car: CarNumber) {
 
 fn Rally.has_marks(self, at: Km) -> Bool { @marks.get(at) is some(marks) and not marks.is_empty() }
 
-// Takes a control's entries along to its new place.
-fn move_marks(edit marks: Map<Km, Marks>, from: Km, to: Km) {
+// Takes a control's entries along to its new place, and its cancelling too.
+fn move_control(edit marks: Map<Km, Marks>, edit cancelled: Set<Km>, from: Km, to: Km) {
+  if cancelled.swap_remove(from) { cancelled.add(to) }
   if marks.swap_remove(from) is some(moved) { marks[to] = moved }
 }
 

@@ -5,6 +5,7 @@ import ./crew_model { crew_ticks, later_speeds_are_ignored }
 import ./edit_model { Entry, can_move, changes_only, entries, entry_of, has_room, replaces }
 import ./marks { Mark, Marks }
 import ./route { Checkpoint, Route, Stop }
+import ./scoring { Points, Scoring }
 import ./starts { CarNumber, Entrant, StartList }
 import ./timing { unrounded_time }
 import ./units { Km, Seconds, Speed, longest_route, shortest_step }
@@ -18,6 +19,7 @@ pub type Rally {
   pub readonly starts: StartList = StartList {},
   pub readonly route: Route,
   pub readonly crew: Crew = Crew {},
+  pub readonly scoring: Scoring = Scoring {},
 
   // A car is only here if something has been entered for it.
   pub readonly entrants: Map<CarNumber, Entrant> = Map(),
@@ -27,6 +29,7 @@ pub type Rally {
 }
   claim is_on_the_road(@route, @crew)
   claim shares_no_place(@route, @crew)
+  claim every at in @scoring.cancelled { @route.has_control(at) }
   claim every car, _ in @entrants { car <= @starts.cars }
   claim every at, marks in @marks {
     @route.has_control(at) and every car, _ in marks { car <= @starts.cars }

@@ -105,7 +105,8 @@ test "a saved rally can't have anything at its finish, or a checkpoint at its st
 fn expect_to_open(rally: Rally) {
   (route, crew) = (rally.route, rally.crew)
   (controls, legs) = (controls_of(route), drive(route, crew))
-  expect score_sheet(scores_of(controls, legs)).rows.size == route.checkpoints.size + 1
+  expect score_sheet(scores_of(controls, legs), rally.scoring).rows.size
+    == route.checkpoints.size + 1
   expect road_book(route, controls).rows.last()?.get(1) == "{route.length}"
   expect Replay(route, crew, legs).crew_at(F64(route.length)).activity == :finished
   expect timetables(rally.starts, controls)[0].rows.size == rally.starts.cars
@@ -215,4 +216,16 @@ test "a checkpoint or a car can go once its last entry is cleared" {
   expect rally == untouched
   rally.remove(first)
   rally.set_cars(4)
+}
+
+test "a control stays cancelled wherever it's moved, and leaves nothing behind" {
+  var rally = two_zones()
+  first = Item { lane: :checkpoints, index: 0 }
+  for at in [Km(2), Km(10)] { rally.set_cancelled(at, true) }
+  rally.move(first, 5)
+  rally.move_finish(12)
+  expect rally.scoring.cancelled == Set.of([Km(5), Km(12)])
+  rally.remove(first)
+  _ = rally.add(:checkpoints, 5)
+  expect rally.scoring.cancelled == Set.of([Km(12)])
 }

@@ -27,6 +27,7 @@ fn with_every_name() -> Rally {
   var rally = sample_rally()
   noon = TimeOfDay { hour: 12, minute: 0, second: 0, ms: 0 }
   rally.set_entrant(1, Entrant { start: noon })
+  rally.set_costs(1, 1) catch _ { panic("a cap may equal that cost") }
   rally.enter_marks(rally.route.length, Map.of_pairs([(1, :time(noon))]))
   rally
 }

@@ -39,6 +39,8 @@ fn entered_sample() -> Rally {
   var rally = sample_rally()
   rally.set_entrant(1, Entrant { crew: "Moss" })
   rally.set_entrant(6, Entrant { crew: "Hill", start: read_time("091030"), is_retired: true })
+  rally.set_costs(20, 300)
+  rally.set_cancelled(16, true)
   rally.enter_marks(7.1, Map.of_pairs([(2, :missed), (5, :time(read_time("091802")))]))
   rally
 }
@@ -47,8 +49,10 @@ test "what's entered reads back" {
   expect read_rally(json.encode(entered_sample())) == entered_sample()
 }
 
-test "a file can't have an entry that belongs to no car or control, or two for one" {
+test "a file can't have an entry that belongs to no car or control, two for one, or too high a cap" {
   (sound, broken) = each(
+    (`"cap":20`, `"cap":301`),
+    (`"cancelled":[16.00]`, `"cancelled":[15.00]`),
     (`"cars":6`, `"cars":5`),
     (`[5,{`, `[7,{`),
     (`[5,{`, `[2,{`),

@@ -4,6 +4,7 @@ import ./controls { Control, Score, Totals, total_points }
 import ./crew { Crew }
 import ./format
 import ./route { Route }
+import ./scoring { Scoring }
 import ./starts { StartList }
 import ./stretches { Stretch, stretches_of }
 import ./timing { ideal_seconds }
@@ -14,7 +15,7 @@ const controls_per_sheet = 7
 
 pub data Sheet { title: Text, headings: List<Text>, rows: List<List<Text>>, note: Text }
 
-pub fn score_sheet(scores: [Score]) -> Sheet {
+pub fn score_sheet(scores: [Score], scoring: Scoring) -> Sheet {
   var rows = List<List<Text>>()
   for score in scores {
     rows.push([
@@ -23,15 +24,29 @@ pub fn score_sheet(scores: [Score]) -> Sheet {
       format.duration(score.control.ideal),
       format.duration(score.clocked),
       format.lateness(score.seconds_late()),
-      "{score.points()}",
+      if scoring.counts(score.control.at) { "{score.points(scoring)}" } else { "cancelled" },
     ])
   }
 
   Sheet {
-    title: "The trial crew loses {total_points(scores).with_noun("point", "points")}",
+    title: "The trial crew loses {total_points(scores, scoring).with_noun("point", "points")}",
     headings: ["Control", "km", "Ideal time", "Trial crew", "Error", "Points"],
     rows,
-    note: "Each second early or late costs a point. Times run from the car's own start.",
+    note: "{cost_of_a_second(scoring)} Times run from the car's own start.",
+  }
+}
+
+fn cost_of_a_second(scoring: Scoring) -> Text {
+  limit = if scoring.cap is some(cap) { ", up to {cap} at each control" } else { "" }
+  "Each second early or late costs a point{limit}."
+}
+
+// It's empty if no control is cancelled.
+pub fn cancelled_text(labels: [Text]) -> Text {
+  match labels {
+    [] => ""
+    [one] => "{one} is cancelled, and counts for nothing."
+    else => "These are cancelled, and count for nothing: {labels.join(", ")}."
   }
 }
 

@@ -5,6 +5,7 @@ import ./controls { controls_of, scores_of, totals_of }
 import ./crew { OdometerError, drive }
 import ./fixtures { stops_of }
 import ./route { Checkpoint, Stop }
+import ./scoring { Points }
 import ./zones { Zones, zones_of }
 
 // At each of these speeds, a step takes a whole number of beats whatever the odometer's error.
@@ -89,6 +90,8 @@ test "the advice, the crew's times and their two totals agree with driving step 
   odometer_error: OdometerError,
   top_speed: Choice,
   follows_advice: Bool,
+  cap: Brief?,
+  cancelled: List<Step>,
 ) {
   route = Route {
     length: Km.units(road_steps),
@@ -103,6 +106,11 @@ test "the advice, the crew's times and their two totals agree with driving step 
   delays = stops_from(other_delays + [first_delay])
   crew = Crew { odometer_error, top_speed: speeds[8 - top_speed], follows_advice, delays }
 
+  scoring = Scoring {
+    cap: cap.map(most => Points(most)),
+    cancelled: Set.of(cancelled.map(step => Km.units(step + 1))),
+  }
+
   rows = run_by_steps(route, Crew { ..crew, follows_advice: true }).rows
   expect advice_sheet(advise(route, crew)).rows.map(row => row.join(" | ")) == rows.map(row => {
     place = "{Km.units(row.from)} to {Km.units(row.to)}"
@@ -111,18 +119,21 @@ test "the advice, the crew's times and their two totals agree with driving step 
 
   arrivals = run_by_steps(route, crew).arrivals
   controls = controls_of(route)
-  expect score_sheet(scores_of(controls, drive(route, crew))).rows.map(row => row[3])
+  expect score_sheet(scores_of(controls, drive(route, crew)), scoring).rows.map(row => row[3])
     == controls.map(control => { format.duration(to_second(arrivals[control.at.units])) })
 
   points = [true, false].map(follows => {
     times = run_by_steps(route, Crew { ..crew, follows_advice: follows }).arrivals
-    controls.sum(control => (to_second(times[control.at.units]) - control.ideal).abs())
+    controls.filter(control => not cancelled.has(control.at.units - 1)).sum(control => {
+      off = (to_second(times[control.at.units]) - control.ideal).abs()
+      if cap is some(most) and off > most { most } else { off }
+    })
   })
 
-  totals = totals_of(route, crew)
+  totals = totals_of(route, crew, scoring)
   expect totals == Totals { following: points[0], ignoring: points[1] }
 
   // The odometer is never blamed if it's true.
-  true_totals = totals_of(route, Crew { ..crew, odometer_error: 0 })
+  true_totals = totals_of(route, Crew { ..crew, odometer_error: 0 }, scoring)
   expect not totals_text(true_totals).contains("odometer")
 }

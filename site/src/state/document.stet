@@ -2,7 +2,7 @@
 import storage
 import extra/undo
 import ../rules/advice { advise }
-import ../rules/controls { controls_of, scores_of }
+import ../rules/controls { cancelled_labels, controls_of, scores_of }
 import ../rules/crew { drive }
 import ../rules/rally { Rally }
 import ../rules/reading { try_read_rally }
@@ -38,6 +38,8 @@ pub live is_first_visit = @saved.found is none
 pub live length = @rally.route.length
 pub live stretches = stretches_of(@rally.route)
 pub live controls = controls_of(@rally.route)
+pub live scoring = @rally.scoring
+pub live cancelled = cancelled_labels(@controls, @scoring)
 
 live legs = drive(@rally.route, @rally.crew)
 pub live scores = scores_of(@controls, @legs)

@@ -30,6 +30,7 @@ fn entry_for(field: Str) -> Text {
     "Odometer error (%)" | "Top speed (km/h)" | "Speed limit (km/h)" => "7.5"
     "Seconds" | "Cars" | "Interval (s)" => "45"
     "Trial car" => "1"
+    "Cap per control" | "Missed control" => "99"
     else => panic("this field needs an entry")
   }
 }

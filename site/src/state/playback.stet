@@ -1,4 +1,5 @@
 // Where the replay has got to.
+import ../rules/controls { total_points }
 import ../rules/format
 import ../rules/units { Km }
 import ./document
@@ -34,7 +35,7 @@ pub live now = match @cursor {
 // The nearest place to the crew at which something can be put.
 pub live place: Km = Km.units((@crew.km * 100.0).round().to_int_clamped(0, document.length.units))
 
-pub live points_so_far = @crew.scored(document.scores).sum(score => score.points())
+pub live points_so_far = total_points(@crew.scored(document.scores), document.scoring)
 pub live seconds_late = @crew.lateness_to_show(document.scores)
 pub live second = format.whole(@now)
 

@@ -1,6 +1,7 @@
 // Entering what happens on the day.
 import widgets/toasts
 import ../rules/clock_time { read_time }
+import ../rules/scoring { Points }
 import ../rules/starts { CarNumber, Entrant }
 import ./document
 
@@ -41,4 +42,10 @@ pub fn set_retired(car: CarNumber, is_retired: Bool) {
 
 fn set_entrant(car: CarNumber, entrant: Entrant) {
   document.change(rally => rally.set_entrant(car, entrant))
+}
+
+pub fn set_costs(cap: Points?, missed_cost: Points) {
+  document.change(rally => rally.set_costs(cap, missed_cost)) catch _ {
+    toasts.show("The cap can't be more than a missed control costs.", kind: :warning)
+  }
 }

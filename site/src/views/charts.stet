@@ -92,7 +92,7 @@ fn figure_span(score: Score) -> Span {
 
 // There's one row of figures. The largest go in first, and those that don't fit are left out.
 fn places_with_figures(scores: [Score]) -> Set<Km> {
-  largest_first = scores.sorted_by(score => -score.points())
+  largest_first = scores.sorted_by(score => -score.seconds_late().abs())
   var places = Set<Km>()
   for index, row in rows_for(largest_first.map(figure_span)) {
     if row == 0 { places.add(largest_first[index].control.at) }

@@ -41,8 +41,10 @@ label, dt {
 }
 
 .instruments { display: flex; flex-wrap: wrap; justify-content: center; gap: 0.5rem 1.1rem; margin: 0; }
-.instruments > div { display: grid; justify-items: center; gap: 0.15rem; }
+.instruments > div { display: grid; align-content: start; justify-items: center; gap: 0.15rem; }
 dd { display: flex; align-items: center; height: 2.2rem; margin: 0; font-size: 1.45rem; font-weight: 700; }
+
+dd.cancelled { max-width: 6rem; height: auto; font-size: 0.68rem; font-weight: 400; text-align: center; }
 
 /* This keeps room for the day, so that the sliders don't shift under a hand at midnight. */
 .overnight { justify-content: center; min-width: 12ch; }

@@ -67,7 +67,13 @@ view Instruments() {
       <dt>"Odometer"</dt>
       <dd id="odometer"><Drums km={document.rally.crew.odometer_reading(@crew.km)}/></dd>
     </div>
-    <div><dt>"Points"</dt><dd id="points">{playback.points_so_far}</dd></div>
+    <div>
+      <dt>"Points"</dt>
+      <dd id="points">{playback.points_so_far}</dd>
+      if not document.cancelled.is_empty() {
+        <dd class="cancelled">"{document.cancelled.join(", ")} cancelled"</dd>
+      }
+    </div>
   </dl>
   <div class="verdict">
     <LatenessGauge seconds_late={@crew.seconds_late()}/>

@@ -4,6 +4,7 @@
 // "This isn't valid." Its `step` has the browser explain an entry that has too many decimals.
 import widgets/toasts
 import ../rules/crew { OdometerError, Percent, odometer_hint }
+import ../rules/scoring { Points, points_hint }
 import ../rules/starts { CarNumber, car_hint }
 import ../rules/units { Distance, Km, KmPerHour, Seconds, Speed, km_hint, seconds_hint, speed_hint }
 
@@ -54,6 +55,26 @@ pub view OdometerInput(error: OdometerError, on.enter: OdometerError, ...input) 
       if OdometerError.of(value) is some(entry) { on.enter(entry) } else { refuse(odometer_hint) }
     }
     ...
+  />
+}
+
+pub view PointsInput(points: Points, on.enter: Points) {
+  <input
+    type="number"
+    value={Int(points)}
+    on.change={if Points.of(value) is some(entry) { on.enter(entry) } else { refuse(points_hint) }}
+  />
+}
+
+pub view CapInput(cap: Int?, on.enter: Points?) {
+  <input
+    type="number"
+    placeholder="None"
+    value={cap}
+    on.change={
+      number = value else return on.enter(none)
+      if Points.of(number) is some(entry) { on.enter(entry) } else { refuse(points_hint) }
+    }
   />
 }
 

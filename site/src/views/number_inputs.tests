@@ -68,3 +68,22 @@ test "a number that would be rounded or misread is refused, with the reason" {
   expect refusal_of(tab, "Length (km)", "9.125").contains("9.12 and 9.13")
   expect refusal_of(tab, "Top speed (km/h)", "7,5").contains("would take for 75")
 }
+
+test "the cap and a missed control are from 1 to 9999, and their fields say so" {
+  tab = open_rally()
+  for field in ["Missed control", "Cap per control"] {
+    expect_range(tab, field, ["1", "9999"], ["0", "10000"], "Enter from 1 to 9999 points.")
+  }
+}
+
+test "the cap is never above the cost of a missed control, and a blank one is none" {
+  tab = open_rally()
+  too_high = "The cap can't be more than a missed control costs."
+  enter(tab, "Cap per control", "20")
+  expect refusal_of(tab, "Cap per control", "301") == too_high
+  expect refusal_of(tab, "Missed control", "19") == too_high
+  expect refusal_of(tab, "Cap per control", "2.5") != ""
+  enter(tab, "Cap per control", "")
+  enter(tab, "Missed control", "19")
+  expect tab.value("Cap per control") == "" and tab.value("Missed control") == "19"
+}

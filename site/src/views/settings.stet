@@ -3,7 +3,10 @@ import widgets/toasts
 import ../rules/starts { CarNumber, StartList }
 import ../state/document
 import ../state/editor
-import ./number_inputs { CarInput, KmInput, OdometerInput, SecondsInput, SpeedInput }
+import ../state/race_day
+import ./number_inputs {
+  CapInput, CarInput, KmInput, OdometerInput, PointsInput, SecondsInput, SpeedInput,
+}
 
 pub view CrewSettings() {
   live crew = document.rally.crew
@@ -76,6 +79,22 @@ pub view EventSettings() {
       <label>
         "Trial car"
         <CarInput car={@starts.trial_car} on.enter={choose_trial_car(value)}/>
+      </label>
+    </div>
+    <div class="fields">
+      <label>
+        "Cap per control"
+        <CapInput
+          cap={document.scoring.cap}
+          on.enter={race_day.set_costs(value, document.scoring.missed_cost)}
+        />
+      </label>
+      <label>
+        "Missed control"
+        <PointsInput
+          points={document.scoring.missed_cost}
+          on.enter={race_day.set_costs(document.scoring.cap, value)}
+        />
       </label>
     </div>
   </section>

@@ -25,7 +25,7 @@ var report = Report.score
 var pace_step: Km = 1
 
 live shown: List<Sheet> = match @report {
-  :score => [sheets.score_sheet(document.scores)]
+  :score => [sheets.score_sheet(document.scores, document.scoring)]
   :catch_up => [
     sheets.advice_sheet(document.advice),
     sheets.room_sheet(document.stretches, document.rally.crew.top_speed),
@@ -53,7 +53,10 @@ pub view Tables() {
     <tabs.Panel id="reports" class="sheets">
       if @report == :catch_up {
         <p class="totals">
-          {sheets.totals_text(totals_of(document.rally.route, document.rally.crew))}
+          {sheets.totals_text(
+            totals_of(document.rally.route, document.rally.crew, document.scoring)
+          )}
+          if not document.cancelled.is_empty() { " {sheets.cancelled_text(document.cancelled)}" }
         </p>
       }
       if @report == :crews { <Crews/> }

@@ -1,6 +1,7 @@
 import test_tabs { BrowserTab, css, open_tab }
 import ../helpers { crowded_rally, enter, night_rally, open_rally, simple_rally }
 import ../rules/rally { Rally }
+import ../rules/sample { sample_rally }
 import ../rules/starts { StartList }
 
 with test_tabs
@@ -175,6 +176,32 @@ test "the odometer is blamed only where following the advice costs more" {
   tab.click("30 s delay at 5.00 km")
   tab.click("Remove")
   expect totals(tab) == "The trial crew loses 40 points following the advice, and 40 ignoring it."
+}
+
+test "a cap limits the trial crew's points wherever they appear, but not their seconds" {
+  tab = open_tab("/")
+  enter(tab, "Cap per control", "20")
+  expect tab.is_visible("The trial crew loses 52 points")
+  expect rows(tab)[2] == "CP 3 (Chapel) | 9.85 | 13:51 | 14:20 | 29 s late | 20"
+  expect tab.has_text(css("article p"), "costs a point, up to 20 at each control.")
+  tab.click("Catch-up")
+  expect totals(tab) == "The trial crew loses 52 points following the advice, and 100 ignoring it."
+  tab.type("Distance", "16")
+  expect tab.texts(css("#points")) == ["52"] and tab.texts(css(".score"))[2] == "+29"
+}
+
+test "a cancelled control costs the trial crew nothing, and is marked wherever their points are" {
+  var rally = sample_rally()
+  rally.set_cancelled(7.1, true)
+  tab = open_rally(rally)
+  expect tab.is_visible("The trial crew loses 56 points")
+  expect rows(tab)[1] == "CP 2 (Stone bridge) | 7.10 | 10:02 | 9:57 | 5 s early | cancelled"
+  tab.click("Catch-up")
+  expect totals(tab)
+    == "The trial crew loses 56 points following the advice, and 261 ignoring it. "
+      + "CP 2 is cancelled, and counts for nothing."
+  tab.type("Distance", "16")
+  expect tab.texts(css("#points, #points + dd")) == ["56", "CP 2 cancelled"]
 }
 
 const long_name = "The Forty-Second International Winter Regularity Trial of the Alps, Day Two"
