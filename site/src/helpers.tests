@@ -2,10 +2,13 @@
 import json
 import test_tabs { BrowserTab, css, open_tab }
 import time { TimeOfDay }
+import ./rules/clock_time { read_time }
 import ./rules/crew { Crew }
+import ./rules/marks { read_mark }
 import ./rules/rally { Rally }
 import ./rules/route { Checkpoint, Route, Stop }
-import ./rules/starts { StartList }
+import ./rules/sample { sample_rally }
+import ./rules/starts { Entrant, StartList }
 import ./rules/units { Km }
 import ./rules/zones { zones_of }
 
@@ -52,6 +55,27 @@ pub fn night_rally() -> Rally {
   rally
 }
 
+// The sample, with a day's entries. Car 3 started 30 seconds late, and car 6 is still out.
+pub fn the_day() -> Rally {
+  var rally = sample_rally()
+  rally.set_entrant(3, Entrant { start: read_time("09:04:30") })
+  places = rally.places(:checkpoints) + [rally.route.length]
+  for index, line in [
+    "09:04:45 09:09:59 09:13:51 09:18:57 09:22:39",
+    "09:06:43 09:12:02 09:15:57 09:20:49 09:24:38",
+    "09:09:14 09:14:36 09:18:21 09:23:20 09:27:10",
+    "09:10:43 09:16:02 09:19:51 09:24:56 09:35:18",
+    "09:12:43 missed 09:21:52 09:26:53 09:30:39",
+    "09:14:43 09:20:02 09:23:57",
+  ] {
+    for control, text in line.split(' ').list() {
+      rally.enter_marks(places[control], Map.of_pairs([(index + 1, read_mark(text))]))
+    }
+  }
+
+  rally
+}
+
 pub fn open_rally(rally: Rally = simple_rally()) -> BrowserTab {
   tab = open_tab("/")
   tab.store(:local, "rally", json.encode(rally))
@@ -80,6 +104,11 @@ pub fn point_at_km(tab: BrowserTab, lane: Str, km: F64) {
 pub fn enter(tab: BrowserTab, field: Str, text: Str) {
   tab.type(field, text)
   tab.press("enter")
+}
+
+// Types wherever the focus is. A line break is Enter.
+pub fn type_keys(tab: BrowserTab, text: Str) {
+  for key in text.chars { tab.press(if key == '\n' { "enter" } else { "{key}" }) }
 }
 
 // How many pairs of the matching elements overlap.

@@ -157,7 +157,7 @@ fn timetable(starts: StartList, controls: [Control]) -> Sheet {
 
   var headings: List<Text> = ["Car", "Start"]
   headings += controls.map(control => control.label)
-  places = controls.map(control => "{with_name(control.label, control.name)} at {control.at} km")
+  places = controls.map(title_of)
   Sheet { title: "When each car is due", headings, rows, note: places.join(" · ") }
 }
 
@@ -182,6 +182,10 @@ pub fn pace_table(route: Route, crew: Crew, step: Km) -> Sheet {
   }
 }
 
-fn with_name(label: Str, name: Str) -> Text {
+pub fn title_of(control: Control) -> Text {
+  "{with_name(control.label, control.name)} at {control.at} km"
+}
+
+pub fn with_name(label: Str, name: Str) -> Text {
   if name.is_blank() { label } else { "{label} ({name})" }
 }

@@ -1,17 +1,20 @@
 // Entering what happens on the day.
 import widgets/toasts
 import ../rules/clock_time { read_time }
+import ../rules/marks { Marks, read_mark }
 import ../rules/scoring { Points }
 import ../rules/starts { CarNumber, Entrant }
+import ./chosen
 import ./document
 
-// What can be typed for each car.
-pub type Column = crew | start
+// What can be typed for each car. A mark is at the control that's chosen.
+pub type Column = crew | start | mark
 
 pub fn text_in(column: Column, car: CarNumber) -> Text {
   match column {
     :crew => document.rally.entrant(car).crew
     :start => document.rally.entrant(car).start.map(time => "{time}") else ""
+    :mark => document.rally.mark(chosen.control.at, car)?.written() else ""
   }
 }
 
@@ -33,7 +36,13 @@ fn save_text(column: Column, car: CarNumber, text: Str) {
       start = if text.is_empty() { none } else { some(read_time(text)) }
       set_entrant(car, Entrant { ..entrant, start })
     }
+    :mark if text.is_empty() => document.change(rally => rally.clear_mark(chosen.control.at, car))
+    :mark => enter_marks(Map.of_pairs([(car, read_mark(text))]))
   }
+}
+
+fn enter_marks(marks: Marks) {
+  document.change(rally => rally.enter_marks(chosen.control.at, marks))
 }
 
 pub fn set_retired(car: CarNumber, is_retired: Bool) {

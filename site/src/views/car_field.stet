@@ -55,12 +55,17 @@ fn field_id(column: Column, car: Int) -> HtmlName {
   match column {
     :crew => "crew-{car}"
     :start => "start-{car}"
+    :mark => "mark-{car}"
   }
 }
 
-// Its text is selected, so that what's typed takes its place. There's no field past either end.
+// Its text is selected, so that what's typed takes its place. Past either end is the choice of
+// control, if there is one.
 fn go_to(id: Str) {
-  field = browser.document.get_element_by_id(id)?.as<HTMLInputElement>() else return
+  field = browser.document.get_element_by_id(id)?.as<HTMLInputElement>() else {
+    return Window.focus("control")
+  }
+
   field.focus()
   field.select()
 }

@@ -9,6 +9,7 @@ import ../rules/starts { CarNumber }
 import ../rules/units { Km }
 import ../state/document
 import ./crews { Crews }
+import ./times { ControlChooser, Times }
 
 table Report | title: Str {
   score      | "Score"
@@ -17,6 +18,7 @@ table Report | title: Str {
   timetable  | "Timetable"
   pace       | "Pace table"
   crews      | "Crews"
+  times | "Times"
 }
 
 const pace_steps: List<Km> = [0.1, 0.25, 0.5, 1, 5]
@@ -33,7 +35,7 @@ live shown: List<Sheet> = match @report {
   :road_book => [sheets.road_book(document.rally.route, document.controls)]
   :timetable => sheets.timetables(document.rally.starts, document.controls)
   :pace => [sheets.pace_table(document.rally.route, document.rally.crew, @pace_step)]
-  :crews => []
+  :crews | :times => []
 }
 
 pub view Tables() {
@@ -60,6 +62,7 @@ pub view Tables() {
         </p>
       }
       if @report == :crews { <Crews/> }
+      if @report == :times { <Times/> }
       for index, sheet in @shown key (@report, index) { <SheetTable sheet={sheet}/> }
     </tabs.Panel>
   </section>
@@ -72,6 +75,7 @@ view Tools() {
         for step in pace_steps { <option value="{step}">"Every {step} km"</option> }
       </select>
     }
+    if @report == :times { <ControlChooser/> }
     <button class="primary" on.click={Window.print()}><Icon name={icons.printer}/>"Print"</button>
   </div>
 }

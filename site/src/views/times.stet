@@ -1,0 +1,76 @@
+// Where one control's times are entered.
+import ../rules/format
+import ../rules/penalties { penalty, seconds_late }
+import ../rules/sheets
+import ../rules/starts { CarNumber }
+import ../state/chosen
+import ../state/document
+import ../state/race_day
+import ./car_field { CarField }
+import ./tables { CarTable }
+
+const how_to = "Type 09:04:45, 090445 or missed, and press Enter for the next car."
+
+live counts = document.scoring.counts(chosen.control.at)
+
+pub view Times() {
+  <CarTable
+    key={chosen.control.label}
+    title={sheets.title_of(chosen.control)}
+    note={if @counts { how_to } else { sheets.cancelled_text([chosen.control.label]) }}
+    headings={["Car", "Crew", "Time", "Error", "Points"]}
+  >
+    view cell(car, heading) {
+      match heading {
+        "Car" => "{car}"
+        "Crew" => <Crew car={car}/>
+        "Time" => <CarField column={:mark} car={car} aria-label="Time of car {car}"/>
+        "Error" => <span class="error">{error_of(car)}</span>
+        else => <span class="points">{points_of(car)}</span>
+      }
+    }
+  </CarTable>
+  <aside class="settings screen-only">
+    <label>
+      <input
+        type="checkbox"
+        role="switch"
+        checked={not @counts}
+        on.change={document.change(rally => rally.set_cancelled(chosen.control.at, checked))}
+      />
+      "This control is cancelled"
+    </label>
+  </aside>
+}
+
+view Crew(car: CarNumber) {
+  entrant = document.rally.entrant(car)
+
+  <span class="crew">
+    {entrant.crew}
+    if entrant.is_retired { " " <span class="badge">"Retired"</span> }
+  </span>
+}
+
+fn error_of(car: CarNumber) -> Text {
+  some(:time(time)) = document.rally.mark(chosen.control.at, car) else return ""
+  format.lateness(seconds_late(document.rally, car, chosen.control, time))
+}
+
+fn points_of(car: CarNumber) -> Text {
+  points = penalty(document.rally, car, chosen.control) else return ""
+  if @counts { "{points}" } else { "cancelled" }
+}
+
+pub view ControlChooser() {
+  <select
+    id="control"
+    aria-label="Control"
+    value={chosen.control.at}
+    on.change={chosen.choose(value)}
+  >
+    for control in document.controls key control.label {
+      <option value="{control.at}">{sheets.with_name(control.label, control.name)}</option>
+    }
+  </select>
+}
