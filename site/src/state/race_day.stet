@@ -41,7 +41,7 @@ fn save_text(column: Column, car: CarNumber, text: Str) {
   }
 }
 
-fn enter_marks(marks: Marks) {
+pub fn enter_marks(marks: Marks) {
   document.change(rally => rally.enter_marks(chosen.control.at, marks))
 }
 

@@ -24,7 +24,7 @@ pub view CarField(column: Column, car: CarNumber, ...input) {
     }
 
     event.prevent_default()
-    if enter() { go_to(field_id(column, car + step)) }
+    if enter() { go_to(column, car + step) }
   }
 
   // The browser's own Undo would put old text back in whichever field was last typed in.
@@ -59,13 +59,14 @@ fn field_id(column: Column, car: Int) -> HtmlName {
   }
 }
 
-// Its text is selected, so that what's typed takes its place. Past either end is the choice of
-// control, if there is one.
-fn go_to(id: Str) {
-  field = browser.document.get_element_by_id(id)?.as<HTMLInputElement>() else {
-    return Window.focus("control")
+// Its text is selected, so that what's typed takes its place. Past either end of a control's times
+// is the choice of control.
+fn go_to(column: Column, car: Int) {
+  found = browser.document.get_element_by_id(field_id(column, car))
+  if found?.as<HTMLInputElement>() is some(field) {
+    field.focus()
+    field.select()
+  } else if column == :mark {
+    Window.focus("control")
   }
-
-  field.focus()
-  field.select()
 }

@@ -1,5 +1,7 @@
 // Where one control's times are entered.
+import widgets/toasts
 import ../rules/format
+import ../rules/pasting { read_list }
 import ../rules/penalties { penalty, seconds_late }
 import ../rules/sheets
 import ../rules/starts { CarNumber }
@@ -40,7 +42,37 @@ pub view Times() {
       />
       "This control is cancelled"
     </label>
+    <PasteForm/>
   </aside>
+}
+
+view PasteForm() {
+  var list = ""
+  var refusal: Text? = none
+
+  fn enter_list() {
+    marks = read_list(@list, document.rally.starts.cars) catch bad {
+      @refusal = bad.message()
+      return
+    }
+
+    race_day.enter_marks(marks)
+    @list = ""
+    toasts.show("Entered {marks.size.with_noun("car", "cars")} at {chosen.control.label}.")
+  }
+
+  <label>
+    "Paste a list"
+    <textarea
+      rows="6"
+      spellcheck="false"
+      placeholder="1 09:04:45\n2 missed"
+      value={edit @list}
+      on.input={@refusal = none}
+    ></textarea>
+  </label>
+  if @refusal is some(message) { <p class="alert warning" role="alert">{message}</p> }
+  <button on.click={enter_list()}>"Enter the list at {chosen.control.label}"</button>
 }
 
 view Crew(car: CarNumber) {

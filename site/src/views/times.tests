@@ -122,3 +122,33 @@ test "a checkpoint that has entries can't be removed, nor a car that has one cut
   expect tab.is_visible("Car 6 has something entered, so it can't be cut off.")
   expect saved_rally(tab) == the_day() and tab.value("Cars") == "6"
 }
+
+fn paste_list(tab: BrowserTab, text: Str) {
+  tab.type("Paste a list", "")
+  tab.paste("Paste a list", text)
+  tab.click("Enter the list at CP 4")
+}
+
+const list = "6, 092857\n\n1 missed"
+
+test "a pasted list replaces only its own cars' entries, as one step of Undo" {
+  tab = times_of(the_day(), "CP 4 (Old sawmill)")
+  paste_list(tab, list)
+  expect tab.texts(css(".points")) == ["300", "4", "3", "3", "0", "4"]
+  expect tab.is_visible("Entered 2 cars at CP 4.") and tab.value("Paste a list") == ""
+  tab.press("ctrl+z")
+  expect saved_rally(tab) == the_day() and tab.is_disabled("Undo")
+}
+
+test "a list with a line at fault changes nothing, and stays to be put right" {
+  tab = times_of(the_day(), "CP 4 (Old sawmill)")
+  for (line, reason) in [
+    ("7 09:30:00", "There's no car 7."),
+    ("6 09:28:58", "Car 6 is given twice."),
+    ("2 09:61:00", "The minutes have to be 00 to 59."),
+  ] {
+    paste_list(tab, "{list}\n{line}")
+    expect tab.is_visible("The list was refused because of line 4. {reason}")
+    expect saved_rally(tab) == the_day() and tab.value("Paste a list") == "{list}\n{line}"
+  }
+}
