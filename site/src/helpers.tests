@@ -3,7 +3,9 @@ import json
 import test_tabs { BrowserTab, css, open_tab }
 import time { TimeOfDay }
 import ./rules/clock_time { read_time }
+import ./rules/controls { controls_of }
 import ./rules/crew { Crew }
+import ./rules/fixtures { mark_at }
 import ./rules/marks { read_mark }
 import ./rules/rally { Rally }
 import ./rules/route { Checkpoint, Route, Stop }
@@ -74,6 +76,23 @@ pub fn the_day() -> Rally {
   }
 
   rally
+}
+
+// Every car has a crew and every time. At each control car 1 is `worst` seconds late, and each of
+// the others is a second better than the one before.
+pub fn entered_in_full(rally: Rally, worst: Int) -> Rally {
+  var entered = rally
+  first_start = rally.starts.first_start.ms_since_midnight() / 1000
+  controls = controls_of(rally.route)
+  for car in 1..=rally.starts.cars {
+    entered.set_entrant(car, Entrant { crew: "Carlsson / Moss {car}" })
+    late_start = first_start + rally.starts.start_of(car) + worst + 1 - car
+    for control in controls {
+      entered.enter_marks(control.at, Map.of_pairs([(car, mark_at(late_start + control.ideal))]))
+    }
+  }
+
+  entered
 }
 
 pub fn open_rally(rally: Rally = simple_rally()) -> BrowserTab {

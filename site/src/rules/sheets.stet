@@ -13,7 +13,15 @@ import ./units { Km, Speed }
 // Any more wouldn't fit across a sheet of paper.
 const controls_per_sheet = 7
 
-pub data Sheet { title: Text, headings: List<Text>, rows: List<List<Text>>, note: Text }
+pub data Sheet {
+  title: Text,
+  headings: List<Text>,
+  rows: List<List<Text>>,
+  note: Text,
+
+  // This column says what each row is about, and can wrap. Those after it are figures.
+  words_column: Size = 0,
+}
 
 pub fn score_sheet(scores: [Score], scoring: Scoring) -> Sheet {
   var rows = List<List<Text>>()
@@ -36,7 +44,7 @@ pub fn score_sheet(scores: [Score], scoring: Scoring) -> Sheet {
   }
 }
 
-fn cost_of_a_second(scoring: Scoring) -> Text {
+pub fn cost_of_a_second(scoring: Scoring) -> Text {
   limit = if scoring.cap is some(cap) { ", up to {cap} at each control" } else { "" }
   "Each second early or late costs a point{limit}."
 }

@@ -16,7 +16,7 @@ article {
   margin-inline: auto;
 }
 
-h2 { margin: 0; font-size: 1.35rem; }
+h2 { margin: 0; font-size: 1.35rem; overflow-wrap: anywhere; }
 p { margin: 0.15rem 0 0.7rem; font-size: 0.85rem; }
 
 .totals { flex-basis: 100%; margin: 0; font-size: 1rem; font-weight: 600; }
@@ -30,6 +30,9 @@ p { margin: 0.15rem 0 0.7rem; font-size: 0.85rem; }
 
 .cars { flex: 1 1 34rem; max-width: 50rem; }
 
+/* The results have many narrow columns. */
+.results .figures :global(:is(th, th *)) { white-space: normal; }
+
 @media (width < 36rem) {
   .tables { padding-inline: 0.6rem; }
   .figures :global(:is(th, td)) { padding-inline: 0.2rem; font-size: 0.72rem; }
@@ -37,6 +40,7 @@ p { margin: 0.15rem 0 0.7rem; font-size: 0.85rem; }
 
 @media screen {
   .figures { max-height: 38rem; }
+  .results .figures :global(:is(th, td)) { padding-inline: 0.35rem; }
   .cars .figures :global(td) { padding-block: 0.15rem; }
 }
 
@@ -52,7 +56,10 @@ p { margin: 0.15rem 0 0.7rem; font-size: 0.85rem; }
   .figures :global(:is(th, td)) { height: auto; padding: 1pt 0; font-size: 9pt; line-height: 11pt; }
   .figures :global(:is(th, td):not(:first-child)) { padding-left: 5pt; }
 
-  /* Only a timetable has this many columns. In a wide font, a day may have to go under its time. */
+  /* The headings wrap before a crew's name does. */
+  .results .figures :global(td.wrap) { width: 30%; }
+
+  /* A timetable has this many columns. In a wide font, a day may have to go under its time. */
   .figures :global(tr:has(> :nth-child(8)) td) { white-space: normal; }
 
   .figures :global([type=checkbox]) { display: block; width: 9pt; height: 9pt; margin: 0; }

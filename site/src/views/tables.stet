@@ -4,6 +4,7 @@ import icons { Icon }
 import extra/data_table
 import widgets/tabs
 import ../rules/controls { totals_of }
+import ../rules/day_sheets
 import ../rules/sheets { Sheet }
 import ../rules/starts { CarNumber }
 import ../rules/units { Km }
@@ -18,7 +19,8 @@ table Report | title: Str {
   timetable  | "Timetable"
   pace       | "Pace table"
   crews      | "Crews"
-  times | "Times"
+  times      | "Times"
+  results    | "Results"
 }
 
 const pace_steps: List<Km> = [0.1, 0.25, 0.5, 1, 5]
@@ -35,6 +37,7 @@ live shown: List<Sheet> = match @report {
   :road_book => [sheets.road_book(document.rally.route, document.controls)]
   :timetable => sheets.timetables(document.rally.starts, document.controls)
   :pace => [sheets.pace_table(document.rally.route, document.rally.crew, @pace_step)]
+  :results => day_sheets.results_sheets(document.rally, document.controls)
   :crews | :times => []
 }
 
@@ -52,7 +55,7 @@ pub view Tables() {
       </tabs.Tabs>
       <Tools/>
     </header>
-    <tabs.Panel id="reports" class="sheets">
+    <tabs.Panel id="reports" class="sheets {@report.name}">
       if @report == :catch_up {
         <p class="totals">
           {sheets.totals_text(
@@ -95,15 +98,14 @@ fn characters_across(sheet: Sheet) -> Int {
   widths.sum()
 }
 
-// The first column says what each row is about, and the others are figures.
 view SheetTable(sheet: Sheet) {
   live columns = sheet.headings.map(heading => {
-    is_first = heading == sheet.headings[0]
+    column = sheet.headings.find(heading) else panic("it's one of them")
     data_table.column(
       heading,
       heading,
-      numeric: not is_first,
-      cell_class: if is_first { "wrap" } else { none },
+      numeric: column > sheet.words_column,
+      cell_class: if column == sheet.words_column { "wrap" } else { none },
       has_data: false,
     )
   })

@@ -287,7 +287,14 @@ test "45 rows of any table fit a sheet of A4 under their headings" {
     tab.click(report.title)
     tab.set_printing(true)
     expect not tab.overflows_horizontally(css("html, .figures"))
-    expect tab.bounding_boxes(css("tr:has(td + td, th)")).all(row => row.height * 46.0 <= 970.0)
+    heights = tab.bounding_boxes(css("tr:has(td + td, th)")).map(row => row.height)
+    if report == :results {
+      // Its headings take two lines, so that 15 controls fit across.
+      expect heights[1..].all(height => heights[0] + height * 45.0 <= 970.0)
+    } else {
+      expect heights.all(height => height * 46.0 <= 970.0)
+    }
+
     tab.set_printing(false)
   }
 }

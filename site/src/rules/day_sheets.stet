@@ -1,0 +1,73 @@
+// The tables for the real crews.
+import ./controls { Control, cancelled_labels }
+import ./rally { Rally }
+import ./results { Standing, is_provisional, results_of }
+import ./sheets { Sheet, cancelled_text, cost_of_a_second }
+
+// This many characters of points fit across a sheet of paper, beside a car's place, crew and total.
+const characters_per_sheet = 64
+
+data PointsColumn { heading: Text, cells: List<Text> }
+
+// A heading can wrap, and a space goes before each column. "CP" is nearly as wide as three digits.
+fn PointsColumn.width(self) -> Int {
+  texts = @cells + @heading.split(' ').list().map(word => "{word}")
+  1 + max(3, texts.map(text => text.char_count()).max() else panic("there's a heading"))
+}
+
+// Controls that don't fit go on in another table, which has each car's place and total again.
+pub fn results_sheets(rally: Rally, controls: [Control]) -> List<Sheet> {
+  results = results_of(rally, controls)
+  var groups = List<List<PointsColumn>>(), room = 0
+  for index, control in controls {
+    column = if rally.scoring.counts(control.at) {
+      cells = results.map(standing => or_gap(standing.card.points[index]))
+      PointsColumn { heading: control.label, cells }
+    } else {
+      PointsColumn { heading: "{control.label} cancelled", cells: results.map(_ => "×") }
+    }
+
+    if column.width() > room {
+      groups.push([])
+      room = characters_per_sheet
+    }
+
+    room -= column.width()
+    groups[groups.size - 1].push(column)
+  }
+
+  title = if is_provisional(results) { "Provisional results" } else { "Results" }
+  note = results_note(rally, controls, results)
+  List.filled_by(groups.size, index => Sheet {
+    title: if groups.size == 1 { title } else { "{title}, part {index + 1} of {groups.size}" },
+    headings: ["Place", "Car", "Crew"] + groups[index].map(column => column.heading) + ["Total"],
+    rows: List.filled_by(results.size, row => {
+      results_row(rally, results[row], groups[index].map(column => column.cells[row]))
+    }),
+    note,
+    words_column: 2,
+  })
+}
+
+fn results_row(rally: Rally, standing: Standing, points: List<Text>) -> List<Text> {
+  card = standing.card
+  var row: List<Text> = [if card.is_retired { "Retired" } else { or_gap(standing.place) }]
+  row += ["{card.car}", rally.entrant(card.car).crew]
+  row + points + ["{card.total}"]
+}
+
+fn or_gap(number: Int?) -> Text { number.map(it => "{it}") else "–" }
+
+fn results_note(rally: Rally, controls: [Control], results: [Standing]) -> Text {
+  var sentences: List<Text> = [
+    cost_of_a_second(rally.scoring),
+    "A missed control costs {rally.scoring.missed_cost}.",
+    cancelled_text(cancelled_labels(controls, rally.scoring)),
+  ]
+
+  if is_provisional(results) {
+    sentences.push("A car that lacks an entry (–) has no place yet, and its total is so far.")
+  }
+
+  sentences.filter(sentence => not sentence.is_empty()).join(" ")
+}
