@@ -103,4 +103,7 @@ input:invalid { border-color: var(--destructive); }
   :root { --background: white; --card: white; }
   main { display: block; padding: 0; }
   .screen-only { display: none !important; }
+
+  /* The masthead gives the ideal time at the finish, which a marshal's sheet mustn't. */
+  main:has(.marshals) > :not(.tables) { display: none !important; }
 }

@@ -39,7 +39,10 @@ test "a name that's still being typed outlasts a reload" {
 test "the page and each of its tables fit a phone" {
   tab = open_tab("/")
   tab.resize(390, 800)
-  for report in ["Score", "Catch-up", "Road book", "Timetable", "Pace table"] {
+  for report in [
+    "Score", "Catch-up", "Road book", "Timetable", "Pace table", "Crews", "Marshals' sheets",
+    "Times", "Results",
+  ] {
     tab.click(report)
     expect not tab.overflows_horizontally(css("html"))
     expect not tab.overflows_horizontally(css("article:first-of-type .figures"))

@@ -2,10 +2,24 @@
 import ./controls { Control, cancelled_labels }
 import ./rally { Rally }
 import ./results { Standing, is_provisional, results_of }
-import ./sheets { Sheet, cancelled_text, cost_of_a_second }
+import ./sheets { Sheet, cancelled_text, cost_of_a_second, title_of }
 
 // This many characters of points fit across a sheet of paper, beside a car's place, crew and total.
 const characters_per_sheet = 64
+
+// The headings name the control too, since they're all that's repeated on a second page.
+pub fn marshal_sheet(rally: Rally, control: Control) -> Sheet {
+  var rows = List<List<Text>>()
+  for car in 1..=rally.starts.cars { rows.push(["{car}", rally.entrant(car).crew, "", ""]) }
+
+  Sheet {
+    title: title_of(control),
+    headings: ["Car", "Crew", "Time at {control.label}", "Notes"],
+    rows,
+    note: "{rally.name} · Write hours, minutes and seconds, or \"missed\".",
+    words_column: 1,
+  }
+}
 
 data PointsColumn { heading: Text, cells: List<Text> }
 

@@ -1,7 +1,6 @@
 // What a marshal's entry costs a real car.
 import time { TimeOfDay }
 import ./controls { Control }
-import ./marks { Mark }
 import ./rally { Rally }
 import ./starts { CarNumber }
 

@@ -1,6 +1,6 @@
 .tables { padding: 0.7rem 1.1rem 1.1rem; }
 header { display: flex; flex-wrap: wrap; align-items: center; justify-content: space-between; gap: 0.6rem; }
-header :global([role=tablist]) { flex-wrap: wrap; }
+header :global([role=tablist]) { flex-wrap: wrap; row-gap: 0; }
 select { width: auto; }
 
 .sheets { display: flex; flex-wrap: wrap; gap: 1.5rem 2rem; padding-top: 1rem; }
@@ -29,6 +29,10 @@ p { margin: 0.15rem 0 0.7rem; font-size: 0.85rem; }
 .figures :global(tr:not(:hover)) { --row-background: var(--card); }
 
 .cars { flex: 1 1 34rem; max-width: 50rem; }
+
+/* A marshal's sheet has two ruled columns to write in. */
+.marshals .figures :global(:is(th, td):first-child) { width: 3rem; }
+.marshals .figures :global(:is(th, td):nth-child(n + 3)) { width: 28%; border-left: 1px solid var(--border); }
 
 /* The results have many narrow columns. */
 .results .figures :global(:is(th, th *)) { white-space: normal; }
@@ -63,6 +67,11 @@ p { margin: 0.15rem 0 0.7rem; font-size: 0.85rem; }
   .figures :global(tr:has(> :nth-child(8)) td) { white-space: normal; }
 
   .figures :global([type=checkbox]) { display: block; width: 9pt; height: 9pt; margin: 0; }
+
+  .marshals .figures { --border: #999; }
+  .marshals .figures :global(td) { height: 7.5mm; font-size: 11pt; line-height: 13pt; }
+  .marshals .figures :global(th) { padding-right: 5pt; }
+  .marshals article + article { margin-top: 0; break-before: page; }
 
   article + article { margin-top: 2rem; }
   .totals { margin-bottom: 1rem; }

@@ -8,6 +8,7 @@ import ../rules/day_sheets
 import ../rules/sheets { Sheet }
 import ../rules/starts { CarNumber }
 import ../rules/units { Km }
+import ../state/chosen
 import ../state/document
 import ./crews { Crews }
 import ./times { ControlChooser, Times }
@@ -19,6 +20,7 @@ table Report | title: Str {
   timetable  | "Timetable"
   pace       | "Pace table"
   crews      | "Crews"
+  marshals   | "Marshals' sheets"
   times      | "Times"
   results    | "Results"
 }
@@ -27,6 +29,7 @@ const pace_steps: List<Km> = [0.1, 0.25, 0.5, 1, 5]
 
 var report = Report.score
 var pace_step: Km = 1
+var is_for_all_controls = true
 
 live shown: List<Sheet> = match @report {
   :score => [sheets.score_sheet(document.scores, document.scoring)]
@@ -37,6 +40,9 @@ live shown: List<Sheet> = match @report {
   :road_book => [sheets.road_book(document.rally.route, document.controls)]
   :timetable => sheets.timetables(document.rally.starts, document.controls)
   :pace => [sheets.pace_table(document.rally.route, document.rally.crew, @pace_step)]
+  :marshals if @is_for_all_controls =>
+    document.controls.map(control => day_sheets.marshal_sheet(document.rally, control))
+  :marshals => [day_sheets.marshal_sheet(document.rally, chosen.control)]
   :results => day_sheets.results_sheets(document.rally, document.controls)
   :crews | :times => []
 }
@@ -78,7 +84,15 @@ view Tools() {
         for step in pace_steps { <option value="{step}">"Every {step} km"</option> }
       </select>
     }
-    if @report == :times { <ControlChooser/> }
+    if @report == :marshals {
+      <select aria-label="Sheets" value={edit @is_for_all_controls}>
+        <option value="true">"All controls"</option>
+        <option value="false">"One control"</option>
+      </select>
+    }
+    if @report == :times or (@report == :marshals and not @is_for_all_controls) {
+      <ControlChooser/>
+    }
     <button class="primary" on.click={Window.print()}><Icon name={icons.printer}/>"Print"</button>
   </div>
 }

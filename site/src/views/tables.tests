@@ -1,8 +1,8 @@
 import test_tabs { BrowserTab, css, open_tab }
-import ../helpers { crowded_rally, enter, night_rally, open_rally, simple_rally }
-import ../rules/rally { Rally }
+import ../helpers { crowded_rally, enter, night_rally, open_rally, simple_rally, the_day }
+import ../rules/rally { Item, Rally }
 import ../rules/sample { sample_rally }
-import ../rules/starts { StartList }
+import ../rules/starts { Entrant, StartList }
 
 with test_tabs
 
@@ -215,12 +215,15 @@ test "a printout has the whole of a long name" {
 }
 
 test "nothing on any printout is cut off, however long the names are" {
+  set_time_limit(120s)
   name = each(long_name, long_name.replace(" ", "_").repeat(2))
   var rally = Rally.blank()
   rally.name = name
   rally.rename(rally.add(:pauses, 1), name)
   for km in 1..=8 { rally.rename(rally.add(:checkpoints, Km(km)), name) }
   _ = rally.add(:delays, 1)
+  rally.set_entrant(1, Entrant { crew: name, is_retired: true })
+  rally.set_cancelled(2, true)
 
   // This is the width of A4 inside its margins.
   tab = open_rally(rally)
@@ -279,11 +282,13 @@ test "no table scrolls sideways or breaks a line, in a window that has room for 
 }
 
 // A4 has about 700 by 970 pixels inside margins of 2 cm above and below.
-test "45 rows of any table fit a sheet of A4 under their headings" {
+test "45 rows of any table but a marshal's fit a sheet of A4 under their headings" {
   set_time_limit(120s)
   tab = open_rally(widest_rally())
   tab.resize(700, 1000)
   for report in Report.all {
+    // These have taller rows, to write in.
+    if report == :marshals { continue }
     tab.click(report.title)
     tab.set_printing(true)
     expect not tab.overflows_horizontally(css("html, .figures"))
@@ -297,4 +302,35 @@ test "45 rows of any table fit a sheet of A4 under their headings" {
 
     tab.set_printing(false)
   }
+}
+
+test "the marshals' sheets are for all the controls or for one, and give no time at all" {
+  var rally = the_day()
+  rally.set_entrant(2, Entrant { crew: "Moss" })
+  rally.set_speed(Item { lane: :limits, index: 0 }, 40)
+  tab = open_rally(rally)
+  tab.click("Marshals' sheets")
+  expect tab.is_visible(css(".summary")) and tab.is_visible(css(".speeding"))
+
+  tab.resize(700, 1000)
+  tab.set_printing(true)
+  expect tab.texts(css("article h2")) == [
+    "CP 1 (Village pump) at 3.35 km",
+    "CP 2 (Stone bridge) at 7.10 km",
+    "CP 3 (Chapel) at 9.85 km",
+    "CP 4 (Old sawmill) at 13.20 km",
+    "Finish at 16.00 km",
+  ]
+  expect tab.texts(css("tbody tr:has(td + td)")).join(",") == ",1,2 Moss,3,4,5,6".repeat(5)[1..]
+  expect not tab.has_text(css("body"), ":") and not tab.is_visible(css(".speeding"))
+
+  // Each time has 7 by 40 mm or more.
+  boxes = tab.bounding_boxes(css("tbody td:nth-child(3)"))
+  expect boxes.all(box => box.height >= 26.5 and box.width >= 151.0)
+
+  tab.set_printing(false)
+  tab.type("Sheets", "One control")
+  tab.type("Control", "CP 3 (Chapel)")
+  expect tab.texts(css("article h2, thead th"))
+    == ["CP 3 (Chapel) at 9.85 km", "Car", "Crew", "Time at CP 3", "Notes"]
 }
