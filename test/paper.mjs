@@ -33,7 +33,8 @@ try {
   assert(pages <= 10, `420 rows take ${pages} pages`);
 
   await send("Emulation.setEmulatedMedia", { media: "print" });
-  for (const title of ["Score", "Catch-up", "Road book", "Timetable", "Pace table"]) {
+  const tabs = () => [...document.querySelectorAll("[role=tab]")].map((tab) => tab.textContent);
+  for (const title of await inPage(tabs)) {
     await showReport(title);
     const points = await inPage(smallestType);
     assert(points >= 9, `${title} has ${points} point type`);
@@ -47,6 +48,18 @@ try {
     const sheets = await countPages();
     assert(rows / 90 <= sheets && sheets <= rows / 45, `${rows} rows take ${sheets} pages`);
   }
+
+  // Each marshal's sheet begins a page, and 60 cars go on to a second one.
+  for (const [cars, pages] of [[6, 5], [60, 10]]) {
+    await open(16, [3.35, 7.1, 9.85, 13.2], { starts: { cars } });
+    await showReport("Marshals' sheets");
+    assert.equal(await countPages(), pages);
+  }
+
+  // Far fewer than 60 rows are drawn on the screen, and would fit on one page.
+  await open(42, [], { starts: { cars: 60 } });
+  await showReport("Results");
+  assert.equal(await countPages(), 2);
 } finally {
   await close();
 }
