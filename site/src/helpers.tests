@@ -127,7 +127,9 @@ pub fn enter(tab: BrowserTab, field: Str, text: Str) {
 
 // Types wherever the focus is. A line break is Enter.
 pub fn type_keys(tab: BrowserTab, text: Str) {
-  for key in text.chars { tab.press(if key == '\n' { "enter" } else { "{key}" }) }
+  for key in text.chars {
+    tab.press(if key == '\n' { "enter" } else { "{key}" })
+  }
 }
 
 // How many pairs of the matching elements overlap.

@@ -81,11 +81,20 @@ pub proof fn crew_times_are_rounded_once(route: Route, crew: Crew, controls: [Co
 
 pub fn Score.seconds_late(self) -> Int { @clocked - @control.ideal }
 
+spec fn points_lost(score: Score, scoring: Scoring) -> Int {
+  off = (score.clocked - score.control.ideal).abs()
+  if scoring.cancelled.has(score.control.at) { 0 } else { min(off, scoring.cap else off) }
+}
+
 pub fn Score.points(self, scoring: Scoring) -> Int {
+  claim result == points_lost(self, scoring)
+
   if scoring.counts(@control.at) { scoring.points_for(@seconds_late()) } else { 0 }
 }
 
 pub fn total_points(scores: [Score], scoring: Scoring) -> Int {
+  claim result == scores.sum(score => points_lost(score, scoring))
+
   scores.sum(score => score.points(scoring))
 }
 
@@ -108,11 +117,6 @@ fn points_if(
   follows_advice: Bool,
 ) -> Int {
   total_points(scores_of(controls, drive(route, Crew { ..crew, follows_advice })), scoring)
-}
-
-spec fn points_lost(score: Score, scoring: Scoring) -> Int {
-  off = (score.clocked - score.control.ideal).abs()
-  if scoring.cancelled.has(score.control.at) { 0 } else { min(off, scoring.cap else off) }
 }
 
 // However the switch is set now, setting it gives the score that the totals said it would.

@@ -3,6 +3,7 @@
 import ./crew { Crew }
 import ./rally { Item, Lane, Rally }
 import ./route { Stop }
+import ./starts { CarNumber }
 import ./units { Km, Seconds, Speed }
 import ./zones { Zones }
 
@@ -72,4 +73,45 @@ pub spec fn can_move(rally: Rally, item: Item, to: Km) -> Bool {
     and (item.index + 1 == all.size or to < all[item.index + 1].at)
   to == all[item.index].at
     or (has_room(rally, item.lane, to) and (item.lane is not :averages | :limits or keeps_order))
+}
+
+// Every car's entry at `to` is the one that it had at `from`.
+pub spec fn same_marks(before: Rally, from: Km, after: Rally, to: Km) -> Bool {
+  every car: CarNumber { after.mark(to, car) == before.mark(from, car) }
+}
+
+spec fn same_cars_and_costs(before: Rally, after: Rally) -> Bool {
+  after.entrants == before.entrants
+    and after.scoring.cap == before.scoring.cap
+    and after.scoring.missed_cost == before.scoring.missed_cost
+}
+
+// All that has been entered for the day is as it was.
+pub spec fn keeps_the_day(before: Rally, after: Rally) -> Bool {
+  (after.marks, after.entrants, after.scoring) == (before.marks, before.entrants, before.scoring)
+}
+
+// The same, except that one control's entries and cancelling have gone along with it.
+pub spec fn moves_control(before: Rally, after: Rally, from: Km, to: Km) -> Bool {
+  same_cars_and_costs(before, after)
+    and same_marks(before, from, after, to)
+    and after.scoring.counts(to) == before.scoring.counts(from)
+    and every at: Km {
+      if at != from and at != to {
+        same_marks(before, at, after, at) and after.scoring.counts(at) == before.scoring.counts(at)
+      }
+    }
+}
+
+// The same, except that a control that has gone is no longer cancelled.
+pub spec fn drops_control(before: Rally, after: Rally, gone: Km) -> Bool {
+  same_cars_and_costs(before, after) and every at: Km {
+    same_marks(before, at, after, at)
+      and (at == gone or after.scoring.counts(at) == before.scoring.counts(at))
+  }
+}
+
+// The ideal times, the trial crew's times and the advice are worked out from these alone.
+pub spec fn keeps_the_plan(before: Rally, after: Rally) -> Bool {
+  (after.route, after.crew, after.starts) == (before.route, before.crew, before.starts)
 }

@@ -117,6 +117,7 @@ pub fn Rally.add(edit self, lane: Lane, at: Km) -> Item {
 
   claim keeps_earlier_times(old @route, @route, lane, at)
   claim keeps_earlier_crew_times(old @route, @route, lane, at)
+  claim keeps_the_day(old self, self)
 
   first_place = if lane is :pauses | :delays { 0 } else { shortest_step }
   if @places(lane).has(at) { fail Refusal.taken(lane) }
@@ -143,8 +144,14 @@ pub fn Rally.move(edit self, item: Item, to: Km) {
 
   claim keeps_earlier_times(old @route, @route, item.lane, min(to, old @place_of(item)))
   claim keeps_earlier_crew_times(old @route, @route, item.lane, min(to, old @place_of(item)))
+  claim if succeeds and item.lane == :checkpoints {
+    moves_control(old self, self, old @place_of(item), to)
+  } else {
+    keeps_the_day(old self, self)
+  }
 
   (low, high) = @range_of(item)
+  prove if can_move(self, item, to) { low <= to <= high } by { cases item.lane }
   check_range(to, low, high)
   if @places(item.lane).find(to) is some(index) and index != item.index {
     fail Refusal.taken(item.lane)
@@ -177,6 +184,11 @@ pub fn Rally.remove(edit self, item: Item) {
 
   claim keeps_earlier_times(old @route, @route, item.lane, old @place_of(item))
   claim keeps_earlier_crew_times(old @route, @route, item.lane, old @place_of(item))
+  claim if item.lane == :checkpoints {
+    drops_control(old self, self, old @place_of(item))
+  } else {
+    keeps_the_day(old self, self)
+  }
 
   match item.lane {
     :checkpoints => {
@@ -199,6 +211,7 @@ pub fn Rally.set_speed(edit self, zone: Item, speed: Speed) {
   claim replaces(old self, self, zone, Entry { ..entry_of(old self, zone), speed })
   claim keeps_earlier_times(old @route, @route, zone.lane, old @place_of(zone))
   claim keeps_earlier_crew_times(old @route, @route, zone.lane, old @place_of(zone))
+  claim keeps_the_day(old self, self)
 
   edit_zones(edit @route, zone.lane, :set_speed(zone.index, speed))
 }
@@ -206,6 +219,7 @@ pub fn Rally.set_speed(edit self, zone: Item, speed: Speed) {
 pub fn Rally.set_seconds(edit self, stop: Item, seconds: Seconds) {
   require @has(stop), stop.lane is :pauses | :delays
   claim replaces(old self, self, stop, Entry { ..entry_of(old self, stop), seconds })
+  claim keeps_the_day(old self, self)
 
   if stop.lane == :delays {
     @crew.delays[stop.index].seconds = seconds
@@ -217,6 +231,7 @@ pub fn Rally.set_seconds(edit self, stop: Item, seconds: Seconds) {
 pub fn Rally.rename(edit self, item: Item, name: Str) {
   require @has(item)
   claim replaces(old self, self, item, Entry { ..entry_of(old self, item), name })
+  claim keeps_the_day(old self, self)
 
   match item.lane {
     :checkpoints => @route.checkpoints[item.index].name = name
@@ -236,6 +251,7 @@ pub fn Rally.move_finish(edit self, to: Km) {
   claim if succeeds {
     @route == Route { ..old @route, length: to }
       and (@name, @starts, @crew) == old (@name, @starts, @crew)
+      and moves_control(old self, self, old @route.length, to)
   }
 
   check_range(to, @last_place() + shortest_step, longest_route)

@@ -2,6 +2,7 @@
 import time { TimeOfDay }
 import ./controls { Control }
 import ./rally { Rally }
+import ./results_model { is_seconds_late }
 import ./starts { CarNumber }
 
 const day = 24 * 3600
@@ -16,6 +17,8 @@ fn start_of(rally: Rally, car: CarNumber) -> Int {
 }
 
 pub fn seconds_late(rally: Rally, car: CarNumber, control: Control, time: TimeOfDay) -> Int {
+  claim is_seconds_late(rally, car, control, time, result)
+
   after_due = (since_midnight(time) - start_of(rally, car) - control.ideal).floor_mod(day)
   if after_due > day / 2 { after_due - day } else { after_due }
 }

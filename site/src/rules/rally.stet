@@ -2,7 +2,10 @@
 import json { Json }
 import ./crew { Crew, OdometerError }
 import ./crew_model { crew_ticks, later_speeds_are_ignored }
-import ./edit_model { Entry, can_move, changes_only, entries, entry_of, has_room, replaces }
+import ./edit_model {
+  Entry, can_move, changes_only, drops_control, entries, entry_of, has_room, keeps_the_day,
+  keeps_the_plan, moves_control, replaces,
+}
 import ./marks { Mark, Marks }
 import ./route { Checkpoint, Route, Stop }
 import ./scoring { Points, Scoring }

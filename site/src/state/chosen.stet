@@ -15,8 +15,8 @@ live place: Km = match @last_places.find(@last_place) {
   else => document.controls[0].at
 }
 
-pub live control =
-  document.controls.first_where(control => control.at == @place) else panic("it's a control's place")
+pub live control = document.controls.first_where(control => control.at == @place)
+  else panic("it's a control's place")
 
 task follow {
   restart on @places
