@@ -10,25 +10,10 @@ spec fn are_earned(standings: [Standing]) -> Bool {
 proof fn order_changes_no_place(sorted: [Standing], standings: [Standing]) {
   require is_permutation(sorted, standings), are_earned(standings)
   claim are_earned(sorted)
-
-  (after, before) = (sorted.map(it => it.card), standings.map(it => it.card))
-  permutation_map(sorted, standings, it => it.card)
-  permutation_has_same_items(sorted, standings)
-  prove every standing in sorted {
-    earned_place(after, standing.card) == earned_place(before, standing.card)
-  } by {
-    same_place(after, before, standing.card)
-  }
 }
 
-proof fn same_place(after: [Card], before: [Card], card: Card) {
-  require is_permutation(after, before)
-  claim earned_place(after, card) == earned_place(before, card)
-
-  permutation_filter(after, before, is_complete)
-}
-
-// Every car that's ahead of the better one is ahead of the worse one, and so is the better one.
+// This is why a lower total has a better place: every car that's ahead of the better one is ahead
+// of the worse one, and so is the better one itself.
 proof fn fewer_are_ahead(rivals: [Card], better: Card, worse: Card) {
   require better.total < worse.total
   claim rivals.count(rival => is_ahead(rival, better)) + (if rivals.has(better) { 1 } else { 0 })
