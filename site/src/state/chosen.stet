@@ -18,6 +18,9 @@ live place: Km = match @last_places.find(@last_place) {
 pub live control = document.controls.first_where(control => control.at == @place)
   else panic("it's a control's place")
 
+// Which checkpoint it is, wherever that's moved to. It's none for the finish.
+pub live checkpoint = document.rally.places(:checkpoints).find(@place)
+
 task follow {
   restart on @places
 

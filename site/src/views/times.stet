@@ -17,7 +17,7 @@ live counts = document.scoring.counts(chosen.control.at)
 
 pub view Times() {
   <CarTable
-    key={chosen.control.label}
+    key={chosen.checkpoint}
     title={sheets.title_of(chosen.control)}
     note={if @counts { how_to } else { sheets.cancelled_text([chosen.control.label]) }}
     headings={["Car", "Crew", "Time", "Error", "Points"]}

@@ -152,3 +152,18 @@ test "a list with a line at fault changes nothing, and stays to be put right" {
     expect saved_rally(tab) == the_day() and tab.value("Paste a list") == "{list}\n{line}"
   }
 }
+
+test "two tabs can take turns at entering times, and neither loses the other's" {
+  first = times_of(simple_rally(), "CP 1 (Mill)")
+  second = open_tab("/")
+  second.click("Times")
+  first.type("Time of car 1", "090321")
+  enter(second, "Time of car 2", "090422")
+  second.click(css("#handle-checkpoints-1"))
+  enter(second, "At (km)", "7")
+  first.press_in("Time of car 1", "enter")
+  for tab in [first, second] {
+    expect title(tab) == "CP 2 (Mill) at 7.00 km"
+    expect [1, 2].map(car => tab.value("Time of car {car}")) == ["09:03:21", "09:04:22"]
+  }
+}
