@@ -28,6 +28,8 @@ fn with_every_name() -> Rally {
   noon = TimeOfDay { hour: 12, minute: 0, second: 0, ms: 0 }
   rally.set_entrant(1, Entrant { start: noon })
   rally.set_costs(1, 1) catch _ { panic("a cap may equal that cost") }
+
+  // allow(slow-guard): it checks one mark, on a route that has four checkpoints.
   rally.enter_marks(rally.route.length, Map.of_pairs([(1, :time(noon))]))
   rally
 }

@@ -73,3 +73,9 @@ test "a file can't have an object in place of a list of pairs" {
   expect text.contains(pairs)
   expect read_rally(text.replace(pairs, `"entrants":{"1":{"crw":"Moss"}}`)) fails _
 }
+
+test "a file from before there were entries opens with nothing entered" {
+  added = `,"scoring":{"missed_cost":300,"cancelled":[]},"entrants":[],"marks":[]`
+  text = json.encode(sample_rally())
+  expect text.contains(added) and read_rally(text.replace(added, "")) == sample_rally()
+}

@@ -82,7 +82,7 @@ test "the cap is never above the cost of a missed control, and a blank one is no
   enter(tab, "Cap per control", "20")
   expect refusal_of(tab, "Cap per control", "301") == too_high
   expect refusal_of(tab, "Missed control", "19") == too_high
-  expect refusal_of(tab, "Cap per control", "2.5") != ""
+  for text in ["2.5", "2e"] { expect refusal_of(tab, "Cap per control", text) != "" }
   enter(tab, "Cap per control", "")
   enter(tab, "Missed control", "19")
   expect tab.value("Cap per control") == "" and tab.value("Missed control") == "19"

@@ -1,5 +1,6 @@
 import test_tabs { BrowserTab, css, open_tab }
 import ../helpers { crowded_rally, enter, night_rally, open_rally, simple_rally, the_day }
+import ../rules/clock_time { read_time }
 import ../rules/rally { Item, Rally }
 import ../rules/sample { sample_rally }
 import ../rules/starts { Entrant, StartList }
@@ -333,4 +334,19 @@ test "the marshals' sheets are for all the controls or for one, and give no time
   tab.type("Control", "CP 3 (Chapel)")
   expect tab.texts(css("article h2, thead th"))
     == ["CP 3 (Chapel) at 9.85 km", "Car", "Crew", "Time at CP 3", "Notes"]
+}
+
+test "nothing that's entered on the day changes an ideal time, the trial crew's or the advice" {
+  set_time_limit(120s)
+  var entered = the_day()
+  entered.set_entrant(1, Entrant { start: read_time("085500"), is_retired: true })
+  printed = [sample_rally(), entered].map(rally => {
+    tab = open_rally(rally)
+    ["Score", "Catch-up", "Road book", "Timetable", "Pace table"].map(report => {
+      tab.click(report)
+      tab.texts(css(".sheets"))
+    })
+  })
+
+  expect printed[0] == printed[1]
 }
