@@ -2,14 +2,15 @@
 
 A route editor for vintage car rallies. It turns average speeds along a road into ideal times, and
 replays a trial crew, with its delays and its faulty odometer, beside the ideal cars. It shows where
-that crew could catch up, and prints the timing tables.
+that crew could catch up, and prints the timing tables. On the day, it takes the marshals' times and
+prints the real crews' results.
 
 It's a web page with no server, written in Stet. Stet's pages are experimental, and this one has
 only been tried in Chromium.
 
     stet run --watch    # serves it on port 8080, and needs Node 22.15 or later
     stet test           # runs the tests, some of which need Chromium
-    stet test --scripts # also has Chromium print the page, and counts the sheets
+    stet test --scripts # also has Chromium print the page, and type 150 times at full speed
     stet prove          # proves the claims
     stet release        # writes the site to site/dist
 
@@ -25,6 +26,15 @@ only been tried in Chromium.
 - **Try a crew.** Give them delays and an odometer error, and see what catching up saves them.
 - **Print** the score, the catch-up advice, the road book, each car's timetable or a pace table.
   A page of A4 holds at least 45 one-line rows, in 9 point type.
+- **Before the day,** name the crews under Crews, set the cap and the cost of a missed control under
+  Event, and print the Marshals' sheets. Their rows are taller, to write in, so 60 cars take two
+  pages.
+- **Enter the times** under Times, where you can also paste a list, or cancel the control. Enter and
+  the arrow keys go from car to car, and past either end to the choice of control. A blank field
+  clears an entry. A refused time stays in its field, so that the next ones can't land on the wrong
+  cars. Correct it, or press Escape. Actual starts and retirements go under Crews.
+- **Print the Results.** 15 controls fit across A4 if none has points of over three digits. Those
+  that don't fit go on in another table, which has each car's place and total again.
 
 The browser keeps one rally, and Save and Open keep others as files. An entry is saved when you
 press Enter or leave its field or the page, and Escape drops one for the selected item. Help lists
@@ -61,21 +71,38 @@ remains, and "Wins back" is the rest of what they had lost. Both leave out the o
 nothing says that the advice lowers their score. That a row's end is rounded to the nearest 10 m is
 only tested.
 
-**The Catch-up report's two totals are the scores with the switch on and off.** It's proved that each
-is the sum of the crew's seconds early or late at the controls, with the switch set that way. It's
-also proved that with a true odometer, following the advice leaves the crew's exact time no earlier
-than the ideal one, and no later than ignoring it would. The sentence that gives the totals and
-blames the odometer is only tested.
+**The Catch-up report's two totals are the scores with the switch on and off.** It's proved that
+each is the sum of the crew's seconds early or late, up to the cap, at the controls that aren't
+cancelled, with the switch set that way. It's also proved that with a true odometer, following the
+advice leaves the crew's exact time no earlier than the ideal one, and no later than ignoring it
+would. The sentence that gives the totals and blames the odometer is only tested.
 
 **An edit on the track does what was asked, or nothing.** It's proved when adding, moving or
 removing an item, or moving the finish, is refused, and that a refusal changes nothing. Otherwise
-those edits, and a new speed, name or length of stop, make that change and no other. The crew's
-settings and the start list are only tested.
+those edits, and a new speed, name or length of stop, make that change and no other. The trial crew's
+settings are only tested.
 
 **A rally is always well formed.** It's proved that every edit keeps the zones covering the road in
-order, everything short of the finish, and no two items of a kind at one place. A saved rally or a
-file is checked for those at run time, and isn't opened if it breaks one. A typed number is checked
-against its range at run time too.
+order, everything short of the finish, no two items of a kind at one place, and all that's entered
+with a car and a control that exist. A saved rally or a file is checked for those at run time, and
+isn't opened if it breaks one. A typed number is checked against its range at run time too.
+
+**No edit loses a marshal's entry, changes it, or gives it to another car or control.** It's proved
+of every edit to the route or the start list that the entries, crews, actual starts, retirements and
+cancelling stay as they were, and go along with a control that's moved. Removing a checkpoint is
+refused exactly when it has an entry, and cutting off a car exactly when it has anything entered.
+Entering or clearing times changes just those cars' entries at that control.
+
+**A car's points come from its own entries, and it's never placed above a lower total.** Given the
+controls and their whole-second ideal times, it's proved that the results have each car once, with
+the points, total, place and order that the rules below give it, and that of two placed cars the one
+with the lower total has the better place. Reading a typed time or a pasted list, and when the report
+says "Provisional", are only tested.
+
+**Nothing that's entered changes an ideal time, a trial crew's time or the advice.** It's proved that
+entering anything, cancelling, and setting the cap or the cost of a missed control leave the route,
+the trial crew and the planned starts as they were. Those are all that the times and the advice are
+worked out from.
 
 **No marker hides another.** It's proved that two markers or figures never share a row if the widths
 reckoned for them overlap, and that one leaves the first row only if another is in its way. That
@@ -87,9 +114,11 @@ rules/ works out, so these are only tested:
 - That the page passes the open rally and the right edit to those functions, and undo and saving,
   including that a rally that's saved can be read back, and that one that can't is kept.
 - That a file with an unknown name is refused.
-- The Score report's points, each car's times of day, and the tables' text. The printed advice, its
-  totals and the crew's printed times are compared with a second, separate 10 m model in
-  rules/sheets.tests.
+- The Timetable's times of day, and the tables' text, including that the results and the Timetable
+  are given the same ideal times. The printed advice, its totals and the crew's printed times are
+  compared with a second, separate 10 m model in rules/sheets.tests, and the results with a separate
+  scoring in rules/results.tests.
+- That times typed without a pause each land on their own car, which test/typing.mjs checks.
 - The tables' widths, and the rows to a page, which test/paper.mjs checks in a PDF.
 - The replay, the dashboard, the charts and the "Time to gain" column, which use floats.
 - All that the page draws or says. The page tests read the figures back, and compare them with a
@@ -132,8 +161,9 @@ rules/ works out, so these are only tested:
   car given twice refuses the whole list. Blank lines are skipped, but count in a line's number.
 - Each second early or late costs a point, up to the cap at each control, which is 1 to 9999 or none.
   A missed control costs 1 to 9999, and never less than the cap.
-- A cancelled control counts for nothing, even in ties, keeps its times, and is marked wherever points
-  are shown. The cap and cancelling apply to the trial crew too, who are never in the results.
+- A cancelled control counts for nothing, even in ties, keeps its times, and is marked wherever
+  points are shown. The cap and cancelling apply to the trial crew too, who are never in the
+  results.
 - The lowest total wins. Ties go to the car with more controls at zero, and then to the one with
   fewer points at the first control where they differ. Cars still equal share a place (1, 1, 3).
 - A car that lacks an entry at a control that counts has no place, and makes the results provisional,
@@ -141,18 +171,23 @@ rules/ works out, so these are only tested:
 - Entries and cancelling stay with their control when it's moved, renamed or renumbered. A checkpoint
   that has an entry can't be removed, even if it's cancelled. Nor can a car be cut off that has an
   entry, a crew's name or an actual start, or is retired.
+- In the results, "–" is a missing entry or place, and "×" a cancelled control. A retired car keeps
+  its points so far, and is still on the marshals' sheets.
 - Each marshal's sheet begins a new page, and nothing that's printed with it gives an ideal time.
 - A file from before there were entries opens with nothing entered.
 
 ## The code
 
 In site/src, rules/ has the arithmetic and the claims, with no vars or views. state/ has the open
-rally, the selection and the replay, and views/ draws them. In rules/, crew_model.stet and
-edit_model.stet say what the claims mean, and proofs/ has the lemmas. None of those ever runs.
+rally, the selection and the replay, and views/ draws them. In rules/, crew_model.stet,
+edit_model.stet and results_model.stet say what the claims mean, and proofs/ has the lemmas. None of
+those ever runs.
 
 The page uses Stet's look, data table, undo, tabs, menus, dialog, toasts, tooltips, shortcuts, icons
 and file button. These parts might have fitted, and were left:
 
+- extra/data_table/grid pastes by position, where a marshal's list goes by the car's number. So the
+  times are plain fields in the data table.
 - widgets/range_slider has two thumbs, and a lane has any number of boundaries.
 - extra/panes sizes things in pixels and pushes their neighbors along, where a trim is in distance
   and mustn't move another boundary.

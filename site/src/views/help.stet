@@ -18,6 +18,9 @@ pub view HelpButton() {
       <p>
         "The red car is a trial crew. They pace themselves by their odometer, so they never notice its error. They do know what a delay has cost them, and can hurry to win it back, but never above the speed limit, and never by cutting a pause short."
       </p>
+      <p>
+        "On the day, name the real crews under Crews, and print the Marshals' sheets. Under Times, choose a control and type each car's time, followed by Enter, or paste a list. Then print the Results."
+      </p>
       <shortcuts.Sheet commands={commands.all}/>
       <footer><button on.click={@is_open = false}>"Close"</button></footer>
     </dialog.Dialog>
