@@ -61,7 +61,12 @@ pub view Tables() {
       </tabs.Tabs>
       <Tools/>
     </header>
-    <tabs.Panel id="reports" class="sheets {@report.name}">
+    <tabs.Panel
+      id="reports"
+      class="sheets"
+      class.marshals={@report == :marshals}
+      class.results={@report == :results}
+    >
       if @report == :catch_up {
         <p class="totals">
           {sheets.totals_text(
