@@ -14,6 +14,12 @@ only been tried in Chromium.
     stet prove          # proves the claims
     stet release        # writes the site to site/dist
 
+## An open question
+
+**Should advice in mph ever be rounded up past the limit?** The owner asked for the nearest whole
+mph, but SPEC.md says that advice never exceeds the limit, and 25 mph is 40.2 km/h. The limit wins
+for now, so flat out in a 40 limit is 24 mph, and in an 80 limit it's 49.
+
 ## Using it
 
 - **Lay out the route.** Drag a brass grip to trim a zone, or a marker to move it. The arrow keys
@@ -24,6 +30,7 @@ only been tried in Chromium.
   the item that has the keyboard's focus in sight, but follows the replay while that's moving.
 - **Replay it.** Press play, or scrub with the Time slider, the Distance slider or the ruler.
 - **Try a crew.** Give them delays and an odometer error, and see what catching up saves them.
+  "Speedometer in mph" gives them their speeds in miles an hour.
 - **Print** the score, the catch-up advice, the road book, each car's timetable or a pace table.
   A page of A4 holds at least 45 one-line rows, in 9 point type.
 - **Before the day,** name the crews under Crews, set the cap and the cost of a missed control under
@@ -71,11 +78,11 @@ remains, and "Wins back" is the rest of what they had lost. Both leave out the o
 nothing says that the advice lowers their score. That a row's end is rounded to the nearest 10 m is
 only tested.
 
-**The Catch-up report's two totals are the scores with the switch on and off.** It's proved that
+**The Catch-up report's two totals are the scores with and without the advice.** It's proved that
 each is the sum of the crew's seconds early or late, up to the cap, at the controls that aren't
-cancelled, with the switch set that way. It's also proved that with a true odometer, following the
-advice leaves the crew's exact time no earlier than the ideal one, and no later than ignoring it
-would. The sentence that gives the totals and blames the odometer is only tested.
+cancelled, when they're set to drive that way. It's also proved that with a true odometer,
+following the advice leaves the crew's exact time no earlier than the ideal one, and no later than
+ignoring it would. The sentence that gives the totals and blames the odometer is only tested.
 
 **An edit on the track does what was asked, or nothing.** It's proved when adding, moving or
 removing an item, or moving the finish, is refused, and that a refusal changes nothing. Otherwise
@@ -138,8 +145,8 @@ rules/ works out, so these are only tested:
   the error. The advice only wins back time that they know they've lost, as early as it can, and
   never shortens a pause. Its speeds are true speeds.
 - So the advice may cost points. The Catch-up report, on screen and on paper, gives the crew's total
-  both following it and ignoring it, whichever way the switch is set. Only where following costs
-  more does it add that the odometer's error is the cause.
+  both following it and ignoring it, whichever they're set to do. Only where following costs more
+  does it add that the odometer's error is the cause.
 - A row of advice is at least 10 m long, and ends at the nearest 10 m. **A known limit** is that it
   can therefore overshoot, at worst by several seconds: a crew that's 1 s late in a 5 km/h zone is
   told to do 10 m at 80, which gains nearly 7 s, though the row says 1.
@@ -148,6 +155,22 @@ rules/ works out, so these are only tested:
 - A route is up to 300 km in steps of 10 m, and speeds are 5 to 150 km/h in tenths. A stop or a start
   interval is up to an hour, an odometer is up to 10% out, and there are up to 150 cars. A number
   that's out of range or has too many decimals is refused with the reason, and never rounded.
+
+## The rules for speeds in mph
+
+- "Speedometer in mph" is off at first, and in older files. It's kept, saved and undone like any
+  edit, and changes only how a speed is written.
+- With it on, "Drive at", the figures on the "Catching up" chart and the dashboard's line about the
+  trial crew are in mph, and say so. Everything else stays in km and km/h, and the advice table's
+  headings give both units.
+- A mile is 1.609344 km. A speed is the nearest whole mph to the true one, with no allowance for the
+  odometer's error.
+- Advice whose nearest mph would be over the limit is 1 mph lower, alike in the report, on the chart
+  and in "Catching up at". It may still be rounded up past the top speed. "Holding" and "Held back
+  to" aren't advice, so they're always the nearest, which is 25 mph in a 40 limit.
+- The trial crew still drives the exact speed in km/h, and "Wins back" goes by that. A real crew that
+  holds the whole mph wins back a little more or less, and may win nothing if the average is within
+  1 mph of the advised speed.
 
 ## The rules for the real crews
 
