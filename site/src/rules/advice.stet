@@ -2,6 +2,7 @@
 import ./crew { Crew, Leg, along_stretch, drive, is_driven }
 import ./crew_model { late_arriving, late_leaving, spare_in_step, ticks_stopped }
 import ./exact_time { ExactTime, Fraction, rounds_to, ticks_per_second }
+import ./mph { excess, legal_mph }
 import ./route { Route }
 import ./stretches { Stretch, is_legal }
 import ./units { Km, Speed }
@@ -18,6 +19,8 @@ pub data Advice {
   regained: ExactTime,
   left: ExactTime,
 }
+
+pub fn Advice.mph(self) -> Int { legal_mph(@speed, @limit) }
 
 // Whether hurrying here would win a late crew any time.
 pub spec fn can_gain(route: Route, crew: Crew, at: Km) -> Bool {
@@ -107,6 +110,17 @@ pub fn advise(route: Route, crew: Crew) -> List<Advice> {
   }
 
   found
+}
+
+// A crew that holds the figure in mph isn't speeding either.
+pub proof fn advice_in_mph_is_legal(route: Route, crew: Crew) {
+  claim if advise(route, crew) returns plan {
+    every advice in plan {
+      every at: Km {
+        if advice.from <= at < advice.to { excess(advice.mph(), route.limits.speed_at(at)) <= 0 }
+      }
+    }
+  }
 }
 
 // Returns none if the crew is on time, or if there's no room to go faster.
