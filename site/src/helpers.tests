@@ -35,6 +35,15 @@ pub fn simple_rally() -> Rally {
   })
 }
 
+// The crew loses 90 seconds at 1 km, and hurries under each of four limits to win them back.
+pub fn mph_rally() -> Rally {
+  limits = zones_of(100, [(2, 60), (3, 50), (4, 70)])
+  crew = Crew { top_speed: 75, delays: [Stop { at: 1, seconds: 90 }] }
+  var rally = Rally("Test road", Route { length: 10, averages: zones_of(45), limits }, crew: crew)
+  rally.set_speedometer_in_mph(true)
+  rally
+}
+
 pub const crowded_places: List<Km> = [
   2.1, 4.55, 5.2, 8.8, 12.1, 14.9, 15.6, 20.3, 24, 24.75, 29.8, 33.1, 37, 40.5,
 ]

@@ -2,6 +2,7 @@
 import ./crew { Crew, Leg, along_stretch, drive, is_driven }
 import ./crew_model { late_arriving, late_leaving, spare_in_step, ticks_stopped }
 import ./exact_time { ExactTime, Fraction, rounds_to, ticks_per_second }
+import ./format
 import ./mph { excess, legal_mph }
 import ./route { Route }
 import ./stretches { Stretch, is_legal }
@@ -21,6 +22,11 @@ pub data Advice {
 }
 
 pub fn Advice.mph(self) -> Int { legal_mph(@speed, @limit) }
+
+// The speed as it's written for the crew, without its unit.
+pub fn Advice.figure(self, in_mph: Bool) -> Text {
+  if in_mph { "{@mph()}" } else { format.speed(@speed) }
+}
 
 // Whether hurrying here would win a late crew any time.
 pub spec fn can_gain(route: Route, crew: Crew, at: Km) -> Bool {

@@ -36,6 +36,7 @@ spec fn stop_entries(stops: [Stop]) -> [Entry] {
 pub spec fn changes_only(before: Rally, after: Rally, lane: Lane) -> Bool {
   (after.name, after.starts, after.route.length)
       == (before.name, before.starts, before.route.length)
+    and after.speedometer_in_mph == before.speedometer_in_mph
     and Crew { ..after.crew, delays: before.crew.delays } == before.crew
     and (lane == :checkpoints or after.route.checkpoints == before.route.checkpoints)
     and (lane == :averages or after.route.averages == before.route.averages)

@@ -251,6 +251,7 @@ pub fn Rally.move_finish(edit self, to: Km) {
   claim if succeeds {
     @route == Route { ..old @route, length: to }
       and (@name, @starts, @crew) == old (@name, @starts, @crew)
+      and @speedometer_in_mph == old @speedometer_in_mph
       and moves_control(old self, self, old @route.length, to)
   }
 

@@ -22,6 +22,9 @@ pub type Rally {
   pub readonly starts: StartList = StartList {},
   pub readonly route: Route,
   pub readonly crew: Crew = Crew {},
+
+  // This isn't part of `crew`, so that nothing that works out their driving can read it.
+  pub readonly speedometer_in_mph: Bool = false,
   pub readonly scoring: Scoring = Scoring {},
 
   // A car is only here if something has been entered for it.
@@ -81,3 +84,10 @@ pub fn Rally.set_odometer_error(edit self, error: OdometerError) { @crew.odomete
 pub fn Rally.set_top_speed(edit self, speed: Speed) { @crew.top_speed = speed }
 
 pub fn Rally.set_follows_advice(edit self, follows: Bool) { @crew.follows_advice = follows }
+
+pub fn Rally.set_speedometer_in_mph(edit self, in_mph: Bool) {
+  claim @speedometer_in_mph == in_mph
+  claim keeps_the_plan(old self, self) and keeps_the_day(old self, self)
+
+  @speedometer_in_mph = in_mph
+}

@@ -138,6 +138,7 @@ test "any rally that can be made in the page opens again as it was" (
   starts: StartList,
   odometer_error: OdometerError,
   top_speed: Speed,
+  in_mph: Bool,
   edits: List<(Lane, u8, Edit)>,
 ) {
   var rally = sample_rally()
@@ -145,6 +146,7 @@ test "any rally that can be made in the page opens again as it was" (
   rally.set_starts(starts)
   rally.set_odometer_error(odometer_error)
   rally.set_top_speed(top_speed)
+  rally.set_speedometer_in_mph(in_mph)
   rally.move_finish(300)
   for (lane, choice, change) in edits {
     make_edit(edit rally, lane, choice, change) catch _ {}

@@ -79,3 +79,28 @@ test "a file from before there were entries opens with nothing entered" {
   text = json.encode(sample_rally())
   expect text.contains(added) and read_rally(text.replace(added, "")) == sample_rally()
 }
+
+// The page wrote this before it had "Speedometer in mph".
+const file_without_mph = `{"name":"Col des Chèvres Classic",`
+  + `"starts":{"first_start":"09:00:00","interval":120,"cars":6,"trial_car":3},`
+  + `"route":{"length":16.00,"averages":{"list":[{"from":0.00,"speed":45.0},`
+  + `{"from":2.60,"speed":36.0},{"from":4.50,"speed":49.5},{"from":8.20,"speed":40.0},`
+  + `{"from":11.60,"speed":50.0},{"from":14.30,"speed":42.0}]},`
+  + `"limits":{"list":[{"from":0.00,"speed":80.0},{"from":2.90,"speed":40.0},`
+  + `{"from":4.20,"speed":60.0},{"from":8.20,"speed":40.0},{"from":10.40,"speed":70.0},`
+  + `{"from":14.30,"speed":50.0}]},"pauses":[{"at":4.50,"seconds":15,"name":"Main road junction"},`
+  + `{"at":11.60,"seconds":30,"name":"Level crossing"}],`
+  + `"checkpoints":[{"at":3.35,"name":"Village pump"},{"at":7.10,"name":"Stone bridge"},`
+  + `{"at":9.85,"name":"Chapel"},{"at":13.20,"name":"Old sawmill"}]},`
+  + `"crew":{"odometer_error":-0.8,"top_speed":65.0,"follows_advice":true,`
+  + `"delays":[{"at":1.90,"seconds":45,"name":"Goats on the road"},`
+  + `{"at":8.90,"seconds":35,"name":"Stalled on a hairpin"}]},`
+  + `"scoring":{"cap":20,"missed_cost":300,"cancelled":[16.00]},`
+  + `"entrants":[[1,{"crew":"Moss","is_retired":false}],`
+  + `[6,{"crew":"Hill","start":"09:10:30","is_retired":true}]],`
+  + `"marks":[[7.10,[[2,"missed"],[5,{"time":"09:18:02"}]]]]}`
+
+test "a file from before there were mph opens in km/h, with everything that's in it" {
+  rally = read_rally(file_without_mph)
+  expect not rally.speedometer_in_mph and rally == entered_sample()
+}

@@ -66,26 +66,32 @@ pub fn totals_text(totals: Totals) -> Text {
   "{both} The odometer's error is the cause: the crew hurries when they're less late than they believe."
 }
 
-pub fn advice_sheet(plan: [Advice]) -> Sheet {
+pub fn advice_sheet(plan: [Advice], in_mph: Bool = false) -> Sheet {
   var rows = List<List<Text>>()
   for advice in plan {
     rows.push([
       "{advice.from} to {advice.to}",
-      format.speed(advice.speed),
+      advice.figure(in_mph),
       format.speed(advice.limit),
       "{advice.regained.to_float().to_fixed(1)} s",
       "{advice.left.to_float().to_fixed(1)} s",
     ])
   }
 
+  (drive_at, limit, unit) = if in_mph {
+    ("Drive at (mph)", "Limit (km/h)", "to the nearest mph that's within the limit")
+  } else {
+    ("Drive at", "Limit", "in km/h")
+  }
+
   Sheet {
     title: "Advice for the trial crew",
-    headings: ["km", "Drive at", "Limit", "Wins back", "Left to win"],
+    headings: ["km", drive_at, limit, "Wins back", "Left to win"],
     rows,
     note: if plan.is_empty() {
       "The crew has no lost time that it can win back. Try adding a delay."
     } else {
-      "These are true speeds, in km/h. A crew can't see its odometer's error, so that isn't won back."
+      "These are true speeds, {unit}. A crew can't see its odometer's error, so that isn't won back."
     },
   }
 }

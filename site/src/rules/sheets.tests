@@ -72,6 +72,12 @@ fn to_second(beats: Int) -> Int { (beats + beats_per_second / 2) / beats_per_sec
 
 fn in_seconds(beats: Int) -> Text { "{(F64(beats) / F64(beats_per_second)).to_fixed(1)} s" }
 
+// Tries every mark on the dial.
+fn dial_reading(row: Row) -> Int {
+  legal = List.filled_by(100, mph => mph).filter(mph => F64(mph) * 1.609344 <= F64(row.limit))
+  legal.min_by(mph => (F64(mph) * 1.609344 - F64(row.speed)).abs()) else panic("0 is legal")
+}
+
 fn zones_from(first: Speed, others: [(Step, Choice)]) -> Zones {
   zones_of(first, others.map(((step, choice)) => (Km.units(step), speeds[choice])))
 }
@@ -116,6 +122,12 @@ test "the advice, the crew's times and their two totals agree with driving step 
     place = "{Km.units(row.from)} to {Km.units(row.to)}"
     "{place} | {format.speed(row.speed)} | {format.speed(row.limit)} | {in_seconds(row.won)} | {in_seconds(row.left)}"
   })
+
+  expect advice_sheet(advise(route, crew), in_mph: true).rows.map(row => row.join(" | "))
+    == rows.map(row => {
+      place = "{Km.units(row.from)} to {Km.units(row.to)}"
+      "{place} | {dial_reading(row)} | {format.speed(row.limit)} | {in_seconds(row.won)} | {in_seconds(row.left)}"
+    })
 
   arrivals = run_by_steps(route, crew).arrivals
   controls = controls_of(route)

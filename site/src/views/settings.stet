@@ -38,6 +38,15 @@ pub view CrewSettings() {
         />
         "Follows the catch-up advice"
       </label>
+      <label class="whole">
+        <input
+          type="checkbox"
+          role="switch"
+          checked={document.rally.speedometer_in_mph}
+          on.change={document.change(rally => rally.set_speedometer_in_mph(checked))}
+        />
+        "Speedometer in mph"
+      </label>
     </div>
   </section>
 }

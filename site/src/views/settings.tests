@@ -1,5 +1,5 @@
-import test_tabs { css }
-import ../helpers { enter, ideal_times, open_rally }
+import test_tabs { css, open_tab }
+import ../helpers { enter, ideal_times, mph_rally, open_rally }
 
 with test_tabs
 
@@ -42,4 +42,37 @@ test "the finish comes back as far as the last item, and brings the replay with 
   enter(tab, "Length (km)", "7")
   expect ideal_times(tab) == ["9:00", "3:20", "10:00"]
   expect tab.texts(css("#clock")) == ["09:11:00"]
+}
+
+test "a real crew's points and the road book are the same in mph" {
+  tab = open_rally(mph_rally())
+  tab.click("Times")
+  enter(tab, "Time of car 1", "09:13:25")
+  for is_on in [true, false] {
+    expect tab.is_checked("Speedometer in mph") == is_on
+    tab.click("Times")
+    expect tab.texts(css("tbody tr:has(#mark-1) td:nth-child(n+4)")) == ["5 s late", "5"]
+    tab.click("Road book")
+    expect tab.is_visible("Start · Average 45 km/h · Limit 100")
+    tab.click("Speedometer in mph")
+  }
+}
+
+test "the speedometer's unit is kept, saved, opened and undone" {
+  tab = open_tab("/")
+  tab.click("Speedometer in mph")
+  tab.reload()
+  expect tab.is_checked("Speedometer in mph")
+  tab.click("Save")
+  file = tab.downloads()[0]
+
+  other = open_tab("/", browser: "laptop")
+  expect not other.is_checked("Speedometer in mph")
+  other.add_file(file.name, "application/json", file.body)
+  other.type(css("input[type=file]"), file.name)
+  expect other.is_checked("Speedometer in mph")
+  other.click("Speedometer in mph")
+  expect not other.is_checked("Speedometer in mph")
+  other.click("Undo")
+  expect other.is_checked("Speedometer in mph")
 }

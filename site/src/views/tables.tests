@@ -1,5 +1,7 @@
 import test_tabs { BrowserTab, css, open_tab }
-import ../helpers { crowded_rally, enter, night_rally, open_rally, simple_rally, the_day }
+import ../helpers {
+  crowded_rally, enter, mph_rally, night_rally, open_rally, simple_rally, the_day,
+}
 import ../rules/clock_time { read_time }
 import ../rules/rally { Item, Rally }
 import ../rules/sample { sample_rally }
@@ -203,6 +205,75 @@ test "a cancelled control costs the trial crew nothing, and is marked wherever t
       + "CP 2 is cancelled, and counts for nothing."
   tab.type("Distance", "16")
   expect tab.texts(css("#points, #points + dd")) == ["56", "CP 2 cancelled"]
+}
+
+fn advised_speeds(tab: BrowserTab) -> List<Text> {
+  tab.texts(css("article:first-of-type tbody td:nth-child(2)"))
+}
+
+fn advice_headings(tab: BrowserTab) -> Text {
+  tab.texts(css("article:first-of-type thead th")).join(" | ")
+}
+
+test "advice in mph says which column is in which unit, on screen and on paper" {
+  both = "The trial crew loses 0 points following the advice, and 90 ignoring it."
+  tab = open_rally(mph_rally())
+  tab.click("Catch-up")
+  for is_printing in [true, false] {
+    tab.set_printing(is_printing)
+    expect advice_headings(tab) == "km | Drive at (mph) | Limit (km/h) | Wins back | Left to win"
+    expect rows(tab) == [
+      "1.00 to 2.00 | 47 | 100 | 32.0 s | 58.0 s",
+      "2.00 to 3.00 | 37 | 60 | 20.0 s | 38.0 s",
+      "3.00 to 4.00 | 31 | 50 | 8.0 s | 30.0 s",
+      "4.00 to 5.05 | 43 | 70 | 30.0 s | 0.0 s",
+    ]
+    expect totals(tab) == both
+    expect tab.has_text(css("article:first-of-type p"), "true speeds, to the nearest mph")
+  }
+
+  tab.click("Speedometer in mph")
+  expect advice_headings(tab) == "km | Drive at | Limit | Wins back | Left to win"
+  expect rows(tab) == [
+    "1.00 to 2.00 | 75 | 100 | 32.0 s | 58.0 s",
+    "2.00 to 3.00 | 60 | 60 | 20.0 s | 38.0 s",
+    "3.00 to 4.00 | 50 | 50 | 8.0 s | 30.0 s",
+    "4.00 to 5.05 | 70 | 70 | 30.0 s | 0.0 s",
+  ]
+  expect totals(tab) == both
+  expect tab.has_text(css("article:first-of-type p"), "These are true speeds, in km/h. A crew")
+}
+
+test "the top speed is typed in km/h, whatever the speedometer shows" {
+  tab = open_rally(mph_rally())
+  tab.click("Catch-up")
+  enter(tab, "Top speed (km/h)", "62")
+  expect advised_speeds(tab) == ["39", "37", "31", "39"]
+  expect rows(tab)[3] == "4.00 to 5.83 | 39 | 70 | 40.1 s | 0.0 s"
+  enter(tab, "Top speed (km/h)", "65")
+  expect advised_speeds(tab) == ["40", "37", "31", "40"]
+    and rows(tab)[3].starts_with("4.00 to 5.52")
+}
+
+test "advice in mph makes no allowance for the odometer's error" {
+  tab = open_rally(mph_rally())
+  enter(tab, "Odometer error (%)", "2")
+  for speeds in ["47 37 31 43", "75 60 50 70"] {
+    tab.click("Catch-up")
+    expect advised_speeds(tab).join(" ") == speeds and rows(tab)[3].starts_with("4.00 to 4.84")
+    tab.click("Score")
+    expect rows(tab) == ["Finish | 10.00 | 13:20 | 13:36 | 16 s late | 16"]
+    tab.click("Speedometer in mph")
+  }
+}
+
+test "the sample is in km/h, and its advice in mph keeps to the village's limit of 40" {
+  tab = open_tab("/")
+  tab.click("Catch-up")
+  expect not tab.is_checked("Speedometer in mph")
+    and rows(tab)[0].starts_with("1.90 to 2.90 | 65 |")
+  tab.click("Speedometer in mph")
+  expect advised_speeds(tab) == ["40", "24", "37", "40"]
 }
 
 const long_name = "The Forty-Second International Winter Regularity Trial of the Alps, Day Two"
