@@ -4,6 +4,7 @@ import ./advice { advice_for }
 import ./controls { Score }
 import ./crew { Crew, Leg }
 import ./format
+import ./mph { nearest_mph }
 import ./route { Route, seconds_stopped_at }
 
 const float_noise = 1e-9
@@ -12,7 +13,18 @@ pub type Activity = waiting | keeping_pace | catching_up | held_back | paused | 
 
 // Times are in seconds since the car's own start. `activity` and `speed` say how the crew got here
 // from the waypoint before.
-pub data Waypoint { km: F64, crew_time: F64, ideal_time: F64, activity: Activity, speed: F64 = 0.0 }
+pub data Waypoint {
+  km: F64,
+  crew_time: F64,
+  ideal_time: F64,
+  activity: Activity,
+  speed: F64 = 0.0,
+
+  // While they're catching up, this is the advice's own figure, which may not be the nearest.
+  advised_mph: Int? = none,
+}
+
+pub fn Waypoint.mph(self) -> Int { @advised_mph else nearest_mph(@speed) }
 
 pub fn Waypoint.seconds_late(self) -> F64 { @crew_time - @ideal_time }
 
@@ -77,13 +89,19 @@ fn Replay.add_leg(edit self, leg: Leg, crew: Crew) {
   if spare < 0.0 {
     end = Waypoint { ..end, activity: :held_back, speed: fastest }
   } else if crew.follows_advice and advice_for(leg, crew) is some(advice) {
-    regained = advice.regained.to_float()
+    (regained, advised_mph) = (advice.regained.to_float(), advice.mph())
     if regained < spare {
       turn = between(start, end, regained / spare)
       crew_time = start.crew_time + (turn.km - start.km) * 3600.0 / fastest
-      @waypoints.push(Waypoint { ..turn, crew_time, activity: :catching_up, speed: fastest })
+      @waypoints.push(Waypoint {
+        ..turn,
+        crew_time,
+        activity: :catching_up,
+        speed: fastest,
+        advised_mph,
+      })
     } else {
-      end = Waypoint { ..end, activity: :catching_up, speed: fastest }
+      end = Waypoint { ..end, activity: :catching_up, speed: fastest, advised_mph }
     }
   }
 
@@ -104,7 +122,7 @@ pub fn Replay.ideal_km_after(self, seconds: F64) -> F64 {
 fn Replay.first_reaching(self, wanted: F64, measure: fn(Waypoint) -> F64) -> Waypoint {
   if wanted <= 0.0 { return @waypoints[0] }
   if wanted >= measure(@end()) {
-    return Waypoint { ..@end(), activity: :finished, speed: 0.0 }
+    return Waypoint { ..@end(), activity: :finished, speed: 0.0, advised_mph: none }
   }
 
   index = @waypoints.partition_point(point => measure(point) < wanted)

@@ -1,3 +1,4 @@
+import ./advice { advise }
 import ./controls { controls_of, scores_of }
 import ./crew { OdometerError, drive }
 import ./fixtures { route_of, stops_of }
@@ -58,6 +59,25 @@ test "the replay shows the speed that the car is really doing, and that's legal"
 
     middle = Km.units(((before.km + after.km) * 50.0).floor().to_int_clamped(0, 30_000))
     expect after.speed <= F64(min(route.limits.speed_at(middle), crew.top_speed)) + 0.000001
+  }
+}
+
+test "a crew that's catching up is shown the advice's figure in mph, and any other the nearest" (
+  averages: List<(Km, Speed)>,
+  limits: List<(Km, Speed)>,
+  crew: Crew,
+) {
+  route = Route { ..route_of(300, zones_of(30, averages)), limits: zones_of(40, limits) }
+  (replay, plan) = (replay_of(route, crew), advise(route, crew))
+  for index in 1..replay.waypoints.size {
+    (before, after) = (replay.waypoints[index - 1], replay.waypoints[index])
+    shown = replay.crew_after((before.crew_time + after.crew_time) / 2.0)
+    if shown.activity == :catching_up {
+      advice = plan.last_where(row => F64(row.from) <= before.km) else panic("they were advised to")
+      expect "{shown.mph()}" == advice.figure(true)
+    } else {
+      expect (F64(shown.mph()) - shown.speed / 1.609344).abs() <= 0.5
+    }
   }
 }
 

@@ -34,12 +34,15 @@ view Plot(axis: Axis, label: Str, children: view()) {
 pub view SpeedChart() {
   live axis =
     Axis.around(document.stretches.flat_map(stretch => [F64(stretch.average), F64(stretch.limit)]))
+  live in_mph = document.rally.speedometer_in_mph
 
   <div class="lane chart speeds">
     <div class="lane-title">
       "Catching up"
       <small class="key-limit">"Speed limit"</small>
-      <small class="key-advice">"Advised speed"</small>
+      <small class="key-advice">
+        if @in_mph { "Advised (mph)" } else { "Advised speed" }
+      </small>
       <small class="key-room">"Room to hurry"</small>
       <small class="key-average">"Set average"</small>
     </div>
@@ -59,7 +62,7 @@ pub view SpeedChart() {
           style.width="{percent(F64(advice.to - advice.from))}%"
           style.bottom="{@axis.percent(F64(advice.speed))}%"
         >
-          <b>{format.speed(advice.speed)}</b>
+          <b>{advice.figure(@in_mph)}</b>
         </span>
       }
     </div>

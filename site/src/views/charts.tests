@@ -1,5 +1,5 @@
 import test_tabs { BrowserTab, css }
-import ../helpers { crowded_rally, enter, open_rally, ruler_reading }
+import ../helpers { crowded_rally, enter, mph_rally, open_rally, ruler_reading }
 
 with test_tabs
 
@@ -23,6 +23,23 @@ test "the speed chart shows room everywhere but the village, and the advice on e
   expect points(tab, ".advice:last-of-type") == "3.00,72 3.60,72"
   expect points(tab, ".speeds .limit").starts_with("0.00,60 2.00,60 2.00,36 3.00,36 3.00,90")
   expect points(tab, ".speeds .average").ends_with("4.00,36 4.00,60 8.00,60")
+}
+
+test "the speed chart's figures are in mph, and nothing on it moves" {
+  tab = open_rally(mph_rally())
+  tab.resize(each(1280, 390), 800)
+  drawn = [("47 37 31 43", "Advised (mph)"), ("75 60 50 70", "Advised speed")].map(
+    ((figures, key)) => {
+      expect tab.texts(css(".advised")).join(" ") == figures
+        and tab.texts(css(".key-advice")) == [key]
+      tab.focus("Speedometer in mph")
+      boxes = tab.bounding_boxes(css(".speeds :is(polyline, polygon, .advised)"))
+      tab.click("Speedometer in mph")
+      boxes
+    }
+  )
+
+  expect drawn[0] == drawn[1]
 }
 
 test "the lateness chart climbs at the delay and comes down where there's room" {

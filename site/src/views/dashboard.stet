@@ -79,13 +79,18 @@ view Instruments() {
     <LatenessGauge seconds_late={@crew.seconds_late()}/>
     <p>
       <b id="lateness">{format.lateness(playback.seconds_late)}</b>
-      <span id="activity">{describe(@crew)}</span>
+      <span id="activity">{describe(@crew, document.rally.speedometer_in_mph)}</span>
     </p>
   </div>
 }
 
-fn describe(crew: Waypoint) -> Text {
-  speed = "{crew.speed.to_fixed(1).replace(".0", "")} km/h"
+fn describe(crew: Waypoint, in_mph: Bool) -> Text {
+  speed = if in_mph {
+    "{crew.mph()} mph"
+  } else {
+    "{crew.speed.to_fixed(1).replace(".0", "")} km/h"
+  }
+
   match crew.activity {
     :waiting => "Waiting to start"
     :keeping_pace => "Holding {speed}"

@@ -1,5 +1,5 @@
-import test_tabs { BrowserTab, css, wait }
-import ../helpers { enter, night_rally, open_rally, simple_rally }
+import test_tabs { BrowserTab, css, open_tab, wait }
+import ../helpers { enter, mph_rally, night_rally, open_rally, simple_rally }
 import ../rules/rally { Rally }
 import ../rules/route { Checkpoint, Route }
 import ../rules/zones { zones_of }
@@ -41,6 +41,44 @@ test "the odometer shows its error" {
   expect drums(tab, "road-km") == "7.50 km" and drums(tab, "odometer") == "7.65 km"
   expect tab.texts(css("#odometer .drums span")) == ["0", "7", "6", "5"]
   expect readings(tab)[2..] == ["12 s late", "Holding 58.8 km/h"]
+}
+
+fn activity_at(tab: BrowserTab, km: Str) -> Text {
+  tab.type("Distance", km)
+  readings(tab)[3]
+}
+
+test "whatever the crew is doing, their speed is in mph" {
+  tab = open_rally(mph_rally())
+  expect activity_at(tab, "0.5") == "Holding 28 mph"
+  expect activity_at(tab, "1.5") == "Catching up at 47 mph"
+  expect activity_at(tab, "2.5") == "Catching up at 37 mph" and readings(tab)[2] == "48 s late"
+
+  // They're on time again partway along this stretch.
+  expect ["5", "5.1"].map(km => activity_at(tab, km)) == ["Catching up at 43 mph", "Holding 28 mph"]
+
+  tab.click("Average speed 45 km/h from 0.00 km")
+  enter(tab, "Average speed (km/h)", "55")
+  expect activity_at(tab, "3.5") == "Held back to 31 mph"
+  tab.click("Speedometer in mph")
+  expect readings(tab)[3] == "Held back to 50 km/h"
+}
+
+test "a speed in mph is the true one, rounded once" {
+  // They really do 44.248 km/h, which is 27.494 mph. 44.3 would be 27.53, and 45 is 27.96.
+  tab = open_rally(mph_rally())
+  enter(tab, "Odometer error (%)", "1.7")
+  expect activity_at(tab, "0.5") == "Holding 27 mph"
+}
+
+test "the dashboard and the chart round advice down to the limit, as the report does" {
+  tab = open_tab("/")
+  tab.click("Speedometer in mph")
+  expect tab.texts(css(".advised")) == ["40", "24", "37", "40"]
+  expect activity_at(tab, "3.5") == "Catching up at 24 mph"
+
+  // The limit is 40 here too, but this isn't advice.
+  expect activity_at(tab, "9.4") == "Held back to 25 mph"
 }
 
 test "at a control, the dashboard agrees with the score" {
