@@ -78,6 +78,13 @@ remains, and "Wins back" is the rest of what they had lost. Both leave out the o
 nothing says that the advice lowers their score. That a row's end is rounded to the nearest 10 m is
 only tested.
 
+**Advice in mph never exceeds the limit either, and the switch changes nothing else.** It's proved
+that a row's figure in mph is within the limit at every point that the row covers, and that no other
+whole mph within that limit is nearer to the advised speed. It's also proved that the switch leaves
+the route, the trial crew, the starts, the scoring and all that's entered as they were. Those are all
+that the times, the points and the advice are worked out from. That the report, the chart and the
+dashboard each show that figure is only tested, as is the rounding of "Holding" and "Held back to".
+
 **The Catch-up report's two totals are the scores with and without the advice.** It's proved that
 each is the sum of the crew's seconds early or late, up to the cap, at the controls that aren't
 cancelled, when they're set to drive that way. It's also proved that with a true odometer,
@@ -87,7 +94,7 @@ ignoring it would. The sentence that gives the totals and blames the odometer is
 **An edit on the track does what was asked, or nothing.** It's proved when adding, moving or
 removing an item, or moving the finish, is refused, and that a refusal changes nothing. Otherwise
 those edits, and a new speed, name or length of stop, make that change and no other. The trial crew's
-settings are only tested.
+odometer, top speed and following of advice are only tested.
 
 **A rally is always well formed.** It's proved that every edit keeps the zones covering the road in
 order, everything short of the finish, no two items of a kind at one place, and all that's entered
