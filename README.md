@@ -53,80 +53,102 @@ deletes the text. If there are several such texts, each has its own warning.
 
 ## The rules, and what's proved
 
+The proofs cover the arithmetic and the edits in rules/. How the page uses those is only tested, as
+the end of this section says.
+
 **Checkpoint times come from unrounded running totals, and are rounded once.** It's proved that:
 
 - Each ideal time is the exact sum of the pauses and of each zone's length over its speed, rounded
   to the nearest second, with a half going up.
 - Each of the trial crew's times is their exact time at that control, rounded in the same way. The
-  exact time is what rules/crew_model.stet gives by driving the road 10 m at a time. That crew never
-  beats the limit or their top speed, and is exactly on the ideal time if nothing delays them, holds
-  them back or is wrong with their odometer.
+  exact time is what rules/crew_model.stet gives by driving the road 10 m at a time.
+- That crew never beats the limit or their top speed. They're exactly on the ideal time if nothing
+  delays them, holds them back or is wrong with their odometer.
 - The controls are the route's checkpoints, each once and with its own name, numbered in road order,
   and then the finish.
 
-**Editing a zone never changes an earlier checkpoint's time.** It's proved that adding, trimming or
-removing a zone or a speed limit, or changing its speed, leaves every checkpoint at or before its
-start in the same place, with the same unrounded times, both ideal and the trial crew's. For a trim,
-that's the earlier of its old and new starts. Editing a limit changes no checkpoint's ideal time.
+**Editing a zone never changes an earlier checkpoint's time.** This is proved for adding, trimming or
+removing a zone or a speed limit, and for changing its speed. Every checkpoint at or before its start
+keeps its place, its ideal time and the trial crew's time. If the start itself is moved, the earlier
+of its two places counts. Editing a limit changes no checkpoint's ideal time.
 
-**Catch-up advice never exceeds the speed limit.** It's proved that each advised speed is the lower
-of the car's top speed and the limit, at every point that the advice covers. It's also proved that
-the rows are in road order, and tell a crew that follows them to hurry wherever that would win back
-time that they believe they've lost, and nowhere else, to within 10 m at a row's end. "Left to win"
-is exactly how late they believe they are there, or 0 if less than half of what 10 m would gain
-remains, and "Wins back" is the rest of what they had lost. Both leave out the odometer's error, so
-nothing says that the advice lowers their score. That a row's end is rounded to the nearest 10 m is
-only tested.
+**Catch-up advice never exceeds the speed limit.** The advice is about the time that a crew knows
+they've lost, to a delay or to being held back. It's proved that:
 
-**Advice in mph never exceeds the limit either, and the switch changes nothing else.** It's proved
-that a row's figure in mph is within the limit at every point that the row covers, and that no other
-whole mph within that limit is nearer to the advised speed. It's also proved that the switch leaves
-the route, the trial crew, the starts, the scoring and all that's entered as they were. Those are all
-that the times, the points and the advice are worked out from. That the report, the chart and the
-dashboard each show that figure is only tested, as is the rounding of "Holding" and "Held back to".
+- All along a row, the advised speed is the lower of the limit and the car's top speed.
+- The rows are in road order. They say to hurry wherever that wins back lost time, and nowhere else,
+  to within 10 m at a row's end.
+- "Left to win" is the lost time that remains at the row's end. It may be 0 instead, if that's less
+  than half of what another 10 m would gain. "Wins back" is the rest of what they had lost.
 
-**The Catch-up report's two totals are the scores with and without the advice.** It's proved that
-each is the sum of the crew's seconds early or late, up to the cap, at the controls that aren't
-cancelled, when they're set to drive that way. It's also proved that with a true odometer,
-following the advice leaves the crew's exact time no earlier than the ideal one, and no later than
-ignoring it would. The sentence that gives the totals and blames the odometer is only tested.
+Those two figures leave out the odometer's error, so the advice may not lower the score. That a row
+ends at the nearest 10 m is only tested.
 
-**An edit on the track does what was asked, or nothing.** It's proved when adding, moving or
-removing an item, or moving the finish, is refused, and that a refusal changes nothing. Otherwise
-those edits, and a new speed, name or length of stop, make that change and no other. The trial crew's
-odometer, top speed and following of advice are only tested.
+**Advice in mph never exceeds the limit either, and the switch changes no time or points.** It's
+proved that:
 
-**A rally is always well formed.** It's proved that every edit keeps the zones covering the road in
-order, everything short of the finish, no two items of a kind at one place, and all that's entered
-with a car and a control that exist. A saved rally or a file is checked for those at run time, and
-isn't opened if it breaks one. A typed number is checked against its range at run time too.
+- A row's figure in mph is within the limit all along the row.
+- Rounding a speed for the advice gives the nearest whole mph that's within the limit.
+- The switch leaves the route, the trial crew, the starts, the scoring and the day's entries alone.
 
-**No edit loses a marshal's entry, changes it, or gives it to another car or control.** It's proved
-of every edit to the route or the start list that the entries, crews, actual starts, retirements and
-cancelling stay as they were, and go along with a control that's moved. Removing a checkpoint is
-refused exactly when it has an entry, and cutting off a car exactly when it has anything entered.
-Entering or clearing times changes just those cars' entries at that control.
+It's only tested that the speed that's rounded is the row's own, and that the report, the chart and
+the dashboard each show that figure. So is the rounding of "Holding" and "Held back to". "Wins back"
+and the totals are for the exact speed in km/h, so a crew that holds the whole mph can do worse.
 
-**A car's points come from its own entries, and it's never placed above a lower total.** Given the
-controls and their whole-second ideal times, it's proved that the results have each car once, with
-the points, total, place and order that the rules below give it, and that of two placed cars the one
-with the lower total has the better place. Reading a typed time or a pasted list, and when the report
-says "Provisional", are only tested.
+**The Catch-up report's two totals are the scores with and without the advice.** It's proved that:
 
-**Nothing that's entered changes an ideal time, a trial crew's time or the advice.** It's proved that
-entering anything, cancelling, and setting the cap or the cost of a missed control leave the route,
-the trial crew and the planned starts as they were. Those are all that the times and the advice are
-worked out from.
+- Each total adds up the seconds early or late of a crew that drives that way, up to the cap, at the
+  controls that aren't cancelled.
+- With a true odometer, following the advice never makes the crew early, or later than ignoring it
+  would. That's before their times are rounded.
 
-**No marker hides another.** It's proved that two markers or figures never share a row if the widths
-reckoned for them overlap, and that one leaves the first row only if another is in its way. That
-those widths are enough for the text is only tested.
+The sentence that gives the totals and blames the odometer is only tested.
 
-The proofs are about calls that return, and don't rule out a panic. They stop at the values that
-rules/ works out, so these are only tested:
+**An edit on the track does what was asked, or nothing.** It's proved that adding, moving or removing
+an item, or moving the finish, is refused just when it should be, and then changes nothing. Otherwise
+it makes that change and no other, and so does a new speed, name or length of stop. Setting the trial
+crew's odometer, top speed and following of advice is only tested.
 
-- That the page passes the open rally and the right edit to those functions, and undo and saving,
-  including that a rally that's saved can be read back, and that one that can't is kept.
+**A rally is always well formed.** It's proved that after every edit:
+
+- The zones cover the road in order, and every item is short of the finish.
+- No two items of a kind are at one place.
+- Every entry belongs to a car and a control that exist.
+
+A saved rally or a file is checked for those as it's opened, and is refused if it breaks one. A typed
+number is checked against its range as it's entered.
+
+**No edit to the route or the start list loses a marshal's entry, changes it, or gives it to another
+car or control.** It's proved that:
+
+- Those edits keep the entries, crews' names, actual starts, retirements and cancelling. A control
+  that's moved takes its entries and cancelling along.
+- Removing a checkpoint is refused exactly when it has an entry, and cutting off a car exactly when
+  it has anything entered.
+- Entering or clearing times changes just those cars' entries at that control.
+
+Undo is outside this proof, and has a bug: Ctrl+Z just after adding an item, or in the "Paste a list"
+box, can clear the last time that was typed (see REVIEWS.md). The Undo button doesn't do that.
+
+**A car's points come from its own entries, and it's never placed above a lower total.** It's proved
+that the results have each car once, with the points, total, place and order that the rules below
+give it. Of two placed cars, the one with the lower total has the better place. Reading a typed time
+or a pasted list, and when the report says "Provisional", are only tested.
+
+**Nothing that's entered on the day changes an ideal time, a trial crew's time or the advice.** Those
+come from the route, the trial crew and the planned starts alone. It's proved that all three are left
+alone by entering times, crews' names, actual starts and retirements, by cancelling, and by setting
+the cap or the cost of a missed control.
+
+**No marker hides another.** The page estimates each marker's width. It's proved that two markers in
+a lane never share a row if those widths overlap, and that one leaves the first row only if another
+is in its way. The same proof keeps the figures on "Seconds late" apart, but not those on "Catching
+up". That the widths are enough for the text is only tested.
+
+The proofs don't rule out a panic, which stops an action with an error. And these are only tested:
+
+- That each click or key makes the edit that was meant, and that the figures come from the open rally.
+- Undo and saving, including that a saved rally can be read back, and that one that can't is kept.
 - That a file with an unknown name is refused.
 - The Timetable's times of day, and the tables' text, including that the results and the Timetable
   are given the same ideal times. The printed advice, its totals and the crew's printed times are
@@ -176,8 +198,8 @@ rules/ works out, so these are only tested:
   and in "Catching up at". It may still be rounded up past the top speed. "Holding" and "Held back
   to" aren't advice, so they're always the nearest, which is 25 mph in a 40 limit.
 - The trial crew still drives the exact speed in km/h, and "Wins back" goes by that. A real crew that
-  holds the whole mph wins back a little more or less, and may win nothing if the average is within
-  1 mph of the advised speed.
+  holds the whole mph wins back more or less than that, and may even lose time if the average is
+  within 1 mph of the advised speed.
 
 ## The rules for the real crews
 
