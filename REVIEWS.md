@@ -1,5 +1,63 @@
 # Reviews
 
+## 2027-01-08, second review, at 855a804
+
+One new bug was found. The code hasn't changed since the first review, below, so its Ctrl+Z bug is
+still open. Everything here was seen in the built page, in headless Chromium on Linux.
+
+### Bug: after a look at another browser tab, a refused time is gone, and the next land on the wrong cars
+
+**Input.** Open the sample, go to Times, and click car 1's field. The marshal's list is in another
+tab, and has `9:04:45`, `09:06:50` and `09:08:40` for cars 1 to 3.
+
+1. Type `9:04:45` and Enter. It's refused for its one-digit hour, and stays in the field.
+2. Go to the other tab to read the next times, and come back after 9 s.
+3. Type `09:06:50` and Enter, and then `09:08:40` and Enter.
+
+**The right answer.** `9:04:45` is still in the field, and both times are refused, which is what
+happens without step 2. README.md says: "A refused time stays in its field, so that the next ones
+can't land on the wrong cars." It wasn't corrected, Escape wasn't pressed, and the focus is still there.
+
+**What it did.** On coming back, car 1's field was empty and had the focus, and the warning had
+gone. Both times were accepted and saved, each a car too early. Results has 127 points for car 1,
+117 for car 2 and "–" for car 3, where the list gives them 2, 7 and 3.
+
+- After 1 s or 4 s away the warning still shows, but the times land on the wrong cars just the same.
+- So do actual starts under Crews: car 2's `09:02:30` was saved as car 1's.
+- A half-typed `09:04:` is dropped too, with no warning left on coming back.
+- This isn't the first review's point 4. There, Tab moves on, so the next time goes to the right car.
+
+### For the owner to decide
+
+These aren't counted as bugs, since each could be wanted or comes from the browser. Worst first:
+
+1. **A name typed in the wrong place edits the route.** Under Crews, type `Ann Lee`, Tab twice, and
+   `Sam Hill` and Enter. The focus was on "Retired", so the S adds a 30 s pause called "am Hill", and
+   the finish goes from 22:38 to 23:08. The page jumps up to the track, with no message. Should the
+   one-letter shortcuts work from the tables? This goes with the first review's point 2.
+2. **On a phone, a swipe to scroll that begins on a marker moves it.** At 390 px wide, a swipe of
+   150 px up and 10 px across moved CP 2 from 7.10 to 7.39 km, and its ideal time by 21 s. Its
+   entries would be scored against that. Should the route be locked once there are entries?
+3. **A pasted minus can lose its sign.** `−2.5` or `–2.5`, as a word processor writes it, is taken
+   in "Odometer error" as +2.5, with no warning.
+4. **A time typed after the last car's is ignored, with no warning,** though one left over is a sign
+   that the others are a car out. A second Down arrow there changes the control.
+
+### Tried, with nothing wrong
+
+- The replay of 60 random rallies against a separate 10 m model, at 992 places on the two sliders:
+  the clock, road km, odometer, points, lateness and where the ideal cars are drawn.
+- The blue tags after 226 nudges, and that no markers overlap, at widths from 390 to 1,900 px.
+- Typing while the replay plays, and playing 300 km with 150 cars, at about 40 frames a second.
+- The chosen control, as checkpoints are added, removed, moved past it and put back by Undo.
+- Emulated touch: taps, drags, two fingers, and leaving a half-typed field. Japanese input in a name.
+- Back, with and without the browser's page cache. A frozen tab beside a live one, and blocked storage.
+- Opening one file twice, a Latin-1 file, and files with a car or a control twice. Saving with a
+  time not yet entered, and undoing 131 steps to get a replaced rally back.
+- PDFs in dark mode and with a message showing, and every report at A4 width with 100-letter names.
+
+Not tried: other browsers, a real phone or printer, and switching to another program's window.
+
 ## 2027-01-08, at 42718c3
 
 One bug was found. Everything here was seen in the built page, in Chromium on Linux.
