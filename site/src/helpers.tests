@@ -141,6 +141,15 @@ pub fn type_keys(tab: BrowserTab, text: Str) {
   }
 }
 
+// Opens the sample, and enters two times at CP 1 that are worth 2 and 7 points.
+pub fn sample_with_two_times() -> BrowserTab {
+  tab = open_tab("/")
+  tab.click("Times")
+  tab.click("Time of car 1")
+  type_keys(tab, "09:04:45\n09:06:50\n")
+  tab
+}
+
 // How many pairs of the matching elements overlap.
 pub fn overlaps(tab: BrowserTab, selector: Str) -> Int {
   boxes = tab.bounding_boxes(css(selector))
