@@ -134,6 +134,27 @@ pub fn enter(tab: BrowserTab, field: Str, text: Str) {
   tab.press("enter")
 }
 
+// An entry that the field accepts, and that the simple rally doesn't have.
+pub fn entry_for(field: Str) -> Text {
+  match field {
+    "Rally name" | "Name" | "Crew of car 3" => "Ford"
+    "Actual start of car 3" | "Time of car 3" => "09:05:00"
+    "From (km)" | "At (km)" => "1.50"
+    "To (km)" => "2.50"
+    "Length (km)" => "9.00"
+    "First start" => "10:30"
+    "Odometer error (%)" | "Top speed (km/h)" | "Speed limit (km/h)" => "7.5"
+    "Seconds" | "Cars" | "Interval (s)" => "45"
+    "Trial car" => "1"
+    "Cap per control" | "Missed control" => "99"
+    else => panic("this field needs an entry")
+  }
+}
+
+pub fn fields_in(tab: BrowserTab, panel: Str) -> List<Text> {
+  tab.texts(css("{panel} label:has(input:enabled:not([type=checkbox]))"))
+}
+
 // Types wherever the focus is. A line break is Enter.
 pub fn type_keys(tab: BrowserTab, text: Str) {
   for key in text.chars {

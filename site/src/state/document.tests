@@ -1,5 +1,5 @@
 import test_tabs { BrowserTab, css, open_tab }
-import ../helpers { open_rally }
+import ../helpers { entry_for, fields_in, open_rally }
 
 with test_tabs
 
@@ -17,26 +17,6 @@ fn come_back(tab: BrowserTab, way: Way) -> BrowserTab {
   }
 
   open_tab("/")
-}
-
-// An entry that the field accepts, and that the simple rally doesn't have.
-fn entry_for(field: Str) -> Text {
-  match field {
-    "Rally name" | "Name" => "Ford"
-    "From (km)" | "At (km)" => "1.50"
-    "To (km)" => "2.50"
-    "Length (km)" => "9.00"
-    "First start" => "10:30"
-    "Odometer error (%)" | "Top speed (km/h)" | "Speed limit (km/h)" => "7.5"
-    "Seconds" | "Cars" | "Interval (s)" => "45"
-    "Trial car" => "1"
-    "Cap per control" | "Missed control" => "99"
-    else => panic("this field needs an entry")
-  }
-}
-
-fn fields_in(tab: BrowserTab, panel: Str) -> List<Text> {
-  tab.texts(css("{panel} label:has(input:enabled:not([type=checkbox]))"))
 }
 
 test "whatever is being typed in any field is there after the page is left" {
