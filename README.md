@@ -127,8 +127,7 @@ car or control.** It's proved that:
   it has anything entered.
 - Entering or clearing times changes just those cars' entries at that control.
 
-Undo is outside this proof, and has a bug: Ctrl+Z just after adding an item, or in the "Paste a list"
-box, can clear the last time that was typed (see REVIEWS.md). The Undo button doesn't do that.
+Undo is outside this proof, and is only tested.
 
 **A car's points come from its own entries, and it's never placed above a lower total.** It's proved
 that the results have each car once, with the points, total, place and order that the rules below
@@ -184,6 +183,17 @@ The proofs don't rule out a panic, which stops an action with an error. And thes
 - A route is up to 300 km in steps of 10 m, and speeds are 5 to 150 km/h in tenths. A stop or a start
   interval is up to an hour, an odometer is up to 10% out, and there are up to 150 cars. A number
   that's out of range or has too many decimals is refused with the reason, and never rounded.
+
+## The rules for keys and fingers
+
+No key changes a marshal's entry, except in its own field or as an Undo or Redo. That and the rules
+below are only tested.
+
+- In a field with typing that isn't yet entered, and in "Paste a list", Ctrl+Z and Ctrl+Shift+Z work
+  on that text alone. Anywhere else they do what the Undo and Redo buttons do, and behind a menu or a
+  dialog they do nothing.
+- A run of typing, a run of deleting or a paste is one step. Once a field is back to what's entered,
+  Ctrl+Shift+Z still brings its typing back, until you leave it or press Ctrl+Z again.
 
 ## The rules for speeds in mph
 

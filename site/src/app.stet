@@ -6,6 +6,7 @@ import ./rules/format
 import ./state/commands
 import ./state/document
 import ./state/leaving
+import ./state/typing
 import ./state/unread
 import ./views/dashboard { Dashboard }
 import ./views/inspector { Inspector }
@@ -15,7 +16,13 @@ import ./views/tables { Tables }
 import ./views/track { Track }
 
 view Page() {
-  <main on.keydown={commands.press(event)} on.mount={leaving.save_entry_on_leaving()}>
+  <main
+    on.keydown={commands.press(event)}
+    on.mount={
+      leaving.save_entry_on_leaving()
+      typing.watch_fields()
+    }
+  >
     <Masthead/>
     for text in unread.texts { <UnreadWarning text={text}/> }
     <Dashboard/>

@@ -2,9 +2,10 @@
 import page
 import widgets/shortcuts { Command }
 import ../rules/rally { Lane }
-import ./document
+import ./document { Direction }
 import ./editor
 import ./playback
+import ./typing
 
 pub type Action =
   | play
@@ -39,8 +40,16 @@ pub fn is_popup_open() -> Bool { page.exists("[role=menu], dialog[open]") }
 pub fn press(event: KeyEvent) {
   if is_popup_open() { return }
 
-  // The key that a Mac calls Delete is Backspace to the browser.
-  pressed = if event.key == "Backspace" { KeyEvent { ..event, key: "Delete" } } else { event }
+  // Ctrl+Y is the browser's other key for redoing what's typed.
+  if event.ctrl and event.key == "y" and typing.retrace(:forward) { return event.prevent_default() }
+
+  // The key that a Mac calls Delete is Backspace to the browser. Undo and Redo work in a field too.
+  pressed = KeyEvent {
+    ..event,
+    key: if event.key == "Backspace" { "Delete" } else { event.key },
+    in_text_field: event.in_text_field and not (event.ctrl or event.meta),
+  }
+
   chosen = @listener.press(pressed, all) else return
   match chosen {
     :play => playback.play_or_pause()
@@ -49,7 +58,11 @@ pub fn press(event: KeyEvent) {
     :add(lane) => editor.add(lane, playback.place)
     :remove => if editor.selected is some(item) { editor.remove(item) }
     :deselect => editor.deselect()
-    :undo => document.retrace(:back)
-    :redo => document.retrace(:forward)
+    :undo => retrace(:back)
+    :redo => retrace(:forward)
   }
+}
+
+fn retrace(direction: Direction) {
+  if not typing.retrace(direction) { document.retrace(direction) }
 }

@@ -86,10 +86,12 @@ pub type Direction = back | forward
 pub fn retrace(direction: Direction) {
   if @draft is not none { return editor.deselect() }
 
-  @route_before = none
   before = @saved.value
   var after = copy before
-  if direction == :back { @history.undo(edit after) } else { @history.redo(edit after) }
+  has_moved = if direction == :back { @history.undo(edit after) } else { @history.redo(edit after) }
+  if not has_moved { return }
+
+  @route_before = none
   store(after)
   editor.keep_selection_from(before)
 }

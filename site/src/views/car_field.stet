@@ -1,13 +1,13 @@
 // One of a column of fields, one for each car, which Enter and the arrow keys move among.
 import browser
 import ../rules/starts { CarNumber }
-import ../state/commands
 import ../state/race_day { Column }
 
 pub view CarField(column: Column, car: CarNumber, ...input) {
   // What's been typed and not yet entered. A refused text stays, with the focus, so that the times
   // that are typed straight after it are refused too, and don't each land a car too early.
   var draft: Text? = none
+  live entered = race_day.text_in(column, car)
 
   fn enter() -> Bool {
     if @draft is some(text) and not race_day.enter(column, car, text) { return false }
@@ -20,26 +20,20 @@ pub view CarField(column: Column, car: CarNumber, ...input) {
       "Enter" => if event.shift { -1 } else { 1 }
       "ArrowDown" => 1
       "ArrowUp" => -1
-      else => return undo_or_redo(event)
+      else => return
     }
 
     event.prevent_default()
     if enter() { go_to(column, car + step) }
   }
 
-  // The browser's own Undo would put old text back in whichever field was last typed in.
-  fn undo_or_redo(event: KeyEvent) {
-    if @draft is none and (event.ctrl or event.meta) {
-      commands.press(KeyEvent { ..event, in_text_field: false })
-    }
-  }
-
   <input
     id={field_id(column, car)}
     class.time={column != :crew}
     autocomplete="off"
-    value={@draft else race_day.text_in(column, car)}
-    on.input={@draft = value}
+    value={@draft else @entered}
+    data-entered={@entered}
+    on.input={@draft = if value == @entered { none } else { value }}
     on.keydown={press(event)}
     on.keydown.escape={@draft = none}
     on.blur={
@@ -48,7 +42,7 @@ pub view CarField(column: Column, car: CarNumber, ...input) {
     }
     ...
   />
-  <span>{race_day.text_in(column, car)}</span>
+  <span>{@entered}</span>
 }
 
 fn field_id(column: Column, car: Int) -> HtmlName {

@@ -64,6 +64,7 @@ pub view EventSettings() {
       <label>
         "First start"
         <input
+          id="first-start"
           type="time"
           value={@starts.first_start}
           on.change={editor.set_starts(StartList { ..document.rally.starts, first_start: value })}

@@ -68,6 +68,7 @@ view PasteForm() {
       spellcheck="false"
       placeholder="1 09:04:45\n2 missed"
       value={edit @list}
+      data-entered=""
       on.input={@refusal = none}
     ></textarea>
   </label>
