@@ -171,6 +171,11 @@ pub fn sample_with_two_times() -> BrowserTab {
   tab
 }
 
+// Under Times, the points of the cars that have an entry.
+pub fn points(tab: BrowserTab) -> List<Text> {
+  tab.texts(css(".points")).filter(text => not text.is_empty())
+}
+
 // How many pairs of the matching elements overlap.
 pub fn overlaps(tab: BrowserTab, selector: Str) -> Int {
   boxes = tab.bounding_boxes(css(selector))

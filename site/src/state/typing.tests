@@ -1,14 +1,10 @@
 import test_tabs { BrowserTab, css, open_tab }
 import ../helpers {
-  enter, entry_for, fields_in, ideal_times, open_rally, sample_with_two_times, saved_rally,
+  enter, entry_for, fields_in, ideal_times, open_rally, points, sample_with_two_times, saved_rally,
   type_keys,
 }
 
 with test_tabs
-
-fn points(tab: BrowserTab) -> List<Text> {
-  tab.texts(css(".points")).filter(text => not text.is_empty())
-}
 
 test "Ctrl+Z takes back a new pause, and not the times before it" {
   tab = sample_with_two_times()
