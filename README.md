@@ -39,7 +39,9 @@ for now, so flat out in a 40 limit is 24 mph, and in an 80 limit it's 49.
 - **Enter the times** under Times, where you can also paste a list, or cancel the control. Enter and
   the arrow keys go from car to car, and past either end to the choice of control. A blank field
   clears an entry. A refused time stays in its field, so that the next ones can't land on the wrong
-  cars. Correct it, or press Escape. Actual starts and retirements go under Crews.
+  cars. Correct it, or press Escape. A refused or half-typed time is still there, with the focus,
+  when you come back from another tab or window. Moving on by Tab or a click drops it, with a
+  warning. Actual starts, which work in the same way, and retirements go under Crews.
 - **Print the Results.** 15 controls fit across A4 if none has points of over three digits. Those
   that don't fit go on in another table, which has each car's place and total again.
 

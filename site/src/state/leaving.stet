@@ -10,7 +10,8 @@ pub fn save_entry_on_leaving() {
 fn finish_entry() {
   field = document.active_element?.as<HTMLInputElement>() else return
 
-  // The focus goes back, for someone who has only gone to look something up.
+  // The focus goes back, for someone who has only gone to look something up. It's back by the time
+  // that the field's on.blur runs, so a car's field keeps a time that it can't enter.
   field.blur()
   field.focus(prevent_scroll: true)
 }

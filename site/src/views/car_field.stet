@@ -9,10 +9,17 @@ pub view CarField(column: Column, car: CarNumber, ...input) {
   var draft: Text? = none
   live entered = race_day.text_in(column, car)
 
-  fn enter() -> Bool {
-    if @draft is some(text) and not race_day.enter(column, car, text) { return false }
+  fn enter(warns: Bool = true) -> Bool {
+    if @draft is some(text) and not race_day.enter(column, car, text, warns) { return false }
     @draft = none
     true
+  }
+
+  // A field is also blurred by going to another tab or window, but then it keeps the page's focus.
+  fn leave() {
+    has_moved_on = browser.document.active_element?.id != field_id(column, car)
+    _ = enter(warns: has_moved_on)
+    if has_moved_on { @draft = none }
   }
 
   fn press(event: KeyEvent) {
@@ -36,10 +43,7 @@ pub view CarField(column: Column, car: CarNumber, ...input) {
     on.input={@draft = if value == @entered { none } else { value }}
     on.keydown={press(event)}
     on.keydown.escape={@draft = none}
-    on.blur={
-      _ = enter()
-      @draft = none
-    }
+    on.blur={leave()}
     ...
   />
   <span>{@entered}</span>
