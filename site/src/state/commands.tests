@@ -1,5 +1,6 @@
 import test_tabs { css, open_tab, role }
-import ../helpers { ideal_times, open_rally, saved_rally }
+import ../helpers { ideal_times, open_rally, saved_rally, type_keys }
+import ../rules/sample { sample_rally }
 
 with test_tabs
 
@@ -75,4 +76,30 @@ test "no key edits the track while a menu or a dialog is open, wherever the focu
   tab.press_in(marker, "enter")
   tab.press("backspace")
   expect tab.count(css(".marker.checkpoint")) == 1
+}
+
+test "a name typed on \"Retired\", or Backspace in a table, leaves the route alone" {
+  tab = open_tab("/")
+  tab.click("Crews")
+  tab.type("Crew of car 1", "Ann Lee")
+  for key in ["tab", "tab"] { tab.press(key) }
+  expect tab.is_focused("Car 1 has retired")
+  type_keys(tab, "Rose\n")
+  expect ideal_times(tab).last() == "22:38"
+
+  for (target, key) in [
+    ("Car 2 has retired", "backspace"),
+    (css("th", text: "Planned start"), "delete"),
+    ("Speedometer in mph", "s"),
+  ] {
+    tab.click("15 s pause at 4.50 km")
+    tab.click(target)
+    tab.press(key)
+    rally = saved_rally(tab)
+    expect (rally.route, rally.crew) == (sample_rally().route, sample_rally().crew)
+  }
+
+  tab.click("15 s pause at 4.50 km")
+  tab.press("backspace")
+  expect ideal_times(tab).last() == "22:23"
 }
