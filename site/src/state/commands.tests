@@ -1,4 +1,4 @@
-import test_tabs { css, open_tab, role }
+import test_tabs { BrowserTab, css, open_tab, role }
 import ../helpers { ideal_times, open_rally, saved_rally, type_keys }
 import ../rules/sample { sample_rally }
 
@@ -102,4 +102,97 @@ test "a name typed on \"Retired\", or Backspace in a table, leaves the route alo
   tab.click("15 s pause at 4.50 km")
   tab.press("backspace")
   expect ideal_times(tab).last() == "22:23"
+}
+
+const reports: List<Text> = [
+  "Score", "Catch-up", "Road book", "Timetable", "Pace table", "Crews", "Marshals' sheets", "Times",
+  "Results",
+]
+
+// All of the page is in view, and there's room to add anything at the red line.
+fn ready_to_edit() -> BrowserTab {
+  tab = open_rally()
+  tab.resize(1280, 2400)
+  tab.type("Distance", "7")
+  tab
+}
+
+fn count_items(tab: BrowserTab) -> Int { tab.count(css(".lane-body .marker, .lane-body .zone")) }
+
+// In a text field the keys are typing, which other tests cover.
+fn expect_no_edit_by(tab: BrowserTab, keys: [Str]) {
+  if tab.count(css(":focus:is(input:not([type=checkbox]), textarea, select)")) > 0 { return }
+  before = count_items(tab)
+  for key in keys {
+    tab.press(key)
+    expect count_items(tab) == before
+  }
+}
+
+const a_pause = "20 s pause at 5.00 km"
+
+test "wherever a report or the settings are clicked, no key adds or removes an item" {
+  set_time_limit(240s)
+  tab = ready_to_edit()
+  tab.click(each("Score", "Crews", "Times"))
+  for panel in [".tables", ".sidebar > :nth-child(2)", ".sidebar > :nth-child(3)"] {
+    for (across, down) in [(0.02, 0.02), (0.3, 0.15), (0.5, 0.5), (0.3, 0.8), (0.98, 0.98)] {
+      tab.click(a_pause)
+      box = tab.bounding_box(css(panel))
+      tab.point_at(css(panel), box.width * across, box.height * down)
+      tab.pointer_down()
+      tab.pointer_up()
+      expect_no_edit_by(tab, ["s", "backspace"])
+    }
+  }
+}
+
+test "wherever Tab goes in the settings or a report, no key adds or removes an item" {
+  set_time_limit(240s)
+  tab = ready_to_edit()
+  tab.click(a_pause)
+  for index, report in reports {
+    tab.click(report)
+    if index == 0 { tab.focus("Odometer error (%)") }
+    while tab.count(css(":is(.sidebar, .tables) :focus")) > 0 {
+      expect_no_edit_by(tab, ["s", "delete"])
+      tab.press("tab")
+    }
+  }
+}
+
+test "no letter at all adds an item from a table, though the replay's keys still work there" {
+  tab = ready_to_edit()
+  tab.click("Road book")
+  tab.press("j")
+  expect tab.value("Distance") == "6"
+  tab.type("Distance", "7")
+  tab.click("Road book")
+  expect_no_edit_by(tab, "a b c d e f g h i l m n o q r s t u v w x y z j k p".words().list())
+}
+
+test "a setting that's left by turning the wheel doesn't hand the keys to the track" {
+  tab = ready_to_edit()
+  tab.click(a_pause)
+  tab.click("Top speed (km/h)")
+  tab.scroll_by("Top speed (km/h)", 0.0, 100.0)
+  expect not tab.is_focused("Top speed (km/h)")
+  expect_no_edit_by(tab, ["backspace", "s"])
+}
+
+test "the keys work again on the track and in the replay's controls" {
+  set_time_limit(120s)
+  tab = ready_to_edit()
+  tab.click("Crews")
+  tab.click("Car 1 has retired")
+  match each("marker", "ruler", "lane", "instruments", "slider") {
+    "marker" => tab.click(a_pause)
+    "ruler" => tab.click(css("#ruler"))
+    "lane" => tab.click(css(".delays .lane-body"))
+    "instruments" => tab.click(css("#clock"))
+    else => tab.focus("Distance")
+  }
+
+  tab.press("s")
+  expect tab.count(css(".pauses .marker")) == 2
 }
