@@ -188,14 +188,16 @@ The proofs don't rule out a panic, which stops an action with an error. And thes
 
 ## The rules for keys and fingers
 
-No key changes a marshal's entry, except in its own field or as an Undo or Redo. That and the rules
-below are only tested.
+No key changes a marshal's entry, except in its own field or as an Undo or Redo. Entering names and
+times never changes the route. Those and the rules below are only tested.
 
 - In a field with typing that isn't yet entered, and in "Paste a list", Ctrl+Z and Ctrl+Shift+Z work
   on that text alone. Anywhere else they do what the Undo and Redo buttons do, and behind a menu or a
   dialog they do nothing.
 - A run of typing, a run of deleting or a paste is one step. Once a field is back to what's entered,
   Ctrl+Shift+Z still brings its typing back, until you leave it or press Ctrl+Z again.
+- If you last clicked or tabbed to the reports' tabs, anything under them, or the Trial crew or Event
+  settings, no key adds or removes a track item. The replay's keys, Undo and Redo still work there.
 
 ## The rules for speeds in mph
 

@@ -18,6 +18,8 @@ import ./views/track { Track }
 view Page() {
   <main
     on.keydown={commands.press(event)}
+    on.mousedown={commands.note_place(event.handle)}
+    on.focusin={commands.note_place(event.handle)}
     on.mount={
       leaving.save_entry_on_leaving()
       typing.watch_fields()

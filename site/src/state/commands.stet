@@ -1,4 +1,5 @@
 // The keyboard shortcuts.
+import browser
 import page
 import widgets/shortcuts { Command }
 import ../rules/rally { Lane }
@@ -34,6 +35,16 @@ pub const all: List<Command<Action>> = [
 
 var listener = shortcuts.Listener()
 
+// Whether the last click, or the last move of the focus, was in a part that has `data-off-track`.
+// The focus alone won't do, since nothing has it after a click on a heading.
+var was_off_track = false
+
+pub fn note_place(event: EventHandle) {
+  @was_off_track = is_off_track(browser.event_of(event)?.target?.as<Element>())
+}
+
+fn is_off_track(element: Element?) -> Bool { element?.closest("[data-off-track]") is not none }
+
 // While one is open the keys are its own, and mustn't change what's behind it.
 pub fn is_popup_open() -> Bool { page.exists("[role=menu], dialog[open]") }
 
@@ -50,7 +61,9 @@ pub fn press(event: KeyEvent) {
     in_text_field: event.in_text_field and not (event.ctrl or event.meta),
   }
 
-  chosen = @listener.press(pressed, all) else return
+  may_edit = not (@was_off_track or is_off_track(browser.document.active_element))
+  allowed = all.filter(command => may_edit or command.id is not :add(_) | :remove)
+  chosen = @listener.press(pressed, allowed) else return
   match chosen {
     :play => playback.play_or_pause()
     :previous_control => playback.go_to_previous_control()

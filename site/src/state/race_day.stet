@@ -21,7 +21,10 @@ pub fn text_in(column: Column, car: CarNumber) -> Text {
 // Returns false if the text is refused. A blank one clears what's there.
 pub fn enter(column: Column, car: CarNumber, typed: Str, warns: Bool) -> Bool {
   save_text(column, car, typed.trim()) catch bad {
-    if warns { toasts.show("Car {car}: \"{typed}\" wasn't entered. {bad.reason}", kind: :warning) }
+    if warns {
+      toasts.show("Car {car}: \"{typed}\" wasn't entered. {bad.reason}", kind: :warning)
+    }
+
     return false
   }
 

@@ -22,6 +22,7 @@ pub view HelpButton() {
         "On the day, name the real crews under Crews, and print the Marshals' sheets. Under Times, choose a control and type each car's time, followed by Enter, or paste a list. Then print the Results."
       </p>
       <shortcuts.Sheet commands={commands.all}/>
+      <p>"The keys that add and remove don't work from the tables, Trial crew or Event."</p>
       <footer><button on.click={@is_open = false}>"Close"</button></footer>
     </dialog.Dialog>
   }

@@ -11,7 +11,7 @@ import ./number_inputs {
 pub view CrewSettings() {
   live crew = document.rally.crew
 
-  <section class="panel settings">
+  <section class="panel settings" data-off-track="">
     <h2>"Trial crew"</h2>
     <div class="fields">
       <label>
@@ -54,7 +54,7 @@ pub view CrewSettings() {
 pub view EventSettings() {
   live starts = document.rally.starts
 
-  <section class="panel settings">
+  <section class="panel settings" data-off-track="">
     <h2>"Event"</h2>
     <div class="fields">
       <label>

@@ -48,7 +48,7 @@ live shown: List<Sheet> = match @report {
 }
 
 pub view Tables() {
-  <section class="tables panel" aria-label="Timing tables">
+  <section class="tables panel" aria-label="Timing tables" data-off-track="">
     <header class="screen-only">
       <tabs.Tabs
         id="reports"
