@@ -1,4 +1,4 @@
-import test_tabs { BrowserTab, css }
+import test_tabs { BrowserTab, css, open_blank_tab }
 import ../helpers { ideal_times, open_rally, point_at_km, saved_rally }
 import ../rules/rally { Rally }
 
@@ -134,4 +134,40 @@ test "whatever key is pressed while an item is held, the pointer moves no other"
   tab.pointer_up()
   places = saved_rally(tab).places(lane)
   expect others.filter(at => places.has(at)) == others
+}
+
+fn on_a_phone() -> BrowserTab {
+  tab = open_blank_tab()
+  tab.add_touch_screen()
+  tab.resize(390, 800)
+  tab.visit("/")
+  tab
+}
+
+// Puts a finger on the middle of the target, takes it by each of the moves, and lifts it. Returns
+// how far the page scrolled.
+fn swipe(tab: BrowserTab, target: Str, moves: [(F64, F64)]) -> F64 {
+  box = tab.bounding_box(target)
+  tab.finger_down(target, box.width / 2.0, box.height / 2.0)
+  top = tab.bounding_box(css("main")).y
+  start = tab.bounding_box(target)
+  var x = start.x + start.width / 2.0, y = start.y + start.height / 2.0
+  for (across, down) in moves {
+    (x, y) = (x + across, y + down)
+    frame = tab.bounding_box(css("main"))
+    tab.finger_move(css("main"), x - frame.x, y - frame.y)
+  }
+
+  tab.finger_up()
+  top - tab.bounding_box(css("main")).y
+}
+
+const second_checkpoint = "CP 2 at 7.10 km, due at 10:02"
+
+test "a swipe up that begins on a checkpoint scrolls the page, and one to the right moves it" {
+  tab = on_a_phone()
+  expect swipe(tab, second_checkpoint, [(10.0, -150.0)]) > 100.0
+  expect tab.is_visible(second_checkpoint) and tab.is_disabled("Undo")
+  expect swipe(tab, second_checkpoint, [(35.0, 0.0)]) == 0.0
+  expect tab.value("At (km)") == "8.11"
 }
