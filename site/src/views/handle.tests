@@ -1,6 +1,7 @@
 import test_tabs { BrowserTab, css, open_blank_tab }
 import ../helpers { ideal_times, open_rally, point_at_km, saved_rally }
 import ../rules/rally { Rally }
+import ../rules/sample { sample_rally }
 
 with test_tabs
 
@@ -168,6 +169,58 @@ test "a swipe up that begins on a checkpoint scrolls the page, and one to the ri
   tab = on_a_phone()
   expect swipe(tab, second_checkpoint, [(10.0, -150.0)]) > 100.0
   expect tab.is_visible(second_checkpoint) and tab.is_disabled("Undo")
-  expect swipe(tab, second_checkpoint, [(35.0, 0.0)]) == 0.0
-  expect tab.value("At (km)") == "8.11"
+  expect swipe(tab, second_checkpoint, [(25.0, 0.0)]) == 0.0
+  expect tab.value("At (km)") == "7.82"
+}
+
+test "wherever on the track a swipe sets off up or down, it scrolls and does nothing else" {
+  set_time_limit(240s)
+  moves =
+    each([(10.0, -90.0)][..], [(-4.0, 0.0), (-20.0, -90.0)][..], [(0.0, -40.0), (-50.0, -10.0)][..])
+
+  // Losing the focus would enter this.
+  tab = on_a_phone()
+  tab.type("Length (km)", "17")
+  clock = tab.texts(css("#clock"))
+  handles = Lane.all.map(lane => css("#handle-{lane.name}-1"))
+  others = ["#ruler", "#ruler-title", ".marker.finish", ".averages .zone:first-child", ".scene"]
+  for target in handles + others.map(selector => css(selector)) {
+    tab.hover(target)
+    tab.scroll_by(target, 0.0, tab.bounding_box(target).y - 300.0)
+    expect swipe(tab, target, moves) > 10.0
+    expect swipe(tab, target, moves.map(((across, down)) => (across, -down))) < -10.0
+    expect tab.is_disabled("Undo") and tab.is_focused("Length (km)")
+    expect tab.texts(css("#clock")) == clock and tab.count(css("[aria-pressed=true]")) == 0
+  }
+}
+
+test "a swipe up that's too short to scroll moves nothing" {
+  tab = on_a_phone()
+  _ = swipe(tab, second_checkpoint, [(5.0, -11.0)])
+  expect tab.is_visible(second_checkpoint) and tab.is_disabled("Undo")
+}
+
+test "a swipe that sets off sideways drags any marker or grip, wherever it goes next" {
+  set_time_limit(120s)
+  tab = on_a_phone()
+  for lane in Lane.all {
+    expect swipe(tab, css("#handle-{lane.name}-1"), [(-24.0, 4.0), (-11.0, -80.0)]) == 0.0
+    expect saved_rally(tab).places(lane)[1] < sample_rally().places(lane)[1] - 0.8
+  }
+}
+
+test "a half-typed entry is kept when a finger drags something else" {
+  tab = on_a_phone()
+  tab.tap("15 s pause at 4.50 km")
+  tab.type("Seconds", "45")
+  _ = swipe(tab, css("#handle-checkpoints-1"), [(25.0, 0.0)])
+  expect tab.texts(css(".pauses .stop")) == ["45 s", "30 s"] and tab.value("At (km)") == "7.82"
+}
+
+test "a finger scrubs the ruler by a tap, or by a swipe along it" {
+  tab = on_a_phone()
+  tab.tap(css("#ruler"))
+  expect tab.value("Distance") == "8"
+  _ = swipe(tab, css("#ruler"), [(-35.0, 0.0)])
+  expect tab.value("Distance") == "6.99"
 }
