@@ -189,7 +189,7 @@ The proofs don't rule out a panic, which stops an action with an error. And thes
 ## The rules for keys and fingers
 
 No key changes a marshal's entry, except in its own field or as an Undo or Redo. Entering names and
-times never changes the route. Those and the rules below are only tested.
+times, and scrolling, never change the route. Those and the rules below are only tested.
 
 - In a field with typing that isn't yet entered, and in "Paste a list", Ctrl+Z and Ctrl+Shift+Z work
   on that text alone. Anywhere else they do what the Undo and Redo buttons do, and behind a menu or a
@@ -198,6 +198,9 @@ times never changes the route. Those and the rules below are only tested.
   Ctrl+Shift+Z still brings its typing back, until you leave it or press Ctrl+Z again.
 - If you last clicked or tabbed to the reports' tabs, anything under them, or the Trial crew or Event
   settings, no key adds or removes a track item. The replay's keys, Undo and Redo still work there.
+- A swipe that sets off up or down scrolls the page and does nothing else, wherever on the track it
+  begins. One that sets off sideways drags a marker or a grip, or scrubs the ruler. A pen counts as
+  a finger.
 
 ## The rules for speeds in mph
 

@@ -1,1 +1,1 @@
-.handle { cursor: ew-resize; touch-action: none; }
+.handle { cursor: ew-resize; touch-action: pan-y; }

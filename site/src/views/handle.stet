@@ -4,6 +4,7 @@ import ../rules/units { Distance, Km, shortest_step }
 import ../state/commands
 import ../state/document
 import ../state/editor
+import ./finger
 import ./scale { distance_across }
 import ./zoom
 
@@ -17,9 +18,15 @@ data Grab { client_x: F64, from: Km, at: Km, has_moved: Bool = false }
 pub view Handle(item: Item, children: view(), ...button) {
   var grab: Grab? = none
 
-  fn pick_up(event: PointerEvent) {
-    if event.button != 0 { return }
+  // Where a finger came down. It picks nothing up until it's known not to be scrolling.
+  var touch: PointerEvent? = none
 
+  fn press(event: PointerEvent) {
+    if event.button != 0 { return }
+    if finger.may_scroll(event) { @touch = event } else { pick_up(event) }
+  }
+
+  fn pick_up(event: PointerEvent) {
     // A finger doesn't take the focus, and a field only saves its entry when the focus leaves.
     Window.focus("handle-{item.lane.name}-{item.index}")
     at = document.rally.place_of(item)
@@ -27,6 +34,13 @@ pub view Handle(item: Item, children: view(), ...button) {
   }
 
   fn follow(event: PointerEvent) {
+    if @touch is some(start) {
+      heading = finger.heading(start, event)
+      if heading == :sideways { pick_up(start) }
+      if heading != :unclear { @touch = none }
+      return
+    }
+
     held = @grab else return
 
     // An edit made meanwhile can give this index to another item, which is then at another place.
@@ -44,11 +58,15 @@ pub view Handle(item: Item, children: view(), ...button) {
     }
   }
 
-  fn put_down() {
+  fn put_down(event: PointerEvent) {
+    // A flick may have had only the move that picked the item up, and a tap has had none.
+    if finger.may_scroll(event) { follow(event) }
+    if @touch.take() is not none { pick_up(event) }
     if @grab.take() is not none { document.keep_preview() }
   }
 
   fn put_back() {
+    @touch = none
     if @grab.take() is not none { document.discard_preview() }
   }
 
@@ -58,9 +76,9 @@ pub view Handle(item: Item, children: view(), ...button) {
     aria-pressed={editor.selected == item}
     on.click={editor.select(item)}
     on.dblclick={event.stop_propagation()}
-    on.pointerdown={pick_up(event)}
+    on.pointerdown={press(event)}
     on.pointermove={follow(event)}
-    on.pointerup={put_down()}
+    on.pointerup={put_down(event)}
     on.pointercancel={put_back()}
     on.keydown={nudge(item, event)}
     ...

@@ -25,7 +25,7 @@
   font-size: 0.7rem;
 }
 
-.ruler .lane-body { cursor: ew-resize; touch-action: none; }
+.ruler .lane-body { cursor: ew-resize; touch-action: pan-y; }
 
 .overlay {
   position: absolute;

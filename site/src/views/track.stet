@@ -7,6 +7,7 @@ import ../state/document
 import ../state/editor
 import ../state/playback
 import ./charts { LatenessChart, SpeedChart }
+import ./finger
 import ./lanes { LaneItems }
 import ./scale { km_under, percent, round_step }
 import ./scene { Scene }
@@ -40,9 +41,17 @@ view Overlay() {
 
 view Ruler() {
   var is_held = false
+
+  // Where a finger came down, until it's known whether it's scrolling.
+  var touch: PointerEvent? = none
   live step = round_step(document.length.units, 16 * zoom.factor)
 
   fn scrub(event: PointerEvent) {
+    if @touch is some(start) and finger.heading(start, event) != :unclear {
+      @is_held = finger.heading(start, event) == :sideways
+      @touch = none
+    }
+
     if @is_held { playback.go_to_distance(km_under(event.client_x)) }
   }
 
@@ -53,12 +62,15 @@ view Ruler() {
       id="ruler"
       on.mount={spacing.watch_ruler(element)}
       on.pointerdown={
-        @is_held = event.button == 0
+        if finger.may_scroll(event) { @touch = event } else { @is_held = event.button == 0 }
         scrub(event)
       }
       on.pointermove={scrub(event)}
-      on.pointerup={@is_held = false}
-      on.pointercancel={@is_held = false}
+      on.pointerup={
+        if @touch.take() is not none { playback.go_to_distance(km_under(event.client_x)) }
+        @is_held = false
+      }
+      on.pointercancel={(@is_held, @touch) = (false, none)}
     >
       for units in 0..=document.length.units by @step {
         km = F64(Km.units(units))
