@@ -3,9 +3,13 @@ import ../helpers {
   crowded_rally, enter, mph_rally, night_rally, open_rally, simple_rally, the_day,
 }
 import ../rules/clock_time { read_time }
+import ../rules/crew { Crew }
 import ../rules/rally { Item, Rally }
+import ../rules/route { Route, Stop }
 import ../rules/sample { sample_rally }
 import ../rules/starts { Entrant, StartList }
+import ../rules/units { Speed }
+import ../rules/zones { Zones }
 
 with test_tabs
 
@@ -274,6 +278,39 @@ test "the sample is in km/h, and its advice in mph keeps to the village's limit 
     and rows(tab)[0].starts_with("1.90 to 2.90 | 65 |")
   tab.click("Speedometer in mph")
   expect advised_speeds(tab) == ["40", "24", "37", "40"]
+  expect not tab.has_text(css(".sheets"), no_gain)
+}
+
+const no_gain = "No gain at this speed"
+
+// The crew loses 20 seconds at 1 km, and has only the room between the average and a limit of 40.
+fn village_rally(average: Speed) -> Rally {
+  route = Route { length: 10, averages: Zones(average), limits: Zones(40) }
+  crew = Crew { top_speed: 65, delays: [Stop { at: 1, seconds: 20 }] }
+  var rally = Rally("Village", route, crew: crew)
+  rally.set_speedometer_in_mph(true)
+  rally
+}
+
+test "a row says so if its mph gains nothing, on screen, on a phone and on paper" {
+  tab = open_rally(village_rally(39))
+  tab.click("Catch-up")
+  for (width, is_printing) in [(1280, false), (390, false), (700, true)] {
+    tab.resize(width, 1000)
+    tab.set_printing(is_printing)
+    expect rows(tab) == ["1.00 to 9.67 | 24 | 40 | 20.0 s | 0.0 s | {no_gain}"]
+    expect tab.has_text(css("article:first-of-type p"), "seconds and totals are for the exact km/h")
+    expect not tab.overflows_horizontally(css("html, article:first-of-type .figures"))
+  }
+}
+
+test "24 mph gains on an average of 38.6 but not of 38.7, and km/h always gains" {
+  (average, is_said) = each((Speed(38.7), true), (Speed(38.6), false))
+  tab = open_rally(village_rally(average))
+  tab.click("Catch-up")
+  expect tab.has_text(css(".sheets"), no_gain) == is_said
+  tab.click("Speedometer in mph")
+  expect not tab.has_text(css(".sheets"), no_gain) and not tab.has_text(css(".sheets"), "exact")
 }
 
 const long_name = "The Forty-Second International Winter Regularity Trial of the Alps, Day Two"
