@@ -110,7 +110,7 @@ fn expect_to_open(rally: Rally) {
   expect road_book(route, controls).rows.last()?.get(1) == "{route.length}"
   expect Replay(route, crew, legs).crew_at(F64(route.length)).activity == :finished
   expect timetables(rally.starts, controls)[0].rows.size == rally.starts.cars
-  for row in advice_sheet(advise(route, crew)).rows {
+  for row in advice_sheet(route, advise(route, crew)).rows {
     expect row[1].to_float() is some(speed) and row[2].to_float() is some(limit) and speed <= limit
   }
 }

@@ -66,7 +66,7 @@ pub fn totals_text(totals: Totals) -> Text {
   "{both} The odometer's error is the cause: the crew hurries when they're less late than they believe."
 }
 
-pub fn advice_sheet(plan: [Advice], in_mph: Bool = false) -> Sheet {
+pub fn advice_sheet(route: Route, plan: [Advice], in_mph: Bool = false) -> Sheet {
   var rows = List<List<Text>>()
   for advice in plan {
     rows.push([

@@ -78,6 +78,17 @@ fn dial_reading(row: Row) -> Int {
   legal.min_by(mph => (F64(mph) * 1.609344 - F64(row.speed)).abs()) else panic("0 is legal")
 }
 
+// Races a car that holds the figure on the dial against one that holds the averages.
+fn remark_on(route: Route, from: Int, to: Int, mph: Int) -> Text {
+  hours_ahead = List.filled_by(to - from, step => {
+    0.01 / F64(speed_on(route.averages, from + step)) - 0.01 / (F64(mph) * 1.609344)
+  })
+
+  var total = 0.0
+  for hours in hours_ahead { total += hours }
+  if total > 0.0 { "" } else { "No gain at this speed" }
+}
+
 fn zones_from(first: Speed, others: [(Step, Choice)]) -> Zones {
   zones_of(first, others.map(((step, choice)) => (Km.units(step), speeds[choice])))
 }
@@ -118,16 +129,19 @@ test "the advice, the crew's times and their two totals agree with driving step 
   }
 
   rows = run_by_steps(route, Crew { ..crew, follows_advice: true }).rows
-  expect advice_sheet(advise(route, crew)).rows.map(row => row.join(" | ")) == rows.map(row => {
-    place = "{Km.units(row.from)} to {Km.units(row.to)}"
-    "{place} | {format.speed(row.speed)} | {format.speed(row.limit)} | {in_seconds(row.won)} | {in_seconds(row.left)}"
-  })
-
-  expect advice_sheet(advise(route, crew), in_mph: true).rows.map(row => row.join(" | "))
+  expect advice_sheet(route, advise(route, crew)).rows.map(row => row.join(" | "))
     == rows.map(row => {
       place = "{Km.units(row.from)} to {Km.units(row.to)}"
-      "{place} | {dial_reading(row)} | {format.speed(row.limit)} | {in_seconds(row.won)} | {in_seconds(row.left)}"
+      "{place} | {format.speed(row.speed)} | {format.speed(row.limit)} | {in_seconds(row.won)} | {in_seconds(row.left)}"
     })
+
+  in_mph = advice_sheet(route, advise(route, crew), in_mph: true).rows
+  expect in_mph.map(row => row[5..].join(""))
+    == rows.map(row => remark_on(route, row.from, row.to, dial_reading(row)))
+  expect in_mph.map(row => row[..5].join(" | ")) == rows.map(row => {
+    place = "{Km.units(row.from)} to {Km.units(row.to)}"
+    "{place} | {dial_reading(row)} | {format.speed(row.limit)} | {in_seconds(row.won)} | {in_seconds(row.left)}"
+  })
 
   arrivals = run_by_steps(route, crew).arrivals
   controls = controls_of(route)
@@ -148,4 +162,34 @@ test "the advice, the crew's times and their two totals agree with driving step 
   // The odometer is never blamed if it's true.
   true_totals = totals_of(route, Crew { ..crew, odometer_error: 0 }, scoring)
   expect not totals_text(true_totals).contains("odometer")
+}
+
+// 24 mph is 38.6 km/h and 25 is 40.2, so a row often gains in one zone and loses in the next.
+type Close = Int where 0 <= it <= 40
+
+fn close_speed(tenths: Close) -> Speed { Speed.units(370 + tenths) }
+
+test "a row says that there's no gain just when its mph is no quicker than the averages" (
+  first_average: Close,
+  averages: List<(Step, Close)>,
+  limit: Close,
+  pauses: List<(Step, Brief)>,
+  delay: (Step, Brief),
+  odometer_error: OdometerError,
+) {
+  others = averages.map(((step, tenths)) => (Km.units(step), close_speed(tenths)))
+  route = Route {
+    length: Km.units(road_steps),
+    averages: zones_of(close_speed(first_average), others),
+    limits: Zones(close_speed(40 - limit)),
+    pauses: stops_from(pauses),
+  }
+
+  plan = advise(route, Crew { odometer_error, delays: stops_from([delay]) })
+  for index, row in advice_sheet(route, plan, in_mph: true).rows {
+    mph = row[1].to_int() else panic("it's a whole number")
+    expect row[5..].join("") == remark_on(route, plan[index].from.units, plan[index].to.units, mph)
+  }
+
+  expect advice_sheet(route, plan).rows.all(row => row.size == 5)
 }

@@ -34,7 +34,11 @@ var is_for_all_controls = true
 live shown: List<Sheet> = match @report {
   :score => [sheets.score_sheet(document.scores, document.scoring)]
   :catch_up => [
-    sheets.advice_sheet(document.advice, in_mph: document.rally.speedometer_in_mph),
+    sheets.advice_sheet(
+      document.rally.route,
+      document.advice,
+      in_mph: document.rally.speedometer_in_mph,
+    ),
     sheets.room_sheet(document.stretches, document.rally.crew.top_speed),
   ]
   :road_book => [sheets.road_book(document.rally.route, document.controls)]
