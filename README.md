@@ -14,12 +14,6 @@ only been tried in Chromium.
     stet prove          # proves the claims
     stet release        # writes the site to site/dist
 
-## An open question
-
-**Should advice in mph ever be rounded up past the limit?** The owner asked for the nearest whole
-mph, but SPEC.md says that advice never exceeds the limit, and 25 mph is 40.2 km/h. The limit wins
-for now, so flat out in a 40 limit is 24 mph, and in an 80 limit it's 49.
-
 ## Using it
 
 - **Lay out the route.** Drag a brass grip to trim a zone, or a marker to move it. The arrow keys
@@ -91,11 +85,13 @@ proved that:
 
 - A row's figure in mph is within the limit all along the row.
 - Rounding a speed for the advice gives the nearest whole mph that's within the limit.
+- The check behind "No gain at this speed" is exact. It compares a row's figure in mph with driving
+  the set averages along that row 10 m at a time.
 - The switch leaves the route, the trial crew, the starts, the scoring and the day's entries alone.
 
 It's only tested that the speed that's rounded is the row's own, and that the report, the chart and
-the dashboard each show that figure. So is the rounding of "Holding" and "Held back to". "Wins back"
-and the totals are for the exact speed in km/h, so a crew that holds the whole mph can do worse.
+the dashboard each show that figure. So are the rounding of "Holding" and "Held back to", and that
+the report puts "No gain at this speed" on just the rows that fail that check.
 
 **The Catch-up report's two totals are the scores with and without the advice.** It's proved that:
 
@@ -212,11 +208,13 @@ times, and scrolling, never change the route. Those and the rules below are only
 - A mile is 1.609344 km. A speed is the nearest whole mph to the true one, with no allowance for the
   odometer's error.
 - Advice whose nearest mph would be over the limit is 1 mph lower, alike in the report, on the chart
-  and in "Catching up at". It may still be rounded up past the top speed. "Holding" and "Held back
+  and in "Catching up at". So flat out in a 40 limit is 24 mph. It may still be rounded up past the top speed. "Holding" and "Held back
   to" aren't advice, so they're always the nearest, which is 25 mph in a 40 limit.
-- The trial crew still drives the exact speed in km/h, and "Wins back" goes by that. A real crew that
-  holds the whole mph wins back more or less than that, and may even lose time if the average is
-  within 1 mph of the advised speed.
+- The trial crew still drives the exact speed in km/h. The report's seconds and totals go by that,
+  and it says so. A real crew that holds the whole mph wins back more or less.
+- A row says "No gain at this speed" exactly when holding its mph figure throughout is no quicker
+  than the set averages over that row, leaving out stops and the odometer's error. That's in a column
+  of notes, which is only there if some row needs it, and never in km/h.
 
 ## The rules for the real crews
 

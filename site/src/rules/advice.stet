@@ -1,14 +1,19 @@
 // Where a late crew should hurry, and how fast, to be back on time as soon as they legally can.
 import ./crew { Crew, Leg, along_stretch, drive, is_driven }
 import ./crew_model { late_arriving, late_leaving, spare_in_step, ticks_stopped }
-import ./exact_time { ExactTime, Fraction, rounds_to, ticks_per_second }
+import ./exact_time { ExactTime, Fraction, rounds_to, ticks_in, ticks_per_second }
 import ./format
-import ./mph { excess, legal_mph }
+import ./mph { excess, legal_mph, mm_per_mile }
 import ./route { Route }
 import ./stretches { Stretch, is_legal }
-import ./units { Km, Speed }
+import ./timing { seconds_per_step }
+import ./units { Km, Speed, shortest_step }
+import ./zones { Zones }
 
 part proofs/rows
+
+// Ten meters take this many seconds at a millimeter an hour.
+const seconds_per_step_at_a_mm = 36_000_000
 
 pub data Advice {
   from: Km,
@@ -26,6 +31,37 @@ pub fn Advice.mph(self) -> Int { legal_mph(@speed, @limit) }
 // The speed as it's written for the crew, without its unit.
 pub fn Advice.figure(self, in_mph: Bool) -> Text {
   if in_mph { "{@mph()}" } else { format.speed(@speed) }
+}
+
+// The time that it takes to drive at the set averages, ten meters at a time and with no stops.
+pub spec fn ticks_at_averages(averages: Zones, from: Km, to: Km) -> Int {
+  if to <= from { return 0 }
+  last: Km = to - shortest_step
+  ticks_at_averages(averages, from, last) + ticks_in(360, averages.speed_at(last).units)
+}
+
+// Whether holding the figure in mph all along the row is quicker than holding the set averages.
+pub fn Advice.gains_in_mph(self, averages: Zones) -> Bool {
+  require @from < @to
+
+  // An hour has 3600 seconds, a step is 10,000 mm, and a mile is 1,609,344.
+  spec step_in_mph = ticks_in(3600 * 10_000, @mph() * 1_609_344)
+  claim result
+    == ((@to.units - @from.units) * step_in_mph < ticks_at_averages(averages, @from, @to))
+
+  var at_averages = ExactTime(0), at = @from
+  while at < @to {
+    invariant @from <= at <= @to and at_averages.ticks() == ticks_at_averages(averages, @from, at)
+
+    end: Km = min(averages.end_of(averages.index_at(at), @to), @to)
+    proof along_zone(averages, @from, at, end)
+    at_averages = at_averages.plus((end - at).units * seconds_per_step, averages.speed_at(at).units)
+    at = end
+  }
+
+  steps = (@to - @from).units
+  in_mph = ExactTime(0).plus(steps * seconds_per_step_at_a_mm, @mph() * mm_per_mile)
+  at_averages.minus(in_mph).is_positive()
 }
 
 // Whether hurrying here would win a late crew any time.

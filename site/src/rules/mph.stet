@@ -2,7 +2,7 @@
 import ./format
 import ./units { Speed }
 
-const mm_per_mile = 1_609_344
+pub const mm_per_mile = 1_609_344
 const mm_per_tenth_of_km = 100_000
 
 pub fn nearest_mph(km_per_hour: F64) -> Int {

@@ -21,6 +21,9 @@ pub data Sheet {
 
   // This column says what each row is about, and can wrap. Those after it are figures.
   words_column: Size = 0,
+
+  // The last column has words too, and can wrap.
+  has_remarks: Bool = false,
 }
 
 pub fn score_sheet(scores: [Score], scoring: Scoring) -> Sheet {
@@ -67,8 +70,10 @@ pub fn totals_text(totals: Totals) -> Text {
 }
 
 pub fn advice_sheet(route: Route, plan: [Advice], in_mph: Bool = false) -> Sheet {
+  is_futile = plan.map(advice => in_mph and not advice.gains_in_mph(route.averages))
+  has_remarks = is_futile.has(true)
   var rows = List<List<Text>>()
-  for advice in plan {
+  for index, advice in plan {
     rows.push([
       "{advice.from} to {advice.to}",
       advice.figure(in_mph),
@@ -76,6 +81,10 @@ pub fn advice_sheet(route: Route, plan: [Advice], in_mph: Bool = false) -> Sheet
       "{advice.regained.to_float().to_fixed(1)} s",
       "{advice.left.to_float().to_fixed(1)} s",
     ])
+
+    if has_remarks {
+      rows[index].push(if is_futile[index] { "No gain at this speed" } else { "" })
+    }
   }
 
   (drive_at, limit, unit) = if in_mph {
@@ -84,16 +93,20 @@ pub fn advice_sheet(route: Route, plan: [Advice], in_mph: Bool = false) -> Sheet
     ("Drive at", "Limit", "in km/h")
   }
 
-  Sheet {
-    title: "Advice for the trial crew",
-    headings: ["km", drive_at, limit, "Wins back", "Left to win"],
-    rows,
-    note: if plan.is_empty() {
-      "The crew has no lost time that it can win back. Try adding a delay."
-    } else {
-      "These are true speeds, {unit}. A crew can't see its odometer's error, so that isn't won back."
-    },
+  var headings: List<Text> = ["km", drive_at, limit, "Wins back", "Left to win"]
+  if has_remarks { headings.push("Note") }
+
+  var note: Text = if plan.is_empty() {
+    "The crew has no lost time that it can win back. Try adding a delay."
+  } else {
+    "These are true speeds, {unit}. A crew can't see its odometer's error, so that isn't won back."
   }
+
+  if in_mph {
+    note += " This report's seconds and totals are for the exact km/h."
+  }
+
+  Sheet { title: "Advice for the trial crew", headings, rows, note, has_remarks }
 }
 
 pub fn room_sheet(stretches: [Stretch], top_speed: Speed) -> Sheet {

@@ -124,11 +124,12 @@ fn characters_across(sheet: Sheet) -> Int {
 view SheetTable(sheet: Sheet) {
   live columns = sheet.headings.map(heading => {
     column = sheet.headings.find(heading) else panic("it's one of them")
+    is_remark = sheet.has_remarks and column == sheet.headings.size - 1
     data_table.column(
       heading,
       heading,
-      numeric: column > sheet.words_column,
-      cell_class: if column == sheet.words_column { "wrap" } else { none },
+      numeric: column > sheet.words_column and not is_remark,
+      cell_class: if column == sheet.words_column or is_remark { "wrap" } else { none },
       has_data: false,
     )
   })

@@ -160,3 +160,17 @@ proof fn plan_joined(
     }
   }
 }
+
+// Along one zone, every step takes as long as the first.
+proof fn along_zone(averages: Zones, from: Km, start: Km, to: Km) {
+  require from <= start <= to
+  require every at: Km {
+    if start <= at < to { averages.speed_at(at) == averages.speed_at(start) }
+  }
+
+  claim ticks_at_averages(averages, from, to)
+    == ticks_at_averages(averages, from, start)
+      + (to.units - start.units) * ticks_in(360, averages.speed_at(start).units)
+
+  if start < to { along_zone(averages, from, start, to - shortest_step) }
+}
