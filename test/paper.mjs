@@ -60,6 +60,22 @@ try {
   await open(42, [], { starts: { cars: 60 } });
   await showReport("Results");
   assert.equal(await countPages(), 2);
+
+  // With 15 controls they're still one table on two pages, even if one is cancelled.
+  const cars = Array.from({ length: 60 }, (_, index) => index + 1);
+  const places = cars.slice(0, 14);
+  const entrants = cars.map((car) => [car, { crew: "Ann Byrne / Bo Novak" }]);
+  const marks = [...places, 16].map((km) => [km, cars.map((car) => [car, "missed"])]);
+  for (const cancelled of [[], [3]]) {
+    const scoring = { missed_cost: 150, cancelled };
+    await open(16, places, { starts: { cars: 60 }, scoring, entrants, marks });
+    await showReport("Results");
+    const titles = () => [...document.querySelectorAll("article h2")].map((h2) => h2.textContent);
+    assert.deepEqual(await inPage(titles), ["Results"]);
+    assert.equal(await countPages(), 2);
+    const note = await inPage(() => document.querySelector("article p").textContent);
+    assert.equal(note.includes("CP 3 is cancelled"), cancelled.length > 0);
+  }
 } finally {
   await close();
 }
