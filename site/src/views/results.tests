@@ -1,5 +1,5 @@
 import test_tabs { BrowserTab, css, open_tab }
-import ../helpers { enter, entered_in_full, crowded_rally, open_rally, the_day }
+import ../helpers { enter, entered_in_full, crowded_places, crowded_rally, open_rally, the_day }
 import ../rules/rally { Rally }
 
 with test_tabs
@@ -132,4 +132,17 @@ test "the printed results of 60 cars at 15 controls are whole, and within the wi
     == List.filled_by(14, index => "CP {index + 1}") + ["Finish"]
   totals = List.filled_by(60, index => "{15 * (worst - 59 + index)}")
   expect tab.texts(css("article:last-of-type tbody td:last-child:not(:first-child)")) == totals
+}
+
+test "15 controls are one table within the width of A4, however many are cancelled" {
+  set_time_limit(120s)
+  count = each(1, 7, 14)
+  var rally = entered_in_full(crowded_rally(), 999)
+  for at in crowded_places[14 - count..] { rally.set_cancelled(at, true) }
+  tab = open_rally(rally)
+  tab.click("Results")
+  tab.resize(700, 1000)
+  tab.set_printing(true)
+  expect tab.count(css("article")) == 1 and tab.texts(css("thead th"))[16] == "CP 14 ×"
+  expect not tab.overflows_horizontally(css("html, article, .figures, th, th *, td, td *"))
 }
