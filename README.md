@@ -36,8 +36,9 @@ only been tried in Chromium.
   cars. Correct it, or press Escape. A refused or half-typed time is still there, with the focus,
   when you come back from another tab or window. Moving on by Tab or a click drops it, with a
   warning. Actual starts, which work in the same way, and retirements go under Crews.
-- **Print the Results.** 15 controls fit across A4 if none has points of over three digits. Those
-  that don't fit go on in another table, which has each car's place and total again.
+- **Print the Results.** 15 controls fit across A4 if none has points of over three digits, whether
+  or not any are cancelled. Those that don't fit go on in another table, which has each car's place
+  and total again.
 
 The browser keeps one rally, and Save and Open keep others as files. An entry is saved when you
 press Enter or leave its field or the page, and Escape drops one for the selected item. Help lists
@@ -238,8 +239,9 @@ times, and scrolling, never change the route. Those and the rules below are only
 - Entries and cancelling stay with their control when it's moved, renamed or renumbered. A checkpoint
   that has an entry can't be removed, even if it's cancelled. Nor can a car be cut off that has an
   entry, a crew's name or an actual start, or is retired.
-- In the results, "–" is a missing entry or place, and "×" a cancelled control. A retired car keeps
-  its points so far, and is still on the marshals' sheets.
+- In the results, "–" is a missing entry or place, and "×" a cancelled control. Its heading says
+  "cancelled", or has "×" if the table has no room for the word, and the note above names it.
+- A retired car keeps its points so far, and is still on the marshals' sheets.
 - Each marshal's sheet begins a new page, and nothing that's printed with it gives an ideal time.
 - A file from before there were entries opens with nothing entered.
 

@@ -29,6 +29,20 @@ fn PointsColumn.width(self) -> Int {
   1 + max(3, texts.map(text => text.char_count()).max() else panic("there's a heading"))
 }
 
+// A cancelled control's heading has the word in place of its cross, if the table has room for that.
+fn headings_of(columns: [PointsColumn]) -> List<Text> {
+  in_full = columns.map(column => {
+    PointsColumn { ..column, heading: column.heading.replace("×", "cancelled") }
+  })
+
+  has_room = in_full.sum(column => column.width()) <= characters_per_sheet
+  if has_room {
+    in_full.map(column => column.heading)
+  } else {
+    columns.map(column => column.heading)
+  }
+}
+
 // Controls that don't fit go on in another table, which has each car's place and total again.
 pub fn results_sheets(rally: Rally, controls: [Control]) -> List<Sheet> {
   results = results_of(rally, controls)
@@ -38,7 +52,7 @@ pub fn results_sheets(rally: Rally, controls: [Control]) -> List<Sheet> {
       cells = results.map(standing => or_gap(standing.card.points[index]))
       PointsColumn { heading: control.label, cells }
     } else {
-      PointsColumn { heading: "{control.label} cancelled", cells: results.map(_ => "×") }
+      PointsColumn { heading: "{control.label} ×", cells: results.map(_ => "×") }
     }
 
     if column.width() > room {
@@ -54,7 +68,7 @@ pub fn results_sheets(rally: Rally, controls: [Control]) -> List<Sheet> {
   note = results_note(rally, controls, results)
   List.filled_by(groups.size, index => Sheet {
     title: if groups.size == 1 { title } else { "{title}, part {index + 1} of {groups.size}" },
-    headings: ["Place", "Car", "Crew"] + groups[index].map(column => column.heading) + ["Total"],
+    headings: ["Place", "Car", "Crew"] + headings_of(groups[index]) + ["Total"],
     rows: List.filled_by(results.size, row => {
       results_row(rally, results[row], groups[index].map(column => column.cells[row]))
     }),
