@@ -86,8 +86,8 @@ proved that:
 
 - A row's figure in mph is within the limit all along the row.
 - Rounding a speed for the advice gives the nearest whole mph that's within the limit.
-- The check behind "No gain at this speed" is exact. It compares a row's figure in mph with driving
-  the set averages along that row 10 m at a time.
+- The check behind "No gain at this speed" finds a gain exactly when holding a row's figure in mph
+  is quicker than driving the set averages along that row, 10 m at a time.
 - The switch leaves the route, the trial crew, the starts, the scoring and the day's entries alone.
 
 It's only tested that the speed that's rounded is the row's own, and that the report, the chart and
@@ -198,6 +198,8 @@ times, and scrolling, never change the route. Those and the rules below are only
 - A swipe that sets off up or down scrolls the page and does nothing else, wherever on the track it
   begins. One that sets off sideways drags a marker or a grip, or scrubs the ruler. A pen counts as
   a finger.
+- Turning the mouse's wheel over a number's field doesn't step the number. It leaves the field, which
+  enters anything that was typed there.
 
 ## The rules for speeds in mph
 
@@ -209,8 +211,9 @@ times, and scrolling, never change the route. Those and the rules below are only
 - A mile is 1.609344 km. A speed is the nearest whole mph to the true one, with no allowance for the
   odometer's error.
 - Advice whose nearest mph would be over the limit is 1 mph lower, alike in the report, on the chart
-  and in "Catching up at". So flat out in a 40 limit is 24 mph. It may still be rounded up past the top speed. "Holding" and "Held back
-  to" aren't advice, so they're always the nearest, which is 25 mph in a 40 limit.
+  and in "Catching up at". So flat out in a 40 limit is 24 mph. It may still be rounded up past the
+  top speed. "Holding" and "Held back to" aren't advice, so they're always the nearest, which is
+  25 mph in a 40 limit.
 - The trial crew still drives the exact speed in km/h. The report's seconds and totals go by that,
   and it says so. A real crew that holds the whole mph wins back more or less.
 - A row says "No gain at this speed" exactly when holding its mph figure throughout is no quicker
