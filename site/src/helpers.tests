@@ -134,6 +134,12 @@ pub fn enter(tab: BrowserTab, field: Str, text: Str) {
   tab.press("enter")
 }
 
+pub fn cancel_control(tab: BrowserTab, control: Str) {
+  tab.click("Times")
+  tab.type("Control", control)
+  tab.click("This control is cancelled")
+}
+
 // An entry that the field accepts, and that the simple rally doesn't have.
 pub fn entry_for(field: Str) -> Text {
   match field {

@@ -60,22 +60,27 @@ export async function waitFor(selector) {
   while (!(await inPage((wanted) => !!document.querySelector(wanted), selector))) await sleep(50);
 }
 
-// Opens a rally at 45 km/h in a new tab. `rest` has any other parts of its file.
-export async function open(length, places, rest = {}) {
+// The script runs in a new tab, before the page does.
+async function openAfter(source) {
   sessionId = undefined;
   const { targetId } = await send("Target.createTarget", { url: "about:blank" });
   ({ sessionId } = await send("Target.attachToTarget", { targetId, flatten: true }));
+  await send("Page.enable");
+  await send("Page.addScriptToEvaluateOnNewDocument", { source });
+  await send("Page.navigate", { url: `http://127.0.0.1:${server.address().port}/` });
+  await waitFor("article");
+}
 
+// Opens the page as on a first visit.
+export const openSample = () => openAfter("localStorage.clear()");
+
+// Opens a rally at 45 km/h. `rest` has any other parts of its file.
+export async function open(length, places, rest = {}) {
   const zones = (speed) => ({ list: [{ from: 0, speed }] });
   const checkpoints = places.map((at) => ({ at }));
   const route = { length, averages: zones(45), limits: zones(80), checkpoints };
   const rally = JSON.stringify({ name: "Spring Trial", route, ...rest });
-  await send("Page.enable");
-  await send("Page.addScriptToEvaluateOnNewDocument", {
-    source: `localStorage.setItem("rally", ${JSON.stringify(rally)})`,
-  });
-  await send("Page.navigate", { url: `http://127.0.0.1:${server.address().port}/` });
-  await waitFor("article");
+  await openAfter(`localStorage.setItem("rally", ${JSON.stringify(rally)})`);
 }
 
 export async function showReport(title) {

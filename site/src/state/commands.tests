@@ -19,6 +19,27 @@ test "the keys step between controls, add, remove and undo" {
   expect ideal_times(tab) == ["9:00", "3:20", "11:30"]
 }
 
+const sample_times: List<Text> = ["4:43", "10:02", "13:51", "18:53", "22:38"]
+
+test "A is refused where a speed zone begins, but L begins a limit there" {
+  tab = open_tab("/")
+  tab.type("Distance", "2.6")
+  tab.press("a")
+  expect tab.is_visible(
+    "A speed zone already begins there. Move the red line, or double-click where you want it."
+  )
+  expect tab.is_disabled("Undo") and ideal_times(tab) == sample_times
+  tab.press("l")
+  expect tab.is_visible("Speed limit 80 km/h from 2.60 km") and ideal_times(tab) == sample_times
+}
+
+test "D delays the trial crew at the red line, and moves no ideal time" {
+  tab = open_tab("/")
+  tab.type("Distance", "6")
+  tab.press("d")
+  expect tab.is_visible("30 s delay at 6.00 km") and ideal_times(tab) == sample_times
+}
+
 test "typing in a field runs no shortcut" {
   tab = open_rally()
   tab.click("20 s pause at 5.00 km")

@@ -1,6 +1,9 @@
 import test_tabs { BrowserTab, css, open_tab }
-import ../helpers { enter, entered_in_full, crowded_places, crowded_rally, open_rally, the_day }
+import ../helpers {
+  cancel_control, enter, entered_in_full, crowded_places, crowded_rally, open_rally, the_day,
+}
 import ../rules/rally { Rally }
+import ../rules/units { Km }
 
 with test_tabs
 
@@ -77,9 +80,7 @@ test "a cap limits a time's points, but not a missed control's" {
 
 test "a cancelled control is marked, and counts for nothing until it's restored" {
   tab = open_rally(the_day())
-  tab.click("Times")
-  tab.type("Control", "CP 2 (Stone bridge)")
-  tab.click("This control is cancelled")
+  cancel_control(tab, "CP 2 (Stone bridge)")
   expect results(tab)[1..6] == [
     "1 5 0 × 1 0 1 2",
     "2 3 1 × 0 3 2 6",
@@ -114,6 +115,24 @@ test "correcting the route rescores everyone at once" {
 test "a rally with nothing entered has its cars, and no trial crew, waiting" {
   expect results(open_rally())
     == ["Provisional results", "– 1 – – – 0", "– 2 – – – 0", "– 3 – – – 0"]
+}
+
+test "16 controls take two parts, and each says \"cancelled\" in full only if it has room" {
+  var rally = Rally.blank()
+  rally.move_finish(16)
+  for km in 1..=15 { _ = rally.add(:checkpoints, Km(km)) }
+  titles: List<Text> = ["Provisional results, part 1 of 2", "Provisional results, part 2 of 2"]
+  second_headings = css("article:last-of-type thead th")
+  tab = open_rally(rally)
+  tab.click("Results")
+  expect tab.texts(css("article h2")) == titles
+  expect tab.texts(second_headings) == ["Place", "Car", "Crew", "Finish", "Total"]
+
+  for control in ["CP 3", "Finish"] { cancel_control(tab, control) }
+  tab.click("Results")
+  expect tab.texts(css("article h2")) == titles
+  expect tab.texts(css("article:first-of-type thead th"))[5] == "CP 3 ×"
+  expect tab.texts(second_headings) == ["Place", "Car", "Crew", "Finish cancelled", "Total"]
 }
 
 test "the printed results of 60 cars at 15 controls are whole, and within the width of A4" {

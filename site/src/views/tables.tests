@@ -1,6 +1,6 @@
 import test_tabs { BrowserTab, css, open_tab }
 import ../helpers {
-  crowded_rally, enter, mph_rally, night_rally, open_rally, simple_rally, the_day,
+  cancel_control, crowded_rally, enter, mph_rally, night_rally, open_rally, simple_rally, the_day,
 }
 import ../rules/clock_time { read_time }
 import ../rules/crew { Crew }
@@ -211,6 +211,21 @@ test "a cancelled control costs the trial crew nothing, and is marked wherever t
   expect tab.texts(css("#points, #points + dd")) == ["56", "CP 2 cancelled"]
 }
 
+test "two cancelled controls are both named, in the reports and on the dashboard" {
+  tab = open_tab("/")
+  for control in ["CP 1 (Village pump)", "CP 3 (Chapel)"] { cancel_control(tab, control) }
+  both = "These are cancelled, and count for nothing: CP 1, CP 3."
+  tab.click("Score")
+  expect tab.is_visible("The trial crew loses 23 points")
+  tab.click("Catch-up")
+  expect totals(tab)
+    == "The trial crew loses 23 points following the advice, and 184 ignoring it. {both}"
+  tab.click("Results")
+  expect tab.has_text(css("article p"), both)
+  tab.type("Distance", "16")
+  expect tab.texts(css("#points, #points + dd")) == ["23", "CP 1, CP 3 cancelled"]
+}
+
 fn advised_speeds(tab: BrowserTab) -> List<Text> {
   tab.texts(css("article:first-of-type tbody td:nth-child(2)"))
 }
@@ -302,6 +317,18 @@ test "a row says so if its mph gains nothing, on screen, on a phone and on paper
     expect tab.has_text(css("article:first-of-type p"), "seconds and totals are for the exact km/h")
     expect not tab.overflows_horizontally(css("html, article:first-of-type .figures"))
   }
+}
+
+test "only the row that gains nothing has a note" {
+  var rally = village_rally(39)
+  rally.set_speed(rally.add(:limits, 2), 60)
+  tab = open_rally(rally)
+  tab.click("Catch-up")
+  expect advice_headings(tab).ends_with("Left to win | Note")
+  expect tab.texts(css("article:first-of-type tbody tr:has(td + td) td")) == [
+    "1.00 to 2.00", "24", "40", "2.3 s", "17.7 s", no_gain,
+    "2.00 to 2.55", "37", "60", "17.7 s", "0.0 s", "",
+  ]
 }
 
 test "24 mph gains on an average of 38.6 but not of 38.7, and km/h always gains" {

@@ -90,6 +90,21 @@ test "a cancelled control is marked so, and keeps its times" {
   expect row(tab, 1) == "09:09:59 | 3 s early | 3" and saved_rally(tab) == the_day()
 }
 
+test "a retired car is marked so and still scored, but the marshals aren't told" {
+  tab = open_tab("/")
+  tab.click("Crews")
+  enter(tab, "Crew of car 2", "Ann Lee")
+  tab.click("Car 2 has retired")
+  tab.click("Times")
+  enter(tab, "Time of car 2", "09:06:50")
+  expect tab.texts(css("tr:has(#mark-2) .crew")) == ["Ann Lee Retired"]
+  expect row(tab, 2) == "09:06:50 | 7 s late | 7"
+
+  tab.click("Marshals' sheets")
+  expect tab.texts(css("tbody tr")).count(line => line == "2 Ann Lee") == 5
+  expect not tab.texts(css(".sheets")).join("").lower_ascii().contains("retir")
+}
+
 fn title(tab: BrowserTab) -> Text { tab.texts(css("article h2")).join("") }
 
 test "times stay with their checkpoint, which stays chosen, as it's moved and renumbered" {
