@@ -1,17 +1,15 @@
 // The timing tables, which are all that's printed.
-import fields
 import icons { Icon }
-import extra/data_table
 import widgets/tabs
 import ../rules/controls { totals_of }
 import ../rules/day_sheets
 import ../rules/sheets { Sheet }
-import ../rules/starts { CarNumber }
 import ../rules/units { Km }
 import ../state/chosen
 import ../state/document
-import ./crews { Crews }
-import ./times { ControlChooser, Times }
+import ./reports/crews { Crews }
+import ./reports/figures { SheetTable }
+import ./reports/times { ControlChooser, Times }
 
 table Report | title: Str {
   score      | "Score"
@@ -65,12 +63,7 @@ pub view Tables() {
       </tabs.Tabs>
       <Tools/>
     </header>
-    <tabs.Panel
-      id="reports"
-      class="sheets"
-      class.marshals={@report == :marshals}
-      class.results={@report == :results}
-    >
+    <tabs.Panel id="reports" class="sheets">
       if @report == :catch_up {
         <p class="totals">
           {sheets.totals_text(
@@ -81,7 +74,13 @@ pub view Tables() {
       }
       if @report == :crews { <Crews/> }
       if @report == :times { <Times/> }
-      for index, sheet in @shown key (@report, index) { <SheetTable sheet={sheet}/> }
+      for index, sheet in @shown key (@report, index) {
+        <SheetTable
+          sheet={sheet}
+          class.marshals={@report == :marshals}
+          class.results={@report == :results}
+        />
+      }
     </tabs.Panel>
   </section>
 }
@@ -104,77 +103,4 @@ view Tools() {
     }
     <button class="primary" on.click={Window.print()}><Icon name={icons.printer}/>"Print"</button>
   </div>
-}
-
-data Line { number: Int }
-Line is fields.Fields
-
-// How many characters wide its columns are. The first can wrap, so only its heading counts.
-fn characters_across(sheet: Sheet) -> Int {
-  var widths = sheet.headings.map(heading => heading.char_count())
-  for row in sheet.rows {
-    for column in 1..row.size {
-      widths[column] = max(widths[column], row[column].char_count())
-    }
-  }
-
-  widths.sum()
-}
-
-view SheetTable(sheet: Sheet) {
-  live columns = sheet.headings.map(heading => {
-    column = sheet.headings.find(heading) else panic("it's one of them")
-    is_remark = sheet.has_remarks and column == sheet.headings.size - 1
-    data_table.column(
-      heading,
-      heading,
-      numeric: column > sheet.words_column and not is_remark,
-      cell_class: if column == sheet.words_column or is_remark { "wrap" } else { none },
-      has_data: false,
-    )
-  })
-
-  live lines = List.filled_by(sheet.rows.size, number => Line { number })
-  live table = data_table.table(@lines, line => "{line.number}", @columns, is_paged: false)
-
-  <article style.--characters={characters_across(sheet)} style.--columns={sheet.headings.size}>
-    <h2>{sheet.title}</h2>
-    <p class="muted">{sheet.note}</p>
-    <data_table.Table
-      table={@table}
-      label={sheet.title}
-      empty="Nothing to list."
-      cards={false}
-      class="figures"
-    >
-      view cell(line, heading) {
-        row = sheet.rows.get(line.number) else return
-        column = sheet.headings.find(heading) else return
-        {row[column]}
-      }
-    </data_table.Table>
-  </article>
-}
-
-// A row for each car, with fields to fill in.
-pub view CarTable(title: Str, note: Str, headings: List<Text>, cell: view(CarNumber, Text)) {
-  live columns = headings.map(heading => data_table.column(heading, heading, has_data: false))
-  live lines = List.filled_by(document.rally.starts.cars, number => Line { number })
-  live table = data_table.table(@lines, line => "{line.number}", @columns, is_paged: false)
-
-  <article class="cars">
-    <h2>{title}</h2>
-    <p class="muted">{note}</p>
-    <data_table.Table table={@table} label={title} cards={false} class="figures">
-      // Every row is drawn, in view or not, so that the next field is there for the very next key.
-      view body() {
-        for position in @table.shown key position {
-          row = @table.row_at(position) else continue
-          <data_table.TableRow table={@table} index={position} row={row}>
-            view cell(line, heading) { cell(line.number + 1, heading) }
-          </data_table.TableRow>
-        }
-      }
-    </data_table.Table>
-  </article>
 }

@@ -1,9 +1,9 @@
 import test_tabs { BrowserTab, css, open_tab }
-import ../helpers {
+import ../../helpers {
   cancel_control, enter, entered_in_full, crowded_places, crowded_rally, open_rally, the_day,
 }
-import ../rules/rally { Rally }
-import ../rules/units { Km }
+import ../../rules/rally { Rally }
+import ../../rules/units { Km }
 
 with test_tabs
 

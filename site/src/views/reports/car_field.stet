@@ -1,7 +1,7 @@
 // One of a column of fields, one for each car, which Enter and the arrow keys move among.
 import browser
-import ../rules/starts { CarNumber }
-import ../state/race_day { Column }
+import ../../rules/starts { CarNumber }
+import ../../state/race_day { Column }
 
 pub view CarField(column: Column, car: CarNumber, ...input) {
   // What's been typed and not yet entered. A refused text stays, with the focus, so that the times

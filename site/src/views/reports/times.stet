@@ -1,15 +1,15 @@
 // Where one control's times are entered.
 import widgets/toasts
-import ../rules/format
-import ../rules/pasting { read_list }
-import ../rules/penalties { penalty, seconds_late }
-import ../rules/sheets
-import ../rules/starts { CarNumber }
-import ../state/chosen
-import ../state/document
-import ../state/race_day
+import ../../rules/format
+import ../../rules/pasting { read_list }
+import ../../rules/penalties { penalty, seconds_late }
+import ../../rules/sheets
+import ../../rules/starts { CarNumber }
+import ../../state/chosen
+import ../../state/document
+import ../../state/race_day
 import ./car_field { CarField }
-import ./tables { CarTable }
+import ./figures { CarTable }
 
 const how_to = "Type 09:04:45, 090445 or missed, and press Enter for the next car."
 

@@ -1,5 +1,5 @@
 import test_tabs { css }
-import ../helpers { enter, open_rally, saved_rally, simple_rally }
+import ../../helpers { enter, open_rally, saved_rally, simple_rally }
 
 with test_tabs
 

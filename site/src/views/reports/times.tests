@@ -1,9 +1,9 @@
 import test_tabs { BrowserTab, css, open_tab }
 import time { TimeOfDay }
-import ../helpers { enter, open_rally, saved_rally, simple_rally, the_day, type_keys }
-import ../rules/rally { Rally }
-import ../rules/sample { sample_rally }
-import ../rules/starts { StartList }
+import ../../helpers { enter, open_rally, saved_rally, simple_rally, the_day, type_keys }
+import ../../rules/rally { Rally }
+import ../../rules/sample { sample_rally }
+import ../../rules/starts { StartList }
 
 with test_tabs
 

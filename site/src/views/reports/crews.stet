@@ -1,9 +1,9 @@
 // Each car's crew, its actual start, and whether it has retired.
-import ../rules/format
-import ../state/document
-import ../state/race_day
+import ../../rules/format
+import ../../state/document
+import ../../state/race_day
 import ./car_field { CarField }
-import ./tables { CarTable }
+import ./figures { CarTable }
 
 pub view Crews() {
   live starts = document.rally.starts

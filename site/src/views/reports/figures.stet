@@ -1,0 +1,82 @@
+// The two kinds of table that the reports are made of: one to read, and one to fill in.
+import fields
+import extra/data_table
+import ../../rules/sheets { Sheet }
+import ../../rules/starts { CarNumber }
+import ../../state/document
+
+data Line { number: Int }
+Line is fields.Fields
+
+// How many characters of room a sheet asks for. Of the first column only the heading counts, since
+// its cells either wrap or are just a car's number or place. Any other counts in full, even if it
+// could wrap.
+fn characters_across(sheet: Sheet) -> Int {
+  var widths = sheet.headings.map(heading => heading.char_count())
+  for row in sheet.rows {
+    for column in 1..row.size {
+      widths[column] = max(widths[column], row[column].char_count())
+    }
+  }
+
+  widths.sum()
+}
+
+// The classes "marshals" and "results" give it those reports' own layouts.
+pub view SheetTable(sheet: Sheet, ...article) {
+  live columns = sheet.headings.map(heading => {
+    column = sheet.headings.find(heading) else panic("it's one of them")
+    is_remark = sheet.has_remarks and column == sheet.headings.size - 1
+    data_table.column(
+      heading,
+      heading,
+      numeric: column > sheet.words_column and not is_remark,
+      cell_class: if column == sheet.words_column or is_remark { "wrap" } else { none },
+      has_data: false,
+    )
+  })
+
+  live lines = List.filled_by(sheet.rows.size, number => Line { number })
+  live table = data_table.table(@lines, line => "{line.number}", @columns, is_paged: false)
+
+  <article style.--characters={characters_across(sheet)} style.--columns={sheet.headings.size} ...>
+    <h2>{sheet.title}</h2>
+    <p class="muted">{sheet.note}</p>
+    <data_table.Table
+      table={@table}
+      label={sheet.title}
+      empty="Nothing to list."
+      cards={false}
+      class="figures"
+    >
+      view cell(line, heading) {
+        row = sheet.rows.get(line.number) else return
+        column = sheet.headings.find(heading) else return
+        {row[column]}
+      }
+    </data_table.Table>
+  </article>
+}
+
+// A row for each car, with fields to fill in.
+pub view CarTable(title: Str, note: Str, headings: List<Text>, cell: view(CarNumber, Text)) {
+  live columns = headings.map(heading => data_table.column(heading, heading, has_data: false))
+  live lines = List.filled_by(document.rally.starts.cars, number => Line { number })
+  live table = data_table.table(@lines, line => "{line.number}", @columns, is_paged: false)
+
+  <article class="cars">
+    <h2>{title}</h2>
+    <p class="muted">{note}</p>
+    <data_table.Table table={@table} label={title} cards={false} class="figures">
+      // Every row is drawn, in view or not, so that the next field is there for the very next key.
+      view body() {
+        for position in @table.shown key position {
+          row = @table.row_at(position) else continue
+          <data_table.TableRow table={@table} index={position} row={row}>
+            view cell(line, heading) { cell(line.number + 1, heading) }
+          </data_table.TableRow>
+        }
+      }
+    </data_table.Table>
+  </article>
+}
