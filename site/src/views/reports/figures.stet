@@ -59,10 +59,17 @@ pub view SheetTable(sheet: Sheet, ...article) {
 }
 
 // A row for each car, with fields to fill in.
-pub view CarTable(title: Str, note: Str, headings: List<Text>, cell: view(CarNumber, Text)) {
-  live columns = headings.map(heading => data_table.column(heading, heading, has_data: false))
+pub view CarTable<C: Equal + Owned + Copy>(
+  title: Str,
+  note: Str,
+  columns: [C],
+  heading_of: fn(C) -> Text,
+  cell: view(CarNumber, C),
+) {
+  live headings = columns.map(heading_of)
+  live drawn = @headings.map(heading => data_table.column(heading, heading, has_data: false))
   live lines = List.filled_by(document.rally.starts.cars, number => Line { number })
-  live table = data_table.table(@lines, line => "{line.number}", @columns, is_paged: false)
+  live table = data_table.table(@lines, line => "{line.number}", @drawn, is_paged: false)
 
   <article class="cars">
     <h2>{title}</h2>
@@ -73,7 +80,10 @@ pub view CarTable(title: Str, note: Str, headings: List<Text>, cell: view(CarNum
         for position in @table.shown key position {
           row = @table.row_at(position) else continue
           <data_table.TableRow table={@table} index={position} row={row}>
-            view cell(line, heading) { cell(line.number + 1, heading) }
+            view cell(line, heading) {
+              index = @headings.find(heading) else panic("it's one of them")
+              cell(line.number + 1, columns[index])
+            }
           </data_table.TableRow>
         }
       }

@@ -13,6 +13,14 @@ import ./figures { CarTable }
 
 const how_to = "Type 09:04:45, 090445 or missed, and press Enter for the next car."
 
+table Column | heading: Str {
+  car        | "Car"
+  crew       | "Crew"
+  time       | "Time"
+  error      | "Error"
+  points     | "Points"
+}
+
 live counts = document.scoring.counts(chosen.control.at)
 
 pub view Times() {
@@ -20,15 +28,16 @@ pub view Times() {
     key={chosen.checkpoint}
     title={sheets.title_of(chosen.control)}
     note={if @counts { how_to } else { sheets.cancelled_text([chosen.control.label]) }}
-    headings={["Car", "Crew", "Time", "Error", "Points"]}
+    columns={Column.all}
+    heading_of={column => column.heading}
   >
-    view cell(car, heading) {
-      match heading {
-        "Car" => "{car}"
-        "Crew" => <Crew car={car}/>
-        "Time" => <CarField column={:mark} car={car} aria-label="Time of car {car}"/>
-        "Error" => <span class="error">{error_of(car)}</span>
-        else => <span class="points">{points_of(car)}</span>
+    view cell(car, column) {
+      match column {
+        :car => "{car}"
+        :crew => <Crew car={car}/>
+        :time => <CarField column={:mark} car={car} aria-label="Time of car {car}"/>
+        :error => <span class="error">{error_of(car)}</span>
+        :points => <span class="points">{points_of(car)}</span>
       }
     }
   </CarTable>
