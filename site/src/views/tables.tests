@@ -8,7 +8,7 @@ import ../rules/rally { Item, Rally }
 import ../rules/route { Route, Stop }
 import ../rules/sample { sample_rally }
 import ../rules/starts { Entrant, StartList }
-import ../rules/units { Speed }
+import ../rules/units { Km, Speed }
 import ../rules/zones { Zones }
 
 with test_tabs
@@ -114,6 +114,22 @@ test "the pace table ends at the finish, whatever its step" {
   expect rows(tab).size == 8
   tab.type("Distance between rows", "Every 5.00 km")
   expect rows(tab) == ["5.00 | 7:40 | 5.10", "8.00 | 11:00 | 8.16"]
+}
+
+test "a report's tools are as they were left, after a look at another" {
+  (title, tool, choice) = each(
+    ("Pace table", "Distance between rows", "Every 5.00 km"),
+    ("Marshals' sheets", "Sheets", "One control"),
+  )
+
+  tab = open_rally()
+  tab.click(title)
+  at_first = tab.texts(css(".sheets"))
+  tab.type(tool, choice)
+  chosen = tab.texts(css(".sheets"))
+  tab.click("Score")
+  tab.click(title)
+  expect chosen != at_first and tab.texts(css(".sheets")) == chosen
 }
 
 test "a printout has the rally's name and every row, and none of the editor" {

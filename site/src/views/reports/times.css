@@ -1,6 +1,5 @@
 aside { flex: 0 1 17rem; gap: 0.9rem; padding: 0; }
 textarea { min-height: 8rem; max-height: 22rem; }
-select { width: auto; max-width: 15rem; }
 .crew { white-space: normal; overflow-wrap: anywhere; }
 
 /* These keep their room while they're empty, so that the fields don't shift as times come in. */

@@ -9,7 +9,9 @@ import ../../state/chosen
 import ../../state/document
 import ../../state/race_day
 import ./car_field { CarField }
+import ./control_chooser { ControlChooser }
 import ./figures { CarTable }
+import ./frame { Frame }
 
 const how_to = "Type 09:04:45, 090445 or missed, and press Enter for the next car."
 
@@ -24,35 +26,38 @@ table Column | heading: Str {
 live counts = document.scoring.counts(chosen.control.at)
 
 pub view Times() {
-  <CarTable
-    key={chosen.checkpoint}
-    title={sheets.title_of(chosen.control)}
-    note={if @counts { how_to } else { sheets.cancelled_text([chosen.control.label]) }}
-    columns={Column.all}
-    heading_of={column => column.heading}
-  >
-    view cell(car, column) {
-      match column {
-        :car => "{car}"
-        :crew => <Crew car={car}/>
-        :time => <CarField column={:mark} car={car} aria-label="Time of car {car}"/>
-        :error => <span class="error">{error_of(car)}</span>
-        :points => <span class="points">{points_of(car)}</span>
+  <Frame>
+    view tools() { <ControlChooser/> }
+    <CarTable
+      key={chosen.checkpoint}
+      title={sheets.title_of(chosen.control)}
+      note={if @counts { how_to } else { sheets.cancelled_text([chosen.control.label]) }}
+      columns={Column.all}
+      heading_of={column => column.heading}
+    >
+      view cell(car, column) {
+        match column {
+          :car => "{car}"
+          :crew => <Crew car={car}/>
+          :time => <CarField column={:mark} car={car} aria-label="Time of car {car}"/>
+          :error => <span class="error">{error_of(car)}</span>
+          :points => <span class="points">{points_of(car)}</span>
+        }
       }
-    }
-  </CarTable>
-  <aside class="settings screen-only">
-    <label>
-      <input
-        type="checkbox"
-        role="switch"
-        checked={not @counts}
-        on.change={document.change(rally => rally.set_cancelled(chosen.control.at, checked))}
-      />
-      "This control is cancelled"
-    </label>
-    <PasteForm/>
-  </aside>
+    </CarTable>
+    <aside class="settings screen-only">
+      <label>
+        <input
+          type="checkbox"
+          role="switch"
+          checked={not @counts}
+          on.change={document.change(rally => rally.set_cancelled(chosen.control.at, checked))}
+        />
+        "This control is cancelled"
+      </label>
+      <PasteForm/>
+    </aside>
+  </Frame>
 }
 
 view PasteForm() {
@@ -102,17 +107,4 @@ fn error_of(car: CarNumber) -> Text {
 fn points_of(car: CarNumber) -> Text {
   points = penalty(document.rally, car, chosen.control) else return ""
   if @counts { "{points}" } else { "cancelled" }
-}
-
-pub view ControlChooser() {
-  <select
-    id="control"
-    aria-label="Control"
-    value={chosen.control.at}
-    on.change={chosen.choose(value)}
-  >
-    for control in document.controls key control.label {
-      <option value="{control.at}">{sheets.with_name(control.label, control.name)}</option>
-    }
-  </select>
 }

@@ -1,0 +1,1 @@
+select { max-width: 15rem; }
