@@ -7,8 +7,8 @@ type Digits = Int where 0 <= it < 4
 fn points_columns(tables: [Sheet]) -> List<(Text, Text)> {
   var columns = List<(Text, Text)>()
   for sheet in tables {
-    for column in 3..sheet.headings.size - 1 {
-      columns.push((sheet.headings[column], sheet.rows[0][column]))
+    for column in sheet.columns[3..sheet.columns.size - 1] {
+      columns.push((column.heading, column.cells[0]))
     }
   }
 

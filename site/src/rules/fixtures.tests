@@ -1,7 +1,8 @@
-// Short ways for tests to write a route.
+// Short ways for tests to write a route, and to read a sheet.
 import time { TimeOfDay }
 import ./marks { Mark }
 import ./route { Route, Stop }
+import ./sheets { Sheet }
 import ./units { Km, Seconds }
 import ./zones { Zones }
 
@@ -16,4 +17,8 @@ pub fn route_of(length: Km, averages: Zones, pauses: [(Km, Seconds)] = []) -> Ro
 // The time that's some seconds after a midnight.
 pub fn mark_at(seconds: Int) -> Mark {
   :time(TimeOfDay.from_ms_since_midnight(seconds.floor_mod(86_400) * 1000))
+}
+
+pub fn rows_of(sheet: Sheet) -> List<List<Text>> {
+  List.filled_by(sheet.row_count(), row => sheet.columns.map(column => column.cells[row]))
 }

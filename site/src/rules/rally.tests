@@ -2,7 +2,7 @@ import json
 import ./advice { advise }
 import ./controls { controls_of, scores_of }
 import ./crew { drive }
-import ./fixtures { mark_at }
+import ./fixtures { mark_at, rows_of }
 import ./reading { read_rally }
 import ./replay { Replay }
 import ./sample { sample_rally }
@@ -105,12 +105,12 @@ test "a saved rally can't have anything at its finish, or a checkpoint at its st
 fn expect_to_open(rally: Rally) {
   (route, crew) = (rally.route, rally.crew)
   (controls, legs) = (controls_of(route), drive(route, crew))
-  expect score_sheet(scores_of(controls, legs), rally.scoring).rows.size
+  expect rows_of(score_sheet(scores_of(controls, legs), rally.scoring)).size
     == route.checkpoints.size + 1
-  expect road_book(route, controls).rows.last()?.get(1) == "{route.length}"
+  expect rows_of(road_book(route, controls)).last()?.get(1) == "{route.length}"
   expect Replay(route, crew, legs).crew_at(F64(route.length)).activity == :finished
-  expect timetables(rally.starts, controls)[0].rows.size == rally.starts.cars
-  for row in advice_sheet(route, advise(route, crew)).rows {
+  expect rows_of(timetables(rally.starts, controls)[0]).size == rally.starts.cars
+  for row in rows_of(advice_sheet(route, advise(route, crew))) {
     expect row[1].to_float() is some(speed) and row[2].to_float() is some(limit) and speed <= limit
   }
 }

@@ -1,4 +1,4 @@
-// The timing tables, as rows of text that can be shown, printed or saved.
+// The timing tables, as columns of text that can be shown, printed or saved.
 import ./advice { Advice }
 import ./controls { Control, Score, Totals, total_points }
 import ./crew { Crew }
@@ -13,36 +13,36 @@ import ./units { Km, Speed }
 // Any more wouldn't fit across a sheet of paper.
 const controls_per_sheet = 7
 
-pub data Sheet {
-  title: Text,
-  headings: List<Text>,
-  rows: List<List<Text>>,
-  note: Text,
+// Words can wrap, and figures line up on the right. Labels do neither.
+pub type Kind = labels | words | figures
 
-  // This column says what each row is about, and can wrap. Those after it are figures.
-  words_column: Size = 0,
+pub data Column { kind: Kind, heading: Text, cells: List<Text> }
 
-  // The last column has words too, and can wrap.
-  has_remarks: Bool = false,
+pub fn Column.new(kind: Kind, heading: Str, take cells: List<Text>) -> Column {
+  Column { kind, heading, cells }
 }
 
+pub data Sheet { title: Text, columns: List<Column>, note: Text }
+  where columns.size > 0 and columns.all(column => column.cells.size == columns[0].cells.size)
+
+pub fn Sheet.row_count(self) -> Size { @columns[0].cells.size }
+
 pub fn score_sheet(scores: [Score], scoring: Scoring) -> Sheet {
-  var rows = List<List<Text>>()
-  for score in scores {
-    rows.push([
-      with_name(score.control.label, score.control.name),
-      "{score.control.at}",
-      format.duration(score.control.ideal),
-      format.duration(score.clocked),
-      format.lateness(score.seconds_late()),
-      if scoring.counts(score.control.at) { "{score.points(scoring)}" } else { "cancelled" },
-    ])
-  }
+  controls = scores.map(score => score.control)
+  points = scores.map(score => {
+    if scoring.counts(score.control.at) { "{score.points(scoring)}" } else { "cancelled" }
+  })
 
   Sheet {
     title: "The trial crew loses {total_points(scores, scoring).with_noun("point", "points")}",
-    headings: ["Control", "km", "Ideal time", "Trial crew", "Error", "Points"],
-    rows,
+    columns: [
+      Column(:words, "Control", controls.map(control => with_name(control.label, control.name))),
+      Column(:figures, "km", controls.map(control => "{control.at}")),
+      Column(:figures, "Ideal time", controls.map(control => format.duration(control.ideal))),
+      Column(:figures, "Trial crew", scores.map(score => format.duration(score.clocked))),
+      Column(:figures, "Error", scores.map(score => format.lateness(score.seconds_late()))),
+      Column(:figures, "Points", points),
+    ],
     note: "{cost_of_a_second(scoring)} Times run from the car's own start.",
   }
 }
@@ -70,82 +70,94 @@ pub fn totals_text(totals: Totals) -> Text {
 }
 
 pub fn advice_sheet(route: Route, plan: [Advice], in_mph: Bool = false) -> Sheet {
-  is_futile = plan.map(advice => in_mph and not advice.gains_in_mph(route.averages))
-  has_remarks = is_futile.has(true)
-  var rows = List<List<Text>>()
-  for index, advice in plan {
-    rows.push([
-      "{advice.from} to {advice.to}",
-      advice.figure(in_mph),
-      format.speed(advice.limit),
-      "{advice.regained.to_float().to_fixed(1)} s",
-      "{advice.left.to_float().to_fixed(1)} s",
-    ])
-
-    if has_remarks {
-      rows[index].push(if is_futile[index] { "No gain at this speed" } else { "" })
+  title = "Advice for the trial crew"
+  speeds = plan.map(advice => advice.figure(in_mph))
+  if in_mph {
+    Sheet {
+      title,
+      columns: advice_columns(plan, Column(:figures, "Drive at (mph)", speeds), "Limit (km/h)")
+        + no_gain_notes(route, plan),
+      note: advice_note(plan, "to the nearest mph that's within the limit")
+        + " This report's seconds and totals are for the exact km/h.",
+    }
+  } else {
+    Sheet {
+      title,
+      columns: advice_columns(plan, Column(:figures, "Drive at", speeds), "Limit"),
+      note: advice_note(plan, "in km/h"),
     }
   }
+}
 
-  (drive_at, limit, unit) = if in_mph {
-    ("Drive at (mph)", "Limit (km/h)", "to the nearest mph that's within the limit")
-  } else {
-    ("Drive at", "Limit", "in km/h")
+fn advice_columns(plan: [Advice], take speeds: Column, limit_heading: Str) -> List<Column> {
+  [
+    Column(:words, "km", plan.map(advice => "{advice.from} to {advice.to}")),
+    speeds,
+    Column(:figures, limit_heading, plan.map(advice => format.speed(advice.limit))),
+    Column(:figures, "Wins back", plan.map(advice => "{advice.regained.to_float().to_fixed(1)} s")),
+    Column(:figures, "Left to win", plan.map(advice => "{advice.left.to_float().to_fixed(1)} s")),
+  ]
+}
+
+// There's no such column if every row's mph gains time.
+fn no_gain_notes(route: Route, plan: [Advice]) -> List<Column> {
+  notes: List<Text> = plan.map(advice => {
+    if advice.gains_in_mph(route.averages) { "" } else { "No gain at this speed" }
+  })
+
+  if notes.all(note => note.is_empty()) { [] } else { [Column(:words, "Note", notes)] }
+}
+
+fn advice_note(plan: [Advice], unit: Str) -> Text {
+  if plan.is_empty() {
+    return "The crew has no lost time that it can win back. Try adding a delay."
   }
 
-  var headings: List<Text> = ["km", drive_at, limit, "Wins back", "Left to win"]
-  if has_remarks { headings.push("Note") }
-
-  var note: Text = if plan.is_empty() {
-    "The crew has no lost time that it can win back. Try adding a delay."
-  } else {
-    "These are true speeds, {unit}. A crew can't see its odometer's error, so that isn't won back."
-  }
-
-  if in_mph {
-    note += " This report's seconds and totals are for the exact km/h."
-  }
-
-  Sheet { title: "Advice for the trial crew", headings, rows, note, has_remarks }
+  "These are true speeds, {unit}. A crew can't see its odometer's error, so that isn't won back."
 }
 
 pub fn room_sheet(stretches: [Stretch], top_speed: Speed) -> Sheet {
-  var rows = List<List<Text>>()
-  for stretch in stretches {
+  gains = stretches.map(stretch => {
     spare = stretch.spare_seconds(top_speed)
     amount = "{spare.abs().to_fixed(1)} s"
-    rows.push([
-      "{stretch.from} to {stretch.to}",
-      format.speed(stretch.average),
-      format.speed(stretch.limit),
-      if spare > 0.0 { amount } else if spare < 0.0 { "loses {amount}" } else { "none" },
-    ])
-  }
+    if spare > 0.0 { amount } else if spare < 0.0 { "loses {amount}" } else { "none" }
+  })
 
   Sheet {
     title: "Where any crew could catch up",
-    headings: ["km", "Average", "Limit", "Time to gain"],
-    rows,
+    columns: [
+      Column(:words, "km", stretches.map(stretch => "{stretch.from} to {stretch.to}")),
+      Column(:figures, "Average", stretches.map(stretch => format.speed(stretch.average))),
+      Column(:figures, "Limit", stretches.map(stretch => format.speed(stretch.limit))),
+      Column(:figures, "Time to gain", gains),
+    ],
     note: "The most that's possible within the limit, in a car that does {format.speed(top_speed)} km/h.",
   }
 }
 
 pub fn road_book(route: Route, controls: [Control]) -> Sheet {
   landmarks = route.pauses.map(pause => pause.at) + controls.map(control => control.at)
-  var rows: List<List<Text>> = [road_book_row(route, controls, 0, 0)]
-  for stretch in stretches_of(route, cuts: landmarks) {
-    rows.push(road_book_row(route, controls, stretch.from, stretch.to))
-  }
+  stretches = stretches_of(route, cuts: landmarks)
+  places: List<Km> = [Km(0)] + stretches.map(stretch => stretch.to)
+  intervals: List<Km> = [Km(0)] + stretches.map(stretch => Km(stretch.to - stretch.from))
 
   Sheet {
     title: "Road book",
-    headings: ["Instruction", "Total km", "Interval km", "Ideal time"],
-    rows,
+    columns: [
+      Column(:words, "Instruction", places.map(at => instruction(route, controls, at))),
+      Column(:figures, "Total km", places.map(at => "{at}")),
+      Column(:figures, "Interval km", intervals.map(interval => "{interval}")),
+      ideal_times(route, places),
+    ],
     note: "Each time is when a car arrives, before any pause at that place.",
   }
 }
 
-fn road_book_row(route: Route, controls: [Control], previous: Km, at: Km) -> List<Text> {
+fn ideal_times(route: Route, places: [Km]) -> Column {
+  Column(:figures, "Ideal time", places.map(at => format.duration(ideal_seconds(route, at))))
+}
+
+fn instruction(route: Route, controls: [Control], at: Km) -> Text {
   var steps = List<Text>()
   if at == 0 { steps.push("Start") }
   for control in controls {
@@ -164,7 +176,7 @@ fn road_book_row(route: Route, controls: [Control], previous: Km, at: Km) -> Lis
     if zone.from == at { steps.push("Limit {format.speed(zone.speed)}") }
   }
 
-  [steps.join(" · "), "{at}", "{at - previous}", format.duration(ideal_seconds(route, at))]
+  steps.join(" · ")
 }
 
 pub fn timetables(starts: StartList, controls: [Control]) -> List<Sheet> {
@@ -174,37 +186,35 @@ pub fn timetables(starts: StartList, controls: [Control]) -> List<Sheet> {
 }
 
 fn timetable(starts: StartList, controls: [Control]) -> Sheet {
-  var rows = List<List<Text>>()
-  for car in 1..=starts.cars {
-    start = starts.start_of(car)
-    var row: List<Text> = ["{car}", format.clock(starts.first_start, start)]
-    row += controls.map(control => format.clock(starts.first_start, start + control.ideal))
-    rows.push(row)
-  }
+  var columns: List<Column> = [
+    Column(:words, "Car", starts.numbers().map(car => "{car}")),
+    times_of_day(starts, "Start", 0),
+  ]
 
-  var headings: List<Text> = ["Car", "Start"]
-  headings += controls.map(control => control.label)
-  places = controls.map(title_of)
-  Sheet { title: "When each car is due", headings, rows, note: places.join(" · ") }
+  columns += controls.map(control => times_of_day(starts, control.label, control.ideal))
+  Sheet { title: "When each car is due", columns, note: controls.map(title_of).join(" · ") }
+}
+
+// What the clock shows when each car has been running for some seconds.
+fn times_of_day(starts: StartList, heading: Str, seconds: Int) -> Column {
+  times = starts.numbers().map(car => starts.start_of(car) + seconds)
+  Column(:figures, heading, times.map(time => format.clock(starts.first_start, time)))
 }
 
 pub fn pace_table(route: Route, crew: Crew, step: Km) -> Sheet {
   require step > 0
 
-  var rows = List<List<Text>>()
-  for count in 1..=route.length.units.ceil_div(step.units) {
-    at: Km = min(step * count, route.length)
-    rows.push([
-      "{at}",
-      format.duration(ideal_seconds(route, at)),
-      crew.odometer_reading(F64(at)).to_fixed(2),
-    ])
-  }
+  count = route.length.units.ceil_div(step.units)
+  places: List<Km> = List.filled_by(count, index => min(step * (index + 1), route.length))
+  readings = places.map(at => crew.odometer_reading(F64(at)).to_fixed(2))
 
   Sheet {
     title: "Pace table",
-    headings: ["km", "Ideal time", "Trial odometer"],
-    rows,
+    columns: [
+      Column(:words, "km", places.map(at => "{at}")),
+      ideal_times(route, places),
+      Column(:figures, "Trial odometer", readings),
+    ],
     note: "A crew that reaches each odometer reading at its ideal time cancels the odometer's error.",
   }
 }

@@ -3,7 +3,7 @@
 import ./advice { advise }
 import ./controls { controls_of, scores_of, totals_of }
 import ./crew { OdometerError, drive }
-import ./fixtures { stops_of }
+import ./fixtures { rows_of, stops_of }
 import ./route { Checkpoint, Stop }
 import ./scoring { Points }
 import ./zones { Zones, zones_of }
@@ -129,13 +129,13 @@ test "the advice, the crew's times and their two totals agree with driving step 
   }
 
   rows = run_by_steps(route, Crew { ..crew, follows_advice: true }).rows
-  expect advice_sheet(route, advise(route, crew)).rows.map(row => row.join(" | "))
+  expect rows_of(advice_sheet(route, advise(route, crew))).map(row => row.join(" | "))
     == rows.map(row => {
       place = "{Km.units(row.from)} to {Km.units(row.to)}"
       "{place} | {format.speed(row.speed)} | {format.speed(row.limit)} | {in_seconds(row.won)} | {in_seconds(row.left)}"
     })
 
-  in_mph = advice_sheet(route, advise(route, crew), in_mph: true).rows
+  in_mph = rows_of(advice_sheet(route, advise(route, crew), in_mph: true))
   expect in_mph.map(row => row[5..].join(""))
     == rows.map(row => remark_on(route, row.from, row.to, dial_reading(row)))
   expect in_mph.map(row => row[..5].join(" | ")) == rows.map(row => {
@@ -145,7 +145,7 @@ test "the advice, the crew's times and their two totals agree with driving step 
 
   arrivals = run_by_steps(route, crew).arrivals
   controls = controls_of(route)
-  expect score_sheet(scores_of(controls, drive(route, crew)), scoring).rows.map(row => row[3])
+  expect rows_of(score_sheet(scores_of(controls, drive(route, crew)), scoring)).map(row => row[3])
     == controls.map(control => { format.duration(to_second(arrivals[control.at.units])) })
 
   points = [true, false].map(follows => {
@@ -186,10 +186,10 @@ test "a row says that there's no gain just when its mph is no quicker than the a
   }
 
   plan = advise(route, Crew { odometer_error, delays: stops_from([delay]) })
-  for index, row in advice_sheet(route, plan, in_mph: true).rows {
+  for index, row in rows_of(advice_sheet(route, plan, in_mph: true)) {
     mph = row[1].to_int() else panic("it's a whole number")
     expect row[5..].join("") == remark_on(route, plan[index].from.units, plan[index].to.units, mph)
   }
 
-  expect advice_sheet(route, plan).rows.all(row => row.size == 5)
+  expect rows_of(advice_sheet(route, plan)).all(row => row.size == 5)
 }

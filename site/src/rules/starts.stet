@@ -16,6 +16,8 @@ pub data StartList is Json {
   trial_car: CarNumber = 3,
 } where trial_car <= cars
 
+pub fn StartList.numbers(self) -> List<CarNumber> { List.filled_by(@cars, index => index + 1) }
+
 // The seconds from the first car's start to this one's.
 pub fn StartList.start_of(self, car: Int) -> Int { (car - 1) * @interval }
 

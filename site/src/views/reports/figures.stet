@@ -12,34 +12,35 @@ Line is fields.Fields
 // its cells either wrap or are just a car's number or place. Any other counts in full, even if it
 // could wrap.
 fn characters_across(sheet: Sheet) -> Int {
-  var widths = sheet.headings.map(heading => heading.char_count())
-  for row in sheet.rows {
-    for column in 1..row.size {
-      widths[column] = max(widths[column], row[column].char_count())
+  var across = 0
+  for index, column in sheet.columns {
+    var width = column.heading.char_count()
+    if index > 0 {
+      for cell in column.cells { width = max(width, cell.char_count()) }
     }
+
+    across += width
   }
 
-  widths.sum()
+  across
 }
 
 // The classes "marshals" and "results" give it those reports' own layouts.
 pub view SheetTable(sheet: Sheet, ...article) {
-  live columns = sheet.headings.map(heading => {
-    column = sheet.headings.find(heading) else panic("it's one of them")
-    is_remark = sheet.has_remarks and column == sheet.headings.size - 1
-    data_table.column(
-      heading,
-      heading,
-      numeric: column > sheet.words_column and not is_remark,
-      cell_class: if column == sheet.words_column or is_remark { "wrap" } else { none },
+  live columns = sheet.columns.map(
+    column => data_table.column(
+      column.heading,
+      column.heading,
+      numeric: column.kind == :figures,
+      cell_class: if column.kind == :words { "wrap" } else { none },
       has_data: false,
     )
-  })
+  )
 
-  live lines = List.filled_by(sheet.rows.size, number => Line { number })
+  live lines = List.filled_by(sheet.row_count(), number => Line { number })
   live table = data_table.table(@lines, line => "{line.number}", @columns, is_paged: false)
 
-  <article style.--characters={characters_across(sheet)} style.--columns={sheet.headings.size} ...>
+  <article style.--characters={characters_across(sheet)} style.--columns={sheet.columns.size} ...>
     <h2>{sheet.title}</h2>
     <p class="muted">{sheet.note}</p>
     <data_table.Table
@@ -50,9 +51,9 @@ pub view SheetTable(sheet: Sheet, ...article) {
       class="figures"
     >
       view cell(line, heading) {
-        row = sheet.rows.get(line.number) else return
-        column = sheet.headings.find(heading) else return
-        {row[column]}
+        column = sheet.columns.first_where(column => column.heading == heading) else return
+        text = column.cells.get(line.number) else return
+        {text}
       }
     </data_table.Table>
   </article>
