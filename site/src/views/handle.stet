@@ -4,7 +4,7 @@ import ../rules/units { Distance, Km, shortest_step }
 import ../state/commands
 import ../state/document
 import ../state/editor
-import ./finger
+import ./gesture { Gesture, Step, may_scroll }
 import ./scale { distance_across }
 import ./zoom
 
@@ -17,13 +17,14 @@ data Grab { client_x: F64, from: Km, at: Km, has_moved: Bool = false }
 
 pub view Handle(item: Item, children: view(), ...button) {
   var grab: Grab? = none
+  var pointer = Gesture()
 
-  // Where a finger came down. It picks nothing up until it's known not to be scrolling.
-  var touch: PointerEvent? = none
-
-  fn press(event: PointerEvent) {
-    if event.button != 0 { return }
-    if finger.may_scroll(event) { @touch = event } else { pick_up(event) }
+  fn respond(step: Step, event: PointerEvent) {
+    match step {
+      :nothing => {}
+      :takes_hold(at) => pick_up(at)
+      :moves => follow(event)
+    }
   }
 
   fn pick_up(event: PointerEvent) {
@@ -34,13 +35,6 @@ pub view Handle(item: Item, children: view(), ...button) {
   }
 
   fn follow(event: PointerEvent) {
-    if @touch is some(start) {
-      heading = finger.heading(start, event)
-      if heading == :sideways { pick_up(start) }
-      if heading != :unclear { @touch = none }
-      return
-    }
-
     held = @grab else return
 
     // An edit made meanwhile can give this index to another item, which is then at another place.
@@ -59,14 +53,14 @@ pub view Handle(item: Item, children: view(), ...button) {
   }
 
   fn put_down(event: PointerEvent) {
-    // A flick may have had only the move that picked the item up, and a tap has had none.
-    if finger.may_scroll(event) { follow(event) }
-    if @touch.take() is not none { pick_up(event) }
+    // A flick may have had only the move that picked the item up, so its end counts as another.
+    if may_scroll(event) { respond(@pointer.move(event), event) }
+    respond(@pointer.lift(event), event)
     if @grab.take() is not none { document.keep_preview() }
   }
 
   fn put_back() {
-    @touch = none
+    @pointer.cancel()
     if @grab.take() is not none { document.discard_preview() }
   }
 
@@ -76,8 +70,8 @@ pub view Handle(item: Item, children: view(), ...button) {
     aria-pressed={editor.selected == item}
     on.click={editor.select(item)}
     on.dblclick={event.stop_propagation()}
-    on.pointerdown={press(event)}
-    on.pointermove={follow(event)}
+    on.pointerdown={if event.button == 0 { respond(@pointer.press(event), event) }}
+    on.pointermove={respond(@pointer.move(event), event)}
     on.pointerup={put_down(event)}
     on.pointercancel={put_back()}
     on.keydown={nudge(item, event)}

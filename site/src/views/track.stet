@@ -7,7 +7,7 @@ import ../state/document
 import ../state/editor
 import ../state/playback
 import ./charts { LatenessChart, SpeedChart }
-import ./finger
+import ./gesture { Gesture, Step }
 import ./lanes { LaneItems }
 import ./scale { km_under, percent, round_step }
 import ./scene { Scene }
@@ -40,19 +40,13 @@ view Overlay() {
 }
 
 view Ruler() {
-  var is_held = false
-
-  // Where a finger came down, until it's known whether it's scrolling.
-  var touch: PointerEvent? = none
+  var pointer = Gesture()
   live step = round_step(document.length.units, 16 * zoom.factor)
 
-  fn scrub(event: PointerEvent) {
-    if @touch is some(start) and finger.heading(start, event) != :unclear {
-      @is_held = finger.heading(start, event) == :sideways
-      @touch = none
+  fn scrub(latest: Step, event: PointerEvent) {
+    if latest is :takes_hold(_) or @pointer.is_held {
+      playback.go_to_distance(km_under(event.client_x))
     }
-
-    if @is_held { playback.go_to_distance(km_under(event.client_x)) }
   }
 
   <div class="lane ruler">
@@ -61,16 +55,10 @@ view Ruler() {
       class="lane-body"
       id="ruler"
       on.mount={spacing.watch_ruler(element)}
-      on.pointerdown={
-        if finger.may_scroll(event) { @touch = event } else { @is_held = event.button == 0 }
-        scrub(event)
-      }
-      on.pointermove={scrub(event)}
-      on.pointerup={
-        if @touch.take() is not none { playback.go_to_distance(km_under(event.client_x)) }
-        @is_held = false
-      }
-      on.pointercancel={(@is_held, @touch) = (false, none)}
+      on.pointerdown={scrub(@pointer.press(event), event)}
+      on.pointermove={scrub(@pointer.move(event), event)}
+      on.pointerup={scrub(@pointer.lift(event), event)}
+      on.pointercancel={@pointer.cancel()}
     >
       for units in 0..=document.length.units by @step {
         km = F64(Km.units(units))
