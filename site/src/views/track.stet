@@ -7,7 +7,7 @@ import ../state/document
 import ../state/editor
 import ../state/playback
 import ./charts { LatenessChart, SpeedChart }
-import ./gesture { Gesture, Step }
+import ./gesture { Gesture }
 import ./lanes { LaneItems }
 import ./scale { km_under, percent, round_step }
 import ./scene { Scene }
@@ -43,10 +43,11 @@ view Ruler() {
   var pointer = Gesture()
   live step = round_step(document.length.units, 16 * zoom.factor)
 
-  fn scrub(latest: Step, event: PointerEvent) {
-    if latest is :takes_hold(_) or @pointer.is_held {
-      playback.go_to_distance(km_under(event.client_x))
-    }
+  fn scrub(event: PointerEvent) { playback.go_to_distance(km_under(event.client_x)) }
+
+  fn follow(event: PointerEvent) {
+    _ = @pointer.move(event)
+    if @pointer.is_held { scrub(event) }
   }
 
   <div class="lane ruler">
@@ -55,9 +56,12 @@ view Ruler() {
       class="lane-body"
       id="ruler"
       on.mount={spacing.watch_ruler(element)}
-      on.pointerdown={scrub(@pointer.press(event), event)}
-      on.pointermove={scrub(@pointer.move(event), event)}
-      on.pointerup={scrub(@pointer.lift(event), event)}
+      on.pointerdown={
+        _ = @pointer.press(event)
+        follow(event)
+      }
+      on.pointermove={follow(event)}
+      on.pointerup={if @pointer.lift(event) is :takes_hold(_) { scrub(event) }}
       on.pointercancel={@pointer.cancel()}
     >
       for units in 0..=document.length.units by @step {
