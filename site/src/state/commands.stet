@@ -3,7 +3,7 @@ import browser
 import page
 import widgets/shortcuts { Command }
 import ../rules/rally { Lane }
-import ./document { Direction }
+import ./document
 import ./editor
 import ./playback
 import ./typing
@@ -50,20 +50,26 @@ pub fn is_popup_open() -> Bool { page.exists("[role=menu], dialog[open]") }
 
 pub fn press(event: KeyEvent) {
   if is_popup_open() { return }
+  typing.redo_on_ctrl_y(event)
+  if @listener.press(as_shortcut(event), allowed_here()) is some(chosen) { run(chosen) }
+}
 
-  // Ctrl+Y is the browser's other key for redoing what's typed.
-  if event.ctrl and event.key == "y" and typing.retrace(:forward) { return event.prevent_default() }
-
-  // The key that a Mac calls Delete is Backspace to the browser. Undo and Redo work in a field too.
-  pressed = KeyEvent {
+// The key that a Mac calls Delete is Backspace to the browser. And the listener would leave Ctrl+Z
+// to a field, so it isn't told that it's in one.
+fn as_shortcut(event: KeyEvent) -> KeyEvent {
+  KeyEvent {
     ..event,
     key: if event.key == "Backspace" { "Delete" } else { event.key },
     in_text_field: event.in_text_field and not (event.ctrl or event.meta),
   }
+}
 
+fn allowed_here() -> List<Command<Action>> {
   may_edit = not (@was_off_track or is_off_track(browser.document.active_element))
-  allowed = all.filter(command => may_edit or command.id is not :add(_) | :remove)
-  chosen = @listener.press(pressed, allowed) else return
+  all.filter(command => may_edit or command.id is not :add(_) | :remove)
+}
+
+fn run(chosen: Action) {
   match chosen {
     :play => playback.play_or_pause()
     :previous_control => playback.go_to_previous_control()
@@ -71,11 +77,9 @@ pub fn press(event: KeyEvent) {
     :add(lane) => editor.add(lane, playback.place)
     :remove => if editor.selected is some(item) { editor.remove(item) }
     :deselect => editor.deselect()
-    :undo => retrace(:back)
-    :redo => retrace(:forward)
-  }
-}
 
-fn retrace(direction: Direction) {
-  if not typing.retrace(direction) { document.retrace(direction) }
+    // What's being typed comes first, and then the rally's edits.
+    :undo => if not typing.try_undo() { document.undo_edit() }
+    :redo => if not typing.try_redo() { document.redo_edit() }
+  }
 }

@@ -81,15 +81,17 @@ fn store(latest: Rally) {
   unread.refresh()
 }
 
-pub type Direction = back | forward
+pub fn undo_edit() { restore(restored => @history.undo(edit restored)) }
 
-pub fn retrace(direction: Direction) {
+pub fn redo_edit() { restore(restored => @history.redo(edit restored)) }
+
+// `step` returns false if the history goes no further. During a drag, this only calls that off.
+fn restore(step: fn(edit Rally) -> Bool) {
   if @draft is not none { return editor.deselect() }
 
   before = @saved.value
   var after = copy before
-  has_moved = if direction == :back { @history.undo(edit after) } else { @history.redo(edit after) }
-  if not has_moved { return }
+  if not step(edit after) { return }
 
   @route_before = none
   store(after)

@@ -1,11 +1,18 @@
 // Undo and Redo of what's been typed in a field and not yet entered. The browser's own are never
 // let run, since it has one history for the whole page, and would change some other field.
 //
-// Most fields are entered when they change. One that keeps a draft of its own has `data-entered`,
-// which is the text that it shows without that.
+// commands.stet offers Ctrl+Z and Ctrl+Shift+Z here first. If there's no such typing, it undoes or
+// redoes an edit of the rally instead.
+//
+// Most fields are entered when they change, and need nothing for this. The others are:
+// - One that keeps a draft of its own. It has `data-entered`, the text that it shows without that.
+// - A time's field. It needs an id, by which `show` reports its change.
+// - The paste box, "Paste a list" under Times, which is the page's only <textarea>. A button enters
+//   it, so its typing outlasts the focus. It takes the keys even when it's empty.
 import browser
 import extra/undo
-import ./document { Direction }
+
+type Direction = back | forward
 
 // A number's or a time's field doesn't say what's selected, nor what it holds if that can't be
 // read.
@@ -21,7 +28,7 @@ data Typing {
   run: Text? = none,
 }
 
-// The list keeps its typing when it's left, so there can be more than one.
+// The paste box keeps its typing when it's left, so there can be more than one.
 var typings = List<Typing>()
 
 pub fn watch_fields() {
@@ -33,16 +40,25 @@ pub fn watch_fields() {
   browser.document.on_input(event => record(event))
   browser.document.on_change(event => forget_if_entered(event))
   browser.document.on_focusout(_ => @typings.retain(typing => {
-    typing.is_pending() or typing.is_list()
+    typing.is_pending() or typing.is_paste_box()
   }))
 }
 
-// Returns false if the focus isn't in a field whose typing the key belongs to.
-pub fn retrace(direction: Direction) -> Bool {
+// These return false if the focus isn't in a field whose typing the key belongs to.
+pub fn try_undo() -> Bool { try_step(:back) }
+
+pub fn try_redo() -> Bool { try_step(:forward) }
+
+// Ctrl+Y is the browser's other key for redoing what's typed. It never redoes an edit of the rally.
+pub fn redo_on_ctrl_y(event: KeyEvent) {
+  if event.ctrl and event.key == "y" and try_redo() { event.prevent_default() }
+}
+
+fn try_step(direction: Direction) -> Bool {
   field = browser.document.active_element else return false
   var typing = typing_in(field) else return false
   can_redo = direction == :forward and typing.steps.can_redo()
-  if not (typing.is_pending() or typing.is_list() or can_redo) {
+  if not (typing.is_pending() or typing.is_paste_box() or can_redo) {
     forget(field)
     return false
   }
@@ -59,12 +75,12 @@ pub fn retrace(direction: Direction) -> Bool {
 
 fn Typing.is_pending(self) -> Bool { @contents.text != @entered or @contents.is_unreadable }
 
-fn Typing.is_list(self) -> Bool { @field.matches("textarea") }
+fn Typing.is_paste_box(self) -> Bool { @field.matches("textarea") }
 
 // The browser's menus have an Undo too.
 fn take_over(event: InputEvent) {
   event.prevent_default()
-  _ = retrace(if event.input_type == "historyUndo" { :back } else { :forward })
+  _ = if event.input_type == "historyUndo" { try_undo() } else { try_redo() }
 }
 
 // Notes what a field holds, before a key or some other input changes it.
@@ -123,8 +139,8 @@ fn Contents.reads_as(self, other: Contents) -> Bool {
 }
 
 fn contents_of(field: Element) -> Contents? {
-  if field.as<HTMLTextAreaElement>() is some(list) {
-    return Contents { text: list.value, selection: (list.selection_start, list.selection_end) }
+  if field.as<HTMLTextAreaElement>() is some(box) {
+    return Contents { text: box.value, selection: (box.selection_start, box.selection_end) }
   }
 
   input = try field.as<HTMLInputElement>()
@@ -149,5 +165,5 @@ fn show(field: Element, contents: Contents) {
   _ = browser.document.exec_command(:insert_text, contents.text)
   (start, end) = contents.selection else return
   if input is some(line) { line.set_selection_range(start, end) }
-  if field.as<HTMLTextAreaElement>() is some(list) { list.set_selection_range(start, end) }
+  if field.as<HTMLTextAreaElement>() is some(box) { box.set_selection_range(start, end) }
 }

@@ -29,7 +29,7 @@ pub view Masthead() {
         aria-label="Undo"
         data-tip="Undo"
         disabled={not document.can_undo}
-        on.click={document.retrace(:back)}
+        on.click={document.undo_edit()}
       >
         <Icon name={icons.undo_2}/>
       </button>
@@ -38,7 +38,7 @@ pub view Masthead() {
         aria-label="Redo"
         data-tip="Redo"
         disabled={not document.can_redo}
-        on.click={document.retrace(:forward)}
+        on.click={document.redo_edit()}
       >
         <Icon name={icons.redo_2}/>
       </button>

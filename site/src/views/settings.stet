@@ -63,6 +63,7 @@ pub view EventSettings() {
       </label>
       <label>
         "First start"
+        // state/typing.stet reports a change by this id, when Ctrl+Z puts a time back.
         <input
           id="first-start"
           type="time"

@@ -34,6 +34,7 @@ pub view CarField(column: Column, car: CarNumber, ...input) {
     if enter() { go_to(column, car + step) }
   }
 
+  // `data-entered` tells state/typing.stet how far Ctrl+Z can take the draft back.
   <input
     id={field_id(column, car)}
     class.time={column != :crew}

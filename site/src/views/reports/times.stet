@@ -77,6 +77,8 @@ view PasteForm() {
 
   <label>
     "Paste a list"
+    // Entering the list empties this box, so all that's in it is typing that Ctrl+Z may take back.
+    // `data-entered` tells state/typing.stet so.
     <textarea
       rows="6"
       spellcheck="false"
