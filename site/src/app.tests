@@ -3,6 +3,7 @@ import test_tabs { css, open_tab }
 import ./helpers { ideal_times, open_rally, simple_rally }
 import ./rules/rally { Rally }
 import ./rules/units { Km }
+import ./views/tables { Report }
 
 with test_tabs
 
@@ -39,11 +40,8 @@ test "a name that's still being typed outlasts a reload" {
 test "the page and each of its tables fit a phone" {
   tab = open_tab("/")
   tab.resize(390, 800)
-  for report in [
-    "Score", "Catch-up", "Road book", "Timetable", "Pace table", "Crews", "Marshals' sheets",
-    "Times", "Results",
-  ] {
-    tab.click(report)
+  for report in Report.all {
+    tab.click(report.title)
     expect not tab.overflows_horizontally(css("html"))
     expect not tab.overflows_horizontally(css("article:first-of-type .figures"))
   }

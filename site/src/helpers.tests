@@ -111,6 +111,12 @@ pub fn open_rally(rally: Rally = simple_rally()) -> BrowserTab {
   tab
 }
 
+// Gives the Open button a file that has this text.
+pub fn open_text(tab: BrowserTab, text: Str) {
+  tab.add_file("rally.json", "application/json", text.bytes)
+  tab.type(css("input[type=file]"), "rally.json")
+}
+
 pub fn saved_rally(tab: BrowserTab) -> Rally {
   json.try_decode<Rally>(tab.stored(:local, "rally") else "") else panic("a rally is saved")
 }
@@ -181,6 +187,10 @@ pub fn sample_with_two_times() -> BrowserTab {
 pub fn points(tab: BrowserTab) -> List<Text> {
   tab.texts(css(".points")).filter(text => not text.is_empty())
 }
+
+// A4 has about this many pixels inside its margins, which are 2 cm above and below.
+pub const a4_width = 700
+pub const a4_height = 970.0
 
 // How many pairs of the matching elements overlap.
 pub fn overlaps(tab: BrowserTab, selector: Str) -> Int {

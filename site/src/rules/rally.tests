@@ -76,7 +76,7 @@ test "a lane keeps its last zone" {
 }
 
 // A rally as the page saves it. Its checkpoint, pause and delay at 2 km rightly share a place.
-const saved_rally = `{"name":"Trial","route":{"length":8.00,`
+const rally_json = `{"name":"Trial","route":{"length":8.00,`
   + `"averages":{"list":[{"from":0.00,"speed":36.0},{"from":4.00,"speed":60.0}]},`
   + `"limits":{"list":[{"from":0.00,"speed":60.0},{"from":3.00,"speed":90.0}]},`
   + `"pauses":[{"at":2.00,"seconds":20},{"at":5.00,"seconds":20}],`
@@ -85,7 +85,7 @@ const saved_rally = `{"name":"Trial","route":{"length":8.00,`
 
 // Whether it can still be read once an item has been moved by hand.
 fn opens_after_moving(from: Km, to: Km) -> Bool {
-  json.try_decode<Rally>(saved_rally.replace(":{from}", ":{to}")) is not none
+  json.try_decode<Rally>(rally_json.replace(":{from}", ":{to}")) is not none
 }
 
 test "a saved rally can't have two items of a kind at one place" {

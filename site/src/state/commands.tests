@@ -1,6 +1,7 @@
 import test_tabs { BrowserTab, css, open_tab, role }
 import ../helpers { ideal_times, open_rally, saved_rally, type_keys }
 import ../rules/sample { sample_rally }
+import ../views/tables { Report }
 
 with test_tabs
 
@@ -125,11 +126,6 @@ test "a name typed on \"Retired\", or Backspace in a table, leaves the route alo
   expect ideal_times(tab).last() == "22:23"
 }
 
-const reports: List<Text> = [
-  "Score", "Catch-up", "Road book", "Timetable", "Pace table", "Crews", "Marshals' sheets", "Times",
-  "Results",
-]
-
 // All of the page is in view, and there's room to add anything at the red line.
 fn ready_to_edit() -> BrowserTab {
   tab = open_rally()
@@ -172,8 +168,8 @@ test "wherever Tab goes in the settings or a report, no key adds or removes an i
   set_time_limit(240s)
   tab = ready_to_edit()
   tab.click(a_pause)
-  for index, report in reports {
-    tab.click(report)
+  for index, report in Report.all {
+    tab.click(report.title)
     if index == 0 { tab.focus("Odometer error (%)") }
     while tab.count(css(":is(.sidebar, .tables) :focus")) > 0 {
       expect_no_edit_by(tab, ["s", "delete"])

@@ -10,7 +10,7 @@ fn spans(tab: BrowserTab, selector: Str) -> List<Text> {
   })
 }
 
-fn points(tab: BrowserTab, selector: Str) -> Text {
+fn corners(tab: BrowserTab, selector: Str) -> Text {
   tab.attribute(css(selector), "points") else panic("it has points")
 }
 
@@ -19,10 +19,10 @@ test "the speed chart shows room everywhere but the village, and the advice on e
   expect spans(tab, ".room") == ["0.0 to 2.0", "3.0 to 4.0", "4.0 to 8.0"]
   expect spans(tab, ".advised") == ["1.0 to 2.0", "3.0 to 3.6"]
   expect tab.texts(css(".advised")) == ["60", "72"]
-  expect points(tab, ".room:last-of-type") == "4.00,60 8.00,60 8.00,72 4.00,72"
-  expect points(tab, ".advice:last-of-type") == "3.00,72 3.60,72"
-  expect points(tab, ".speeds .limit").starts_with("0.00,60 2.00,60 2.00,36 3.00,36 3.00,90")
-  expect points(tab, ".speeds .average").ends_with("4.00,36 4.00,60 8.00,60")
+  expect corners(tab, ".room:last-of-type") == "4.00,60 8.00,60 8.00,72 4.00,72"
+  expect corners(tab, ".advice:last-of-type") == "3.00,72 3.60,72"
+  expect corners(tab, ".speeds .limit").starts_with("0.00,60 2.00,60 2.00,36 3.00,36 3.00,90")
+  expect corners(tab, ".speeds .average").ends_with("4.00,36 4.00,60 8.00,60")
 }
 
 test "the speed chart's figures are in mph, and nothing on it moves" {
@@ -44,7 +44,7 @@ test "the speed chart's figures are in mph, and nothing on it moves" {
 
 test "the lateness chart climbs at the delay and comes down where there's room" {
   tab = open_rally()
-  expect points(tab, ".lateness .crew")
+  expect corners(tab, ".lateness .crew")
     .starts_with("0.000,0.00 1.000,0.00 1.000,70.00 2.000,30.00 3.000,30.00 3.600,0.00")
   expect tab.texts(css(".score")) == ["+30", "0", "0"]
   dots = tab.bounding_boxes(css(".score"))
@@ -69,6 +69,6 @@ test "an average above the limit is pointed out" {
   expect tab.count(css(".too-fast, .speeding")) == 0
   tab.click("Speed limit 36 km/h from 2.00 km")
   enter(tab, "Speed limit (km/h)", "30")
-  expect points(tab, ".too-fast") == "2.00,36 3.00,36 3.00,30 2.00,30"
+  expect corners(tab, ".too-fast") == "2.00,36 3.00,36 3.00,30 2.00,30"
   expect tab.has_text(css(".speeding"), "2.00 to 3.00 km (36 km/h where the limit is 30)")
 }

@@ -1,6 +1,6 @@
 import json
 import test_tabs { BrowserTab, css, open_tab }
-import ../helpers { enter, ideal_times, open_rally, saved_rally, simple_rally }
+import ../helpers { enter, ideal_times, open_rally, open_text, saved_rally, simple_rally }
 
 with test_tabs
 
@@ -12,16 +12,14 @@ test "a saved file opens in another browser" {
   expect file.name == "Autumn Trial.json"
 
   other = open_tab("/", browser: "laptop")
-  other.add_file(file.name, "application/json", file.body)
-  other.type(css("input[type=file]"), file.name)
+  open_text(other, file.text())
   expect other.value("Rally name") == "Autumn Trial"
   expect ideal_times(other) == ["9:00", "3:20", "11:00"] and other.count(css(".shift")) == 0
 }
 
 test "a file that isn't a rally changes nothing" {
   tab = open_rally()
-  tab.add_file("notes.json", "application/json", `{"name":"Notes"}`.bytes)
-  tab.type(css("input[type=file]"), "notes.json")
+  open_text(tab, `{"name":"Notes"}`)
   expect tab.is_visible("That file isn't a rally that this page can read.")
   expect tab.value("Rally name") == "Spring Trial"
 }
@@ -29,8 +27,7 @@ test "a file that isn't a rally changes nothing" {
 test "a file with two checkpoints at one place isn't opened" {
   tab = open_tab("/")
   doubled = json.encode(simple_rally()).replace(`"at":6.00`, `"at":2.00`)
-  tab.add_file("doubled.json", "application/json", doubled.bytes)
-  tab.type(css("input[type=file]"), "doubled.json")
+  open_text(tab, doubled)
   expect tab.is_visible("That file isn't a rally that this page can read.")
   expect tab.value("Rally name") == "Col des Chèvres Classic"
 }
@@ -39,11 +36,6 @@ fn saved_sample() -> Text {
   tab = open_tab("/", browser: "laptop")
   tab.click("Save")
   tab.downloads()[0].text()
-}
-
-fn open_text(tab: BrowserTab, text: Str) {
-  tab.add_file("edited.json", "application/json", text.bytes)
-  tab.type(css("input[type=file]"), "edited.json")
 }
 
 test "a file with a misspelled name is refused, and the page says which" {

@@ -1,5 +1,5 @@
 import test_tabs { css, open_tab }
-import ../helpers { enter, ideal_times, mph_rally, open_rally }
+import ../helpers { enter, ideal_times, mph_rally, open_rally, open_text }
 
 with test_tabs
 
@@ -68,8 +68,7 @@ test "the speedometer's unit is kept, saved, opened and undone" {
 
   other = open_tab("/", browser: "laptop")
   expect not other.is_checked("Speedometer in mph")
-  other.add_file(file.name, "application/json", file.body)
-  other.type(css("input[type=file]"), file.name)
+  open_text(other, file.text())
   expect other.is_checked("Speedometer in mph")
   other.click("Speedometer in mph")
   expect not other.is_checked("Speedometer in mph")

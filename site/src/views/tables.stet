@@ -10,16 +10,16 @@ import ./reports/score { Score }
 import ./reports/times { Times }
 import ./reports/timetable { Timetable }
 
-table Report | title: Str {
-  score      | "Score"
-  catch_up   | "Catch-up"
-  road_book  | "Road book"
-  timetable  | "Timetable"
-  pace       | "Pace table"
-  crews      | "Crews"
-  marshals   | "Marshals' sheets"
-  times      | "Times"
-  results    | "Results"
+pub table Report | title: Str {
+  score          | "Score"
+  catch_up       | "Catch-up"
+  road_book      | "Road book"
+  timetable      | "Timetable"
+  pace           | "Pace table"
+  crews          | "Crews"
+  marshals       | "Marshals' sheets"
+  times          | "Times"
+  results        | "Results"
 }
 
 var report = Report.score

@@ -1,6 +1,7 @@
 import test_tabs { BrowserTab, css, open_tab }
 import ../helpers {
-  cancel_control, crowded_rally, enter, mph_rally, night_rally, open_rally, simple_rally, the_day,
+  a4_height, a4_width, cancel_control, crowded_rally, enter, mph_rally, night_rally, open_rally,
+  simple_rally, the_day,
 }
 import ../rules/clock_time { read_time }
 import ../rules/crew { Crew }
@@ -326,7 +327,7 @@ fn village_rally(average: Speed) -> Rally {
 test "a row says so if its mph gains nothing, on screen, on a phone and on paper" {
   tab = open_rally(village_rally(39))
   tab.click("Catch-up")
-  for (width, is_printing) in [(1280, false), (390, false), (700, true)] {
+  for (width, is_printing) in [(1280, false), (390, false), (a4_width, true)] {
     tab.resize(width, 1000)
     tab.set_printing(is_printing)
     expect rows(tab) == ["1.00 to 9.67 | 24 | 40 | 20.0 s | 0.0 s | {no_gain}"]
@@ -361,7 +362,7 @@ const long_name = "The Forty-Second International Winter Regularity Trial of the
 test "a printout has the whole of a long name" {
   tab = open_rally()
   enter(tab, "Rally name", long_name)
-  tab.resize(700, 1000)
+  tab.resize(a4_width, 1000)
   tab.set_printing(true)
   expect not tab.overflows_horizontally(css(".masthead .title > :last-child"))
 }
@@ -377,9 +378,8 @@ test "nothing on any printout is cut off, however long the names are" {
   rally.set_entrant(1, Entrant { crew: name, is_retired: true })
   rally.set_cancelled(2, true)
 
-  // This is the width of A4 inside its margins.
   tab = open_rally(rally)
-  tab.resize(700, 1000)
+  tab.resize(a4_width, 1000)
   for report in Report.all {
     tab.click(report.title)
     tab.set_printing(true)
@@ -433,11 +433,10 @@ test "no table scrolls sideways or breaks a line, in a window that has room for 
   }
 }
 
-// A4 has about 700 by 970 pixels inside margins of 2 cm above and below.
 test "45 rows of any table but a marshal's fit a sheet of A4 under their headings" {
   set_time_limit(120s)
   tab = open_rally(widest_rally())
-  tab.resize(700, 1000)
+  tab.resize(a4_width, 1000)
   for report in Report.all {
     // These have taller rows, to write in.
     if report == :marshals { continue }
@@ -447,9 +446,9 @@ test "45 rows of any table but a marshal's fit a sheet of A4 under their heading
     heights = tab.bounding_boxes(css("tr:has(td + td, th)")).map(row => row.height)
     if report == :results {
       // Its headings take two lines, so that 15 controls fit across.
-      expect heights[1..].all(height => heights[0] + height * 45.0 <= 970.0)
+      expect heights[1..].all(height => heights[0] + height * 45.0 <= a4_height)
     } else {
-      expect heights.all(height => height * 46.0 <= 970.0)
+      expect heights.all(height => height * 46.0 <= a4_height)
     }
 
     tab.set_printing(false)
@@ -464,7 +463,7 @@ test "the marshals' sheets are for all the controls or for one, and give no time
   tab.click("Marshals' sheets")
   expect tab.is_visible(css(".summary")) and tab.is_visible(css(".speeding"))
 
-  tab.resize(700, 1000)
+  tab.resize(a4_width, 1000)
   tab.set_printing(true)
   expect tab.texts(css("article h2")) == [
     "CP 1 (Village pump) at 3.35 km",

@@ -1,6 +1,7 @@
 import test_tabs { BrowserTab, css, open_tab }
 import ../../helpers {
-  cancel_control, enter, entered_in_full, crowded_places, crowded_rally, open_rally, the_day,
+  a4_width, cancel_control, crowded_places, crowded_rally, enter, entered_in_full, open_rally,
+  open_text, the_day,
 }
 import ../../rules/rally { Rally }
 import ../../rules/units { Km }
@@ -41,8 +42,7 @@ test "the day's results are the same after a reload, and after Save and Open" {
 
   tab.click("Save")
   other = open_tab("/", browser: "laptop")
-  other.add_file("day.json", "application/json", tab.downloads()[0].body)
-  other.type(css("input[type=file]"), "day.json")
+  open_text(other, tab.downloads()[0].text())
   expect results(other) == on_the_day
 }
 
@@ -140,7 +140,7 @@ test "the printed results of 60 cars at 15 controls are whole, and within the wi
   (worst, tables) = each((999, 1), (43_200, 2))
   tab = open_rally(entered_in_full(crowded_rally(), worst))
   tab.click("Results")
-  tab.resize(700, 1000)
+  tab.resize(a4_width, 1000)
   tab.set_printing(true)
   expect not tab.overflows_horizontally(css("html, article, .figures, th, th *, td, td *"))
   expect tab.count(css("article")) == tables
@@ -160,7 +160,7 @@ test "15 controls are one table within the width of A4, however many are cancell
   for at in crowded_places[14 - count..] { rally.set_cancelled(at, true) }
   tab = open_rally(rally)
   tab.click("Results")
-  tab.resize(700, 1000)
+  tab.resize(a4_width, 1000)
   tab.set_printing(true)
   expect tab.count(css("article")) == 1 and tab.texts(css("thead th"))[16] == "CP 14 ×"
   expect not tab.overflows_horizontally(css("html, article, .figures, th, th *, td, td *"))
