@@ -66,6 +66,13 @@ pub fn night_rally() -> Rally {
   rally
 }
 
+// Every time in its timetables has a day after it.
+pub fn widest_rally() -> Rally {
+  var rally = crowded_rally()
+  rally.set_starts(StartList { ..night_rally().starts, cars: 60, interval: 3600 })
+  rally
+}
+
 // The sample, with a day's entries. Car 3 started 30 seconds late, and car 6 is still out.
 pub fn the_day() -> Rally {
   var rally = sample_rally()
@@ -122,6 +129,18 @@ pub fn saved_rally(tab: BrowserTab) -> Rally {
 }
 
 pub fn ideal_times(tab: BrowserTab) -> List<Text> { tab.texts(css(".checkpoints .marker span")) }
+
+// The rows of one of the open report's tables, with bars between their cells.
+pub fn rows(tab: BrowserTab, sheet: Int = 1) -> List<Text> {
+  article = "article:nth-of-type({sheet})"
+  cells = tab.texts(css("{article} tbody td")).filter(cell => not cell.is_empty())
+  var found = List<Text>()
+  for row in cells.chunks(tab.count(css("{article} thead th"))) { found.push(row.join(" | ")) }
+  found
+}
+
+// The sentence at the top of the Catch-up report.
+pub fn totals(tab: BrowserTab) -> Text { tab.texts(css(".totals")).join(" ") }
 
 // These two go by the ruler of the simple rally, which is 8 km long.
 pub fn ruler_reading(tab: BrowserTab, x: F64) -> Text {
