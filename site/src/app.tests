@@ -1,6 +1,7 @@
 import json
 import test_tabs { css, open_tab }
 import ./helpers { ideal_times, open_rally, simple_rally }
+import ./rules/fixtures { set_cars }
 import ./rules/rally { Rally }
 import ./rules/units { Km }
 import ./views/tables { Report }
@@ -53,7 +54,7 @@ test "the longest route, crowded with zones and checkpoints, can be edited" {
   // Every 5 km there's a checkpoint, and the average changes between 36 and 60.
   var rally = Rally.blank()
   rally.move_finish(300)
-  rally.set_cars(150)
+  set_cars(edit rally, 150)
   for count in 1..60 {
     at = Km(count * 5)
     zone = rally.add(:averages, at)

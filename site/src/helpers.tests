@@ -5,7 +5,7 @@ import time { TimeOfDay }
 import ./rules/clock_time { read_time }
 import ./rules/controls { controls_of }
 import ./rules/crew { Crew }
-import ./rules/fixtures { mark_at }
+import ./rules/fixtures { mark_at, set_cars }
 import ./rules/marks { read_mark }
 import ./rules/rally { Rally }
 import ./rules/route { Checkpoint, Route, Stop }
@@ -52,7 +52,7 @@ pub const crowded_places: List<Km> = [
 pub fn crowded_rally() -> Rally {
   var rally = Rally.blank()
   rally.move_finish(42)
-  rally.set_cars(60)
+  set_cars(edit rally, 60)
   rally.set_odometer_error(-3)
   for at in crowded_places { _ = rally.add(:checkpoints, at) }
   rally

@@ -114,5 +114,3 @@ pub fn Rally.set_starts(edit self, starts: StartList) {
 
   @starts = starts
 }
-
-pub fn Rally.set_cars(edit self, cars: CarNumber) { @set_starts(@starts.with_cars(cars)) }

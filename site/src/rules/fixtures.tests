@@ -1,8 +1,10 @@
-// Short ways for tests to write a route, and to read a sheet.
+// Short ways for tests to write a rally, and to read a sheet.
 import time { TimeOfDay }
 import ./marks { Mark }
+import ./rally { Rally }
 import ./route { Route, Stop }
 import ./sheets { Sheet }
+import ./starts { CarNumber }
 import ./units { Km, Seconds }
 import ./zones { Zones }
 
@@ -12,6 +14,10 @@ pub fn stops_of(stops: [(Km, Seconds)]) -> List<Stop> {
 
 pub fn route_of(length: Km, averages: Zones, pauses: [(Km, Seconds)] = []) -> Route {
   Route { length, averages, limits: Zones(150), pauses: stops_of(pauses) }
+}
+
+pub fn set_cars(edit rally: Rally, cars: CarNumber) {
+  rally.set_starts(rally.starts.with_cars(cars))
 }
 
 // The time that's some seconds after a midnight.

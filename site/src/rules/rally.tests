@@ -2,7 +2,7 @@ import json
 import ./advice { advise }
 import ./controls { controls_of, scores_of }
 import ./crew { drive }
-import ./fixtures { mark_at, rows_of }
+import ./fixtures { mark_at, rows_of, set_cars }
 import ./reading { read_rally }
 import ./replay { Replay }
 import ./sample { sample_rally }
@@ -200,7 +200,7 @@ test "no edit to the route or the start list loses an entry or gives it to anoth
       }
     }
 
-    rally.set_cars(cars) catch _ {}
+    set_cars(edit rally, cars) catch _ {}
     expect marks_by_name(rally) == before
     expect entered.all(((_, car, _)) => car <= rally.starts.cars)
   }
@@ -213,11 +213,11 @@ test "a checkpoint or a car can go once its last entry is cleared" {
   (untouched, first) = (rally, Item { lane: :checkpoints, index: 0 })
   rally.enter_marks(2, Map.of_pairs([(6, :missed)]))
   expect rally.remove(first) fails Refusal.has_entries
-  expect rally.set_cars(4) fails CarInUse { car: 6 }
+  expect set_cars(edit rally, 4) fails CarInUse { car: 6 }
   rally.clear_mark(2, 6)
   expect rally == untouched
   rally.remove(first)
-  rally.set_cars(4)
+  set_cars(edit rally, 4)
 }
 
 test "a control stays cancelled wherever it's moved, and leaves nothing behind" {

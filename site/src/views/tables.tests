@@ -1,6 +1,7 @@
 import test_tabs { BrowserTab, css }
 import ../helpers { open_rally, the_day }
 import ../rules/clock_time { read_time }
+import ../rules/fixtures { set_cars }
 import ../rules/rally { Rally }
 import ../rules/sample { sample_rally }
 import ../rules/starts { Entrant }
@@ -48,7 +49,7 @@ fn is_at_top(tab: BrowserTab) -> Bool {
 test "each table opens at its first row, however far the last one was scrolled" {
   var rally = Rally.blank()
   rally.move_finish(60)
-  rally.set_cars(60)
+  set_cars(edit rally, 60)
   for km in 1..60 { _ = rally.add(:checkpoints, Km(km)) }
 
   tab = open_rally(rally)

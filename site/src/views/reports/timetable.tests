@@ -1,5 +1,6 @@
 import test_tabs { css }
 import ../../helpers { crowded_rally, night_rally, open_rally, rows }
+import ../../rules/fixtures { set_cars }
 import ../../rules/rally { Rally }
 import ../../rules/starts { StartList }
 import ../../rules/units { Km }
@@ -26,7 +27,7 @@ test "a night rally's timetable says which day each time is on" {
 
 test "a start list can run on for days" {
   var rally = Rally.blank()
-  rally.set_cars(40)
+  set_cars(edit rally, 40)
   rally.set_starts(StartList { ..rally.starts, interval: 3600 })
   tab = open_rally(rally)
   tab.click("Timetable")
