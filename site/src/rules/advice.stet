@@ -5,7 +5,7 @@ import ./exact_time { ExactTime, Fraction, rounds_to, ticks_in, ticks_per_second
 import ./format
 import ./mph { excess, legal_mph, mm_per_mile }
 import ./route { Route }
-import ./stretches { Stretch, is_legal }
+import ./stretches { Stretch }
 import ./timing { seconds_per_step }
 import ./units { Km, Speed, shortest_step }
 import ./zones { Zones }
@@ -111,10 +111,10 @@ pub spec fn delayed_between(crew: Crew, from: Km, to: Km) -> Int {
 }
 
 pub fn advise(route: Route, crew: Crew) -> List<Advice> {
-  claim every advice in result { is_legal(route.limits, advice.from, advice.to, advice.speed) }
   claim every advice in result { advice.speed <= crew.top_speed }
 
-  // Wherever the police stand, a crew that follows the advice isn't speeding.
+  // Wherever the police stand, a crew that follows the advice isn't speeding. `is_needed` implies
+  // this, but SPEC.md names the rule, so here it is by itself.
   claim every advice in result {
     every at: Km {
       if advice.from <= at < advice.to { advice.speed <= route.limits.speed_at(at) }

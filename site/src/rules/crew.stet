@@ -9,7 +9,7 @@ import ./crew_model {
 }
 import ./exact_time { ExactTime, ticks_in }
 import ./route { Route, Stop, seconds_stopped_at }
-import ./stretches { Stretch, is_legal, is_steady, stretches_of }
+import ./stretches { Stretch, is_steady, stretches_of }
 import ./timing { seconds_per_step }
 import ./units { Km, Speed, shortest_step }
 
@@ -60,10 +60,6 @@ pub spec fn is_driven(route: Route, crew: Crew, leg: Leg) -> Bool {
 }
 
 pub fn drive(route: Route, crew: Crew) -> List<Leg> {
-  claim every leg in result {
-    is_legal(route.limits, leg.stretch.from, leg.stretch.to, leg.stretch.limit)
-  }
-
   claim every leg in result { is_driven(route, crew, leg) }
   claim every index, leg in result {
     leg.stretch.from == if index == 0 { 0 } else { result[index - 1].stretch.to }

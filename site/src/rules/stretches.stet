@@ -5,13 +5,6 @@ import ./zones { Zones }
 
 pub data Stretch { from: Km, to: Km, average: Speed, limit: Speed } where from < to
 
-// Whether a speed is legal all the way: it's within the limit of every zone that the range touches.
-pub spec fn is_legal(limits: Zones, from: Km, to: Km, speed: Speed) -> Bool {
-  every index, zone in limits.list {
-    if zone.from < to and from < limits.end_of(index, to) { speed <= zone.speed }
-  }
-}
-
 // Whether the stretch's average and limit are the route's, all the way along it.
 pub spec fn is_steady(route: Route, stretch: Stretch) -> Bool {
   every at: Km {
@@ -23,10 +16,6 @@ pub spec fn is_steady(route: Route, stretch: Stretch) -> Bool {
 
 // Also ends a stretch at each of the `cuts`, which may be in any order.
 pub fn stretches_of(route: Route, cuts: [Km] = []) -> List<Stretch> {
-  claim every stretch in result {
-    is_legal(route.limits, stretch.from, stretch.to, stretch.limit)
-  }
-
   claim every stretch in result { is_steady(route, stretch) }
   claim every stretch in result {
     every cut in cuts { not stretch.from < cut < stretch.to }
