@@ -1,12 +1,43 @@
 import json
 import test_tabs { css, open_tab }
-import ./helpers { ideal_times, open_rally, simple_rally }
+import ./helpers { enter, ideal_times, open_rally, rows, simple_rally, totals }
 import ./rules/fixtures { set_cars }
 import ./rules/rally { Rally }
 import ./rules/units { Km }
 import ./views/tables { Report }
 
 with test_tabs
+
+test "the example in README.md runs as it's shown" {
+  tab = open_tab("/")
+  tab.click("New")
+  tab.click("Empty rally")
+  expect ideal_times(tab) == ["13:20"]
+  tab.click("Average speed 45 km/h from 0.00 km")
+  enter(tab, "Average speed (km/h)", "40")
+  tab.double_click(css("[aria-label='Checkpoints'] .lane-body"))
+  enter(tab, "At (km)", "4")
+  expect ideal_times(tab) == ["6:00", "15:00"]
+
+  // A kilometer takes 90 seconds at 40 and 45 at 80, so they win back 18 of the 30 by CP 1.
+  tab.double_click(css("[aria-label='Crew delays'] .lane-body"))
+  enter(tab, "At (km)", "3.6")
+  tab.click("Catch-up")
+  expect rows(tab) == ["3.60 to 4.27 | 80 | 80 | 30.0 s | 0.0 s"]
+  expect totals(tab) == "The trial crew loses 12 points following the advice, and 60 ignoring it."
+
+  first_car = css("tr:has(#mark-1) :is(.error, .points)")
+  tab.click("Times")
+  tab.type("Control", "CP 1")
+  enter(tab, "Time of car 1", "09:06:07")
+  expect tab.texts(first_car) == ["7 s late", "7"]
+  tab.type("Control", "Finish")
+  enter(tab, "Time of car 1", "09:14:58")
+  expect tab.texts(first_car) == ["2 s early", "2"]
+  tab.click("Results")
+  expect tab.texts(css("article h2, tbody tr:has(td + td)"))[..2]
+    == ["Provisional results", "1 1 7 2 9"]
+}
 
 test "the page opens the rally that was saved" {
   expect ideal_times(open_rally()) == ["9:00", "3:20", "11:00"]
